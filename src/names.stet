@@ -1,0 +1,6 @@
+import unicode
+
+// What people call an account, a species, a site or a trap.
+pub type Name = Text
+  where it.char_count() <= 100 and not unicode.trim(it).is_empty(),
+    "must have 1 to 100 characters, and not be blank"

@@ -1,0 +1,26 @@
+// The species that are monitored, each with its threshold.
+import error
+import json { Json }
+import sql { Row }
+import unicode
+import server/db { Tx }
+import server/http { Created }
+import server/row_ids { Id }
+import server/verbs { Verbs }
+import ./access { AllSpecies, Manager }
+import ./catch_rate { Rate }
+import ./names { Name }
+
+pub fn add_routes(edit router: http.Router<Text>) { router.change("POST /species", add_species) }
+
+data Species is Json, Row { id: Id<AllSpecies>, name: Text, threshold: Rate }
+data NewSpecies is Json { name: Name, threshold: Rate }
+
+fn add_species(manager: Manager, edit tx: Tx, new: NewSpecies) -> Created<Species> {
+  added = tx.execute_one<Species>("""
+    insert into {access.editable_species(manager)} (name, name_key, threshold)
+    values ({new.name}, {unicode.name_key(new.name)}, {new.threshold})
+    on conflict (name_key) do nothing returning *
+    """)
+  Created(added else fail error.conflict("A species has that name already.", code: "name_taken"))
+}
