@@ -1,13 +1,16 @@
 // Who is calling, and which rows they may reach. A statement takes each table from one of these
 // functions, so a handler can't forget a rule.
 
+import error
 import json { Json }
 import keys
 import sql { Row }
 import server/auth
+import server/db { Tx }
 import server/http { MaybeStaff, SignedIn, Staff }
 import server/row_ids { Id }
 import server/tables
+import server/verbs
 
 // ## Callers
 
@@ -17,6 +20,9 @@ pub Role is Json
 pub Role is Row
 
 pub type Manager = Staff<Text>
+
+// A manager or a technician.
+pub type User = MaybeStaff<Text>
 
 // The first migration adds this account, which is a manager's.
 const admin_id: Str = "1"
@@ -63,3 +69,50 @@ pub AllSpecies is row_ids.Table {
 }
 
 pub fn editable_species(_: Manager) -> sql.Writable<AllSpecies, sql.Everyone> { AllSpecies.rows() }
+
+// ## Sites
+
+pub type Sites {}
+Sites is tables.Shared { name = "site" }
+
+pub Sites is row_ids.Table {
+  Key = Int
+  fn column() -> row_ids.Column { Sites.whole().ids_in("id") }
+}
+
+pub type Assignments {}
+
+Assignments is tables.OfMember {
+  name = "assignment"
+  member_column = "account_id"
+}
+
+// The one rule for who sees what. Managers see every site, and a technician those that they're
+// assigned to.
+pub fn visible_sites(user: User) -> sql.Rows<Sites> {
+  if user.staff is not none { return Sites.rows().read_only() }
+  assigned = Assignments.readable(user.caller.owner())
+  Sites.rows().where("id in (select assignment.site_id from {assigned})").read_only()
+}
+
+pub fn editable_sites(_: Manager) -> sql.Writable<Sites, sql.Everyone> { Sites.rows() }
+
+pub fn assignments(manager: Manager) -> sql.Writable<Assignments, sql.Everyone> {
+  Assignments.whole().for_staff(manager)
+}
+
+// A caller who may see the site in the path. Any other gets 404, as if the site didn't exist.
+pub check AtSite { pub readonly site_id: Int }
+
+pub data SiteInPath { site_id: Int }
+
+pub AtSite is verbs.Caller<Text> {
+  checks = ["sees the site"]
+
+  fn admit(take by: User, given: SiteInPath, edit tx: Tx) -> AtSite {
+    found = tx.one<Int>("select id from {visible_sites(by)} where id = {given.site_id}")
+    AtSite { site_id: error.found(found) }
+  }
+}
+
+pub fn AtSite.site(self) -> sql.Rows<Sites> { Sites.rows().where("id = {@site_id}").read_only() }

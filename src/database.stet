@@ -34,5 +34,19 @@ pub Migrations is db.Schema {
           threshold numeric(10, 3) not null check (threshold >= 0))
         """,
     ),
+    db.step(
+      "create_site",
+      """
+        create table site (
+          id bigserial primary key,
+          name text not null,
+          trigger_level integer not null check (trigger_level >= 1));
+        create table assignment (
+          site_id bigint not null references site,
+          account_id bigint not null references account,
+          primary key (site_id, account_id));
+        create index assignment_by_account on assignment (account_id, site_id)
+        """,
+    ),
   ]
 }

@@ -35,3 +35,12 @@ pub fn add_account(name: Str, role: Str = "technician") -> Account {
 pub fn species_body(name: Str, threshold: Str) -> Text {
   "\{\"name\":{json.quote(name)},\"threshold\":{threshold}}"
 }
+
+pub fn new_site(name: Str, trigger_level: Int = 1) -> Int {
+  body = json.object().text("name", name).int("trigger_level", trigger_level).finish()
+  manager().post("/sites", body).int_at("id")
+}
+
+pub fn assign_to(technician: Account, site_id: Int) {
+  expect manager().put("/sites/{site_id}/technicians/{technician.id}", "").status() == 204
+}

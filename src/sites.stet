@@ -1,0 +1,79 @@
+// Sites, and the technicians who are assigned to them.
+import error
+import json { Json }
+import sql { Row }
+import server/db { Page, Tx }
+import server/http { Created }
+import server/owned
+import server/row
+import server/row_ids { Id }
+import server/verbs { Verbs }
+import ./access { AtSite, Manager, Role, Sites, User }
+import ./accounts { Account }
+import ./names { Name }
+
+pub fn add_routes(edit router: http.Router<Text>) {
+  router.read("GET /sites", list_sites)
+  router.change("POST /sites", add_site)
+  router.query("GET /sites/:site_id", show_site)
+  router.query("GET /sites/:site_id/technicians", list_technicians)
+  router.change("PUT /sites/:site_id/technicians/:account_id", assign)
+  router.change("DELETE /sites/:site_id/technicians/:account_id", unassign)
+}
+
+// With a level of 0, a site would be flagged before it had caught anything.
+type TriggerLevel = Int where 1 <= it <= 2_000
+
+data Site is Json, Row { id: Id<Sites>, name: Text, trigger_level: Int }
+
+fn list_sites(user: User, paging: owned.Wanted<100>) -> Page<Site> {
+  db.page<Site>(access.visible_sites(user), "id", paging.page())
+}
+
+fn show_site(at: AtSite, edit tx: Tx) -> Site { row.required(tx.find<Site>(at.site(), at.site_id)) }
+
+data Settings is Json { name: Name, trigger_level: TriggerLevel }
+
+fn add_site(manager: Manager, edit tx: Tx, new: Settings) -> Created<Site> {
+  Created(row.required(tx.execute_one<Site>("""
+    insert into {access.editable_sites(manager)} (name, trigger_level)
+    values ({new.name}, {new.trigger_level}) returning *
+    """)))
+}
+
+// ## Assignments
+
+fn list_technicians(
+  manager: Manager,
+  edit tx: Tx,
+  site_id: Int,
+  paging: owned.Wanted<100>,
+) -> Page<Account> {
+  _ = error.found(tx.find<Site>(access.editable_sites(manager), site_id))
+  assigned = access.accounts(manager).where("""
+    id in (
+      select assignment.account_id from {access.assignments(manager)}
+      where assignment.site_id = {site_id})
+    """)
+  tx.page<Account>(assigned, "id", paging.page())
+}
+
+fn assign(manager: Manager, edit tx: Tx, site_id: Int, account_id: Int) {
+  _ = error.found(tx.find<Site>(access.editable_sites(manager), site_id))
+  account = error.found(tx.find<Account>(access.accounts(manager), account_id))
+  if account.role != Role.technician {
+    fail error.conflict("A manager sees every site already.", code: "not_a_technician")
+  }
+
+  tx.execute("""
+    insert into {access.assignments(manager)} (site_id, account_id)
+    values ({site_id}, {account_id}) on conflict (site_id, account_id) do nothing
+    """)
+}
+
+fn unassign(manager: Manager, edit tx: Tx, site_id: Int, account_id: Int) {
+  tx.must_change("""
+    delete from {access.assignments(manager)}
+    where site_id = {site_id} and account_id = {account_id}
+    """)
+}

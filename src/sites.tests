@@ -1,0 +1,52 @@
+import keys
+import server/scenarios
+import ./helpers { add_account, new_site, assign_to, manager, test_keys, with_server }
+
+with scenarios, Keys, keys.KeyChecks = test_keys()
+
+test "only a manager adds a site, and its trigger level is at least 1" {
+  with_server(() => {
+    body = `{"name":"North","trigger_level":1}`
+    expect add_account("ann").client.post("/sites", body).status() == 403
+    expect manager().post("/sites", body.replace("1", "0")).status() == 400
+    expect manager().post("/sites", body).status() == 201
+    expect manager().get("/sites/1").text_at("name") == "North"
+    expect manager().get("/sites/2").status() == 404
+  })
+}
+
+test "a technician sees a site only while they're assigned to it" {
+  with_server(() => {
+    (ann, bo) = (add_account("ann"), add_account("bo"))
+    (north, south) = (new_site("North"), new_site("South"))
+    assign_to(ann, north)
+    assign_to(bo, south)
+
+    expect manager().get("/sites").int_at("items.size") == 2
+    listed = ann.client.get("/sites")
+    expect listed.int_at("items.size") == 1 and listed.int_at("items.0.id") == north
+    expect ann.client.get("/sites/{north}").status() == 200
+    expect ann.client.get("/sites/{south}").status() == 404
+
+    expect manager().delete("/sites/{north}/technicians/{ann.id}").status() == 204
+    expect ann.client.get("/sites").int_at("items.size") == 0
+    expect ann.client.get("/sites/{north}").status() == 404
+    expect bo.client.get("/sites/{south}").status() == 200
+  })
+}
+
+test "only a manager assigns, and only a technician to a site that exists" {
+  with_server(() => {
+    (ann, cy, north) = (add_account("ann"), add_account("cy", "manager"), new_site("North"))
+    expect ann.client.put("/sites/{north}/technicians/{ann.id}", "").status() == 403
+    expect cy.client.put("/sites/{north}/technicians/{cy.id}", "").status() == 409
+    expect cy.client.put("/sites/{north}/technicians/99", "").status() == 404
+    expect cy.client.put("/sites/99/technicians/{ann.id}", "").status() == 404
+
+    assign_to(ann, north)
+    assign_to(ann, north)
+    assign_to(add_account("bo"), new_site("South"))
+    listed = cy.client.get("/sites/{north}/technicians")
+    expect listed.int_at("items.size") == 1 and listed.text_at("items.0.name") == "ann"
+  })
+}
