@@ -7,4 +7,6 @@ limits src/main.stet
 
   // One file says which rows a statement can reach. Plain SQL can reach any (stet doc POSTGRES).
   only src/access may use server/tables
-  nobody may use db.unchecked
+
+  // A group's key can name any site, and one file makes those.
+  only src/flags may use db.unchecked

@@ -73,7 +73,12 @@ pub fn editable_species(_: Manager) -> sql.Writable<AllSpecies, sql.Everyone> { 
 // ## Sites
 
 pub type Sites {}
-Sites is tables.Shared { name = "site" }
+
+// No statement may update these columns. Only flags.stet does.
+Sites is tables.Shared {
+  name = "site"
+  fixed = ["trigger_level", "traps_over", "is_flagged"]
+}
 
 pub Sites is row_ids.Table {
   Key = Int
@@ -116,3 +121,20 @@ pub AtSite is verbs.Caller<Text> {
 }
 
 pub fn AtSite.site(self) -> sql.Rows<Sites> { Sites.rows().where("id = {@site_id}").read_only() }
+
+// ## Traps
+// These are only for reading, since flags.stet writes them.
+
+pub type Traps {}
+Traps is tables.Shared { name = "trap" }
+
+pub Traps is row_ids.Table {
+  Key = Int
+  fn column() -> row_ids.Column { Traps.whole().ids_in("id") }
+}
+
+pub fn AtSite.traps(self) -> sql.Rows<Traps> {
+  Traps.rows().where("site_id = {@site_id}").read_only()
+}
+
+pub fn all_traps(_: Manager) -> sql.Rows<Traps> { Traps.rows().read_only() }

@@ -1,5 +1,7 @@
 // The tables. `stet test` checks every statement in the program against them.
 import server/db
+import server/db_group
+import server/db_rules
 import server/idempotency_sql
 
 pub type Migrations {}
@@ -46,6 +48,33 @@ pub Migrations is db.Schema {
           account_id bigint not null references account,
           primary key (site_id, account_id));
         create index assignment_by_account on assignment (account_id, site_id)
+        """,
+    ),
+    db_group.create_table,
+    db.step(
+      "create_trap",
+      """
+        create table trap (
+          id bigserial primary key,
+          site_id bigint not null references site,
+          label text not null,
+          set_on date not null,
+          is_over_threshold boolean not null,
+          is_retired boolean not null,
+          unique (site_id, id));
+        alter table site
+          add traps_over integer not null default 0,
+          add is_flagged boolean not null default false,
+          add constraint flagged_at_trigger check (is_flagged = (traps_over >= trigger_level))
+        """,
+    ),
+    db_rules.always(
+      "site_counts_its_traps",
+      "site",
+      """
+        traps_over = (
+          select count(*) from trap
+          where trap.site_id = site.id and trap.is_over_threshold and not trap.is_retired)
         """,
     ),
   ]

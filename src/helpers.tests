@@ -44,3 +44,16 @@ pub fn new_site(name: Str, trigger_level: Int = 1) -> Int {
 pub fn assign_to(technician: Account, site_id: Int) {
   expect manager().put("/sites/{site_id}/technicians/{technician.id}", "").status() == 204
 }
+
+pub data TestTrap { site_id: Int, id: Int }
+
+pub fn TestTrap.path(self) -> Text { "/sites/{@site_id}/traps/{@id}" }
+
+pub fn trap_body(label: Str, set_on: Str = "2027-02-01") -> Text {
+  json.object().text("label", label).text("set_on", set_on).finish()
+}
+
+// It was set on February 1.
+pub fn new_trap(site_id: Int, label: Str) -> TestTrap {
+  TestTrap { site_id, id: manager().post("/sites/{site_id}/traps", trap_body(label)).int_at("id") }
+}

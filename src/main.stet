@@ -14,11 +14,13 @@ import ./accounts
 import ./database
 import ./sites
 import ./species
+import ./traps
 
 fn add_routes(edit router: http.Router<Text>) {
   accounts.add_routes(edit router)
   species.add_routes(edit router)
   sites.add_routes(edit router)
+  traps.add_routes(edit router)
   router.health("/healthz", () => true)
 }
 

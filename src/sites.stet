@@ -10,6 +10,7 @@ import server/row_ids { Id }
 import server/verbs { Verbs }
 import ./access { AtSite, Manager, Role, Sites, User }
 import ./accounts { Account }
+import ./flags { TriggerLevel }
 import ./names { Name }
 
 pub fn add_routes(edit router: http.Router<Text>) {
@@ -21,10 +22,13 @@ pub fn add_routes(edit router: http.Router<Text>) {
   router.change("DELETE /sites/:site_id/technicians/:account_id", unassign)
 }
 
-// With a level of 0, a site would be flagged before it had caught anything.
-type TriggerLevel = Int where 1 <= it <= 2_000
-
-data Site is Json, Row { id: Id<Sites>, name: Text, trigger_level: Int }
+data Site is Json, Row {
+  id: Id<Sites>,
+  name: Text,
+  trigger_level: Int,
+  traps_over: Int,
+  is_flagged: Bool,
+}
 
 fn list_sites(user: User, paging: owned.Wanted<100>) -> Page<Site> {
   db.page<Site>(access.visible_sites(user), "id", paging.page())

@@ -1,0 +1,78 @@
+// A site's flag. Every change to a site or its traps goes through `update`, which locks them, and
+// saves the flag along with the change.
+import error
+import maps
+import sql { Row }
+import time { Date }
+import server/db { Tx }
+import server/db_group
+
+// A change loads all of a site's traps, so this includes the retired ones.
+pub const max_traps = 2_000
+
+// With a level of 0, a site would be flagged before it had caught anything.
+pub type TriggerLevel = Int where 1 <= it <= max_traps
+
+pub data Site is Row { name: Text, trigger_level: TriggerLevel, traps_over: Int, is_flagged: Bool }
+
+pub data Trap is Row {
+  label: Text,
+  set_on: Date,
+  is_over_threshold: Bool = false,  // at its latest check, for any species
+  is_retired: Bool = false,
+}
+
+fn Trap.counts_toward_flag(self) -> Bool { @is_over_threshold and not @is_retired }
+
+pub data SiteWithTraps { site: Site, traps: Map<Int, Trap> }
+
+fn SiteWithTraps.tables(edit self, edit tables: db_group.Tables) {
+  tables.required_row("site (id)", edit @site)
+  tables.rows("trap (site_id, id)", edit @traps)
+}
+
+// db_group loads the stored rows over this.
+fn unloaded() -> SiteWithTraps {
+  site = Site { name: "", trigger_level: 1, traps_over: 0, is_flagged: false }
+  SiteWithTraps { site, traps: Map() }
+}
+
+// The rule. It's written apart from the code that sets the flag, so that a slip there is noticed.
+fn SiteWithTraps.has_right_flag(self) -> Bool {
+  over = maps.count(@traps, trap => trap.is_over_threshold and not trap.is_retired)
+  @site.traps_over == over and @site.is_flagged == (over >= @site.trigger_level)
+}
+
+fn keep_rules(edit group: SiteWithTraps, change: pure fn(edit SiteWithTraps) fails error.Error) {
+  // A site is flagged exactly when the number of its traps over threshold reaches its trigger
+  // level.
+  claim if succeeds { group.has_right_flag() }
+
+  // Nobody is sent to treat a site where no trap in use is over threshold.
+  claim if succeeds and group.site.is_flagged {
+    any _, trap in group.traps { trap.is_over_threshold and not trap.is_retired }
+  }
+
+  change(edit group)
+  group.site.traps_over = Int(maps.count(group.traps, trap => trap.counts_toward_flag()))
+  group.site.is_flagged = group.site.traps_over >= group.site.trigger_level
+}
+
+// Returns the site and its traps as they're now stored. Fails with 404 if there's no such site.
+// Careful: this reaches any site, so check the caller first.
+pub fn update(
+  edit tx: Tx,
+  site_id: Int,
+  change: pure fn(edit SiteWithTraps) fails error.Error,
+) -> SiteWithTraps {
+  key = db_group.key(["{site_id}"])
+  (_, saved) = db_group.update(
+    edit tx,
+    key,
+    unloaded(),
+    SiteWithTraps.tables,
+    SiteWithTraps.has_right_flag,
+    group => keep_rules(edit group, change),
+  )
+  saved
+}

@@ -1,0 +1,61 @@
+// The traps at a site.
+import error
+import json { Json }
+import maps
+import sql { Row }
+import time { Date }
+import server/db { Page, Tx }
+import server/http { Created }
+import server/owned
+import server/row
+import server/row_ids { Id }
+import server/verbs { Verbs }
+import ./access { AtSite, Manager, Traps }
+import ./calendar
+import ./flags
+import ./names { Name }
+
+pub fn add_routes(edit router: http.Router<Text>) {
+  router.query("GET /sites/:site_id/traps", list_traps)
+  router.change("POST /sites/:site_id/traps", add_trap)
+  router.change("POST /sites/:site_id/traps/:trap_id/retire", retire_trap)
+}
+
+data ShownTrap is Json, Row {
+  id: Id<Traps>,
+  label: Text,
+  set_on: Date,
+  is_over_threshold: Bool,
+  is_retired: Bool,
+}
+
+fn list_traps(at: AtSite, edit tx: Tx, paging: owned.Wanted<100>) -> Page<ShownTrap> {
+  tx.page<ShownTrap>(at.traps(), "id", paging.page())
+}
+
+data NewTrap is Json { label: Name, set_on: Date }
+
+fn add_trap(manager: Manager, edit tx: Tx, site_id: Int, new: NewTrap) -> Created<ShownTrap> {
+  calendar.refuse_future("set_on", new.set_on)
+  saved = flags.update(edit tx, site_id, group => {
+    if group.traps.size >= flags.max_traps {
+      fail error.conflict("The site has as many traps as it can.", code: "too_many_traps")
+    }
+
+    if group.traps.any((_, trap) => not trap.is_retired and names.are_same(trap.label, new.label)) {
+      fail error.conflict("A trap at the site has that label already.", code: "label_taken")
+    }
+
+    maps.add(edit group.traps, flags.Trap { label: new.label, set_on: new.set_on })
+  })
+
+  Created(row.required(tx.find<ShownTrap>(access.all_traps(manager), maps.last_key(saved.traps))))
+}
+
+// A trap that's been taken down keeps its checks, but no longer counts toward the flag.
+fn retire_trap(_: Manager, edit tx: Tx, site_id: Int, trap_id: Int) {
+  _ = flags.update(edit tx, site_id, group => {
+    edit trap = group.traps.get(trap_id) else fail error.not_found()
+    trap.is_retired = true
+  })
+}
