@@ -68,6 +68,8 @@ pub AllSpecies is row_ids.Table {
   fn column() -> row_ids.Column { AllSpecies.whole().ids_in("id") }
 }
 
+pub fn species() -> sql.Rows<AllSpecies> { AllSpecies.rows().read_only() }
+
 pub fn editable_species(_: Manager) -> sql.Writable<AllSpecies, sql.Everyone> { AllSpecies.rows() }
 
 // ## Sites
@@ -107,7 +109,7 @@ pub fn assignments(manager: Manager) -> sql.Writable<Assignments, sql.Everyone> 
 }
 
 // A caller who may see the site in the path. Any other gets 404, as if the site didn't exist.
-pub check AtSite { pub readonly site_id: Int }
+pub check AtSite { pub readonly site_id: Int, pub readonly account_id: Int }
 
 pub data SiteInPath { site_id: Int }
 
@@ -116,7 +118,8 @@ pub AtSite is verbs.Caller<Text> {
 
   fn admit(take by: User, given: SiteInPath, edit tx: Tx) -> AtSite {
     found = tx.one<Int>("select id from {visible_sites(by)} where id = {given.site_id}")
-    AtSite { site_id: error.found(found) }
+    account_id = by.caller.id.to_int() else panic("sign_in gives an account's id")
+    AtSite { site_id: error.found(found), account_id }
   }
 }
 
@@ -138,3 +141,25 @@ pub fn AtSite.traps(self) -> sql.Rows<Traps> {
 }
 
 pub fn all_traps(_: Manager) -> sql.Rows<Traps> { Traps.rows().read_only() }
+
+// ## Checks
+
+pub type Checks {}
+Checks is tables.Shared { name = "trap_check" }
+
+// A check's count of one species.
+pub type Counts {}
+
+Counts is tables.OfParent {
+  Parent = Checks
+  name = "species_count"
+  parent_column = "check_id"
+}
+
+pub fn AtSite.checks(self) -> sql.Writable<Checks, sql.Everyone> {
+  Checks.rows().restrict_to("site_id = {@site_id}")
+}
+
+pub fn AtSite.counts(self) -> sql.Writable<Counts, sql.Children> {
+  Counts.under(@checks().as_parents()).writable()
+}

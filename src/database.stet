@@ -77,5 +77,25 @@ pub Migrations is db.Schema {
           where trap.site_id = site.id and trap.is_over_threshold and not trap.is_retired)
         """,
     ),
+    db.step(
+      "create_trap_check",
+      """
+        create table trap_check (
+          id bigserial primary key,
+          site_id bigint not null,
+          trap_id bigint not null,
+          checked_on date not null,
+          nights integer not null constraint at_least_one_night check (nights >= 1),
+          lure_replaced boolean not null,
+          recorded_by bigint not null references account,
+          foreign key (site_id, trap_id) references trap (site_id, id),
+          constraint one_check_a_date unique (trap_id, checked_on));
+        create table species_count (
+          check_id bigint not null references trap_check,
+          species_id bigint not null references species,
+          count integer not null check (count >= 0),
+          primary key (check_id, species_id))
+        """,
+    ),
   ]
 }

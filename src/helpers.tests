@@ -3,7 +3,7 @@
 import json
 import keys { FakeKeys }
 import server/db { Schema }
-import server/scenarios { TestClient, as_user }
+import server/scenarios { Reply, TestClient, as_user }
 import server/test_db
 import ./database
 import ./main
@@ -36,6 +36,10 @@ pub fn species_body(name: Str, threshold: Str) -> Text {
   "\{\"name\":{json.quote(name)},\"threshold\":{threshold}}"
 }
 
+pub fn new_species(name: Str, threshold: Str) -> Int {
+  manager().post("/species", species_body(name, threshold)).int_at("id")
+}
+
 pub fn new_site(name: Str, trigger_level: Int = 1) -> Int {
   body = json.object().text("name", name).int("trigger_level", trigger_level).finish()
   manager().post("/sites", body).int_at("id")
@@ -56,4 +60,19 @@ pub fn trap_body(label: Str, set_on: Str = "2027-02-01") -> Text {
 // It was set on February 1.
 pub fn new_trap(site_id: Int, label: Str) -> TestTrap {
   TestTrap { site_id, id: manager().post("/sites/{site_id}/traps", trap_body(label)).int_at("id") }
+}
+
+data SentCount is json.Json { species_id: Int, count: Int }
+
+// Each of `counts` is a species' id and its count.
+pub fn check_body(day: Str, counts: [(Int, Int)], lure_replaced: Bool = false) -> Text {
+  json.object()
+    .text("checked_on", day)
+    .put("counts", counts.map(((species_id, count)) => SentCount { species_id, count }))
+    .put("lure_replaced", lure_replaced)
+    .finish()
+}
+
+pub fn TestTrap.check(self, day: Str, counts: [(Int, Int)]) -> Reply {
+  manager().post("{@path()}/checks", check_body(day, counts))
 }

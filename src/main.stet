@@ -11,6 +11,7 @@ import server/db { Db, Tx }
 import server/http
 import ./access { Role }
 import ./accounts
+import ./checks
 import ./database
 import ./sites
 import ./species
@@ -21,6 +22,7 @@ fn add_routes(edit router: http.Router<Text>) {
   species.add_routes(edit router)
   sites.add_routes(edit router)
   traps.add_routes(edit router)
+  checks.add_routes(edit router)
   router.health("/healthz", () => true)
 }
 

@@ -3,17 +3,26 @@ import error
 import json { Json }
 import sql { Row }
 import unicode
-import server/db { Tx }
+import server/db { Page, Tx }
 import server/http { Created }
+import server/owned
 import server/row_ids { Id }
 import server/verbs { Verbs }
-import ./access { AllSpecies, Manager }
+import ./access { AllSpecies, Manager, User }
 import ./catch_rate { Rate }
 import ./names { Name }
 
-pub fn add_routes(edit router: http.Router<Text>) { router.change("POST /species", add_species) }
+pub fn add_routes(edit router: http.Router<Text>) {
+  router.read("GET /species", list_species)
+  router.change("POST /species", add_species)
+}
 
 data Species is Json, Row { id: Id<AllSpecies>, name: Text, threshold: Rate }
+
+fn list_species(_: User, paging: owned.Wanted<100>) -> Page<Species> {
+  db.page<Species>(access.species(), "id", paging.page())
+}
+
 data NewSpecies is Json { name: Name, threshold: Rate }
 
 fn add_species(manager: Manager, edit tx: Tx, new: NewSpecies) -> Created<Species> {

@@ -28,3 +28,10 @@ test "a species needs a name, and a threshold that can be stored exactly" {
     expect manager().post("/species", species_body("Thrips", "1000000")).status() == 201
   })
 }
+
+test "a technician can look up the species to count" {
+  with_server(() => {
+    moth = helpers.new_species("Moth", "2")
+    expect add_account("ann").client.get("/species").int_at("items.0.id") == moth
+  })
+}

@@ -1,0 +1,69 @@
+import keys
+import server/scenarios
+import ./helpers {
+  add_account, assign_to, check_body, manager, new_site, new_species, new_trap, test_keys,
+  with_server,
+}
+
+with scenarios, Keys, keys.KeyChecks = test_keys()
+
+test "a catch is over the nights since that trap's previous check, or since it was set" {
+  with_server(() => {
+    (moth, fly, north) = (new_species("Moth", "2"), new_species("Fly", "0.5"), new_site("North"))
+    (a, b, ann) = (new_trap(north, "A"), new_trap(north, "B"), add_account("ann"))
+    assign_to(ann, north)
+
+    body = check_body("2027-02-05", [(fly, 3), (moth, 8)], lure_replaced: true)
+    first = ann.client.post("{a.path()}/checks", body)
+    expect first.status() == 201 and first.int_at("nights") == 4
+    expect first.text_at("checked_on") == "2027-02-05" and first.json_at("lure_replaced") == "true"
+    expect first.int_at("recorded_by") == ann.id and first.int_at("trap_id") == a.id
+    expect first.json_at("catches.0")
+      == `{"species_id":1,"count":8,"per_trap_night":2.000,"is_over_threshold":false}`
+    expect first.json_at("catches.1")
+      == `{"species_id":2,"count":3,"per_trap_night":0.750,"is_over_threshold":true}`
+
+    expect b.check("2027-02-07", []).int_at("nights") == 6
+    second = a.check("2027-02-08", [(moth, 1)])
+    expect second.int_at("nights") == 3 and second.json_at("catches.0.per_trap_night") == "0.333"
+  })
+}
+
+test "a check needs a date of its own, after the trap was set and not in the future" {
+  with_server(() => {
+    trap = new_trap(new_site("North"), "A")
+    expect trap.check("2027-01-31", []).status() == 409
+    expect trap.check("2027-02-01", []).status() == 409
+    expect trap.check("2027-02-02", []).status() == 201
+    expect trap.check("2027-02-02", []).status() == 409
+    for day in ["2027-03-02", "9999-12-31", "2027-02-30"] {
+      expect trap.check(day, []).status() == 400
+    }
+
+    expect trap.check("2027-03-01", []).int_at("nights") == 27
+  })
+}
+
+test "a check counts known species, each once, and within range" {
+  with_server(() => {
+    (moth, trap) = (new_species("Moth", "2"), new_trap(new_site("North"), "A"))
+    expect trap.check("2027-02-02", [(moth, 1), (moth, 2)]).status() == 400
+    expect trap.check("2027-02-02", [(moth, 1), (99, 2)]).status() == 400
+    expect trap.check("2027-02-02", [(moth, -1)]).status() == 400
+    expect trap.check("2027-02-02", [(moth, 1_000_001)]).status() == 400
+    expect trap.check("2027-02-02", [(moth, 1_000_000)]).status() == 201
+  })
+}
+
+test "a check is refused at another's site, and at a retired trap" {
+  with_server(() => {
+    (ann, north, south) = (add_account("ann"), new_site("North"), new_site("South"))
+    (own, other, body) = (new_trap(north, "A"), new_trap(south, "A"), check_body("2027-02-02", []))
+    assign_to(ann, north)
+    expect ann.client.post("{other.path()}/checks", body).status() == 404
+    expect ann.client.post("/sites/{north}/traps/{other.id}/checks", body).status() == 404
+
+    expect manager().post("{own.path()}/retire", "").status() == 204
+    expect ann.client.post("{own.path()}/checks", body).status() == 409
+  })
+}
