@@ -7,6 +7,7 @@ limits src/main.stet
 
   // One file says which rows a statement can reach. Plain SQL can reach any (stet doc POSTGRES).
   only src/access may use server/tables
+  only src/flags may use src/access.latest_counts
 
   // A group's key can name any site, and one file makes those.
   only src/flags may use db.unchecked

@@ -11,6 +11,7 @@ import server/http { MaybeStaff, SignedIn, Staff }
 import server/row_ids { Id }
 import server/tables
 import server/verbs
+import ./catch_rate { Count, Nights, Rate }
 
 // ## Callers
 
@@ -162,4 +163,27 @@ pub fn AtSite.checks(self) -> sql.Writable<Checks, sql.Everyone> {
 
 pub fn AtSite.counts(self) -> sql.Writable<Counts, sql.Children> {
   Counts.under(@checks().as_parents()).writable()
+}
+
+pub data LatestCount is Row {
+  site_id: Int,
+  trap_id: Int,
+  species_id: Int,
+  count: Count,
+  nights: Nights,
+  threshold: Rate,
+}
+
+// The counts from each trap's latest check, at every site. package.stet says who may call this.
+pub fn latest_counts() -> sql.Rows<LatestCount> {
+  checks = Checks.rows()
+  """
+    select trap.site_id, trap.id as trap_id, species_id, count, nights, threshold
+    from {Traps.rows()}
+    cross join lateral (
+      select trap_check.id, nights from {checks}
+      where trap_check.trap_id = trap.id order by checked_on desc limit 1) latest
+    join {Counts.under(checks.as_parents()).readable()} on check_id = latest.id
+    join {species()} on species.id = species_id
+    """
 }

@@ -1,5 +1,6 @@
 // Recording a check.
 import error
+import format
 import json { Json }
 import sql { Row }
 import time { Date }
@@ -11,6 +12,7 @@ import ./access { AtSite }
 import ./calendar
 import ./catch_rate { Count, Nights }
 import ./catches { Check, CheckWithCatches }
+import ./flags
 
 pub fn add_routes(edit router: http.Router<Text>) {
   router.change("POST /sites/:site_id/traps/:trap_id/checks", record_check)
@@ -21,7 +23,10 @@ type SpeciesCounts = List<SpeciesCount> where it.size <= 100
 
 data NewCheck is Json { checked_on: Date, counts: SpeciesCounts, lure_replaced: Bool }
 
-fn record_check(at: AtSite, edit tx: Tx, trap_id: Int, new: NewCheck) -> Created<CheckWithCatches> {
+// `is_site_flagged` is as this check left it.
+data Recorded is Json { check: format.Flat<CheckWithCatches>, is_site_flagged: Bool }
+
+fn record_check(at: AtSite, edit tx: Tx, trap_id: Int, new: NewCheck) -> Created<Recorded> {
   trap = find_trap_in_use(edit tx, at, trap_id)
   calendar.refuse_future("checked_on", new.checked_on)
   refuse_bad_species(edit tx, new.counts)
@@ -33,7 +38,10 @@ fn record_check(at: AtSite, edit tx: Tx, trap_id: Int, new: NewCheck) -> Created
     else fail error.conflict("The trap was set or checked on that date, or later.")
 
   check = insert_check(edit tx, at, trap_id, new, nights)
-  Created(catches.add_to(edit tx, [check], at.counts().read_only())[0])
+  site = flags.reassess(edit tx, at.site_id, [trap_id])
+
+  shown = catches.add_to(edit tx, [check], at.counts().read_only())[0]
+  Created(Recorded { check: format.Flat(shown), is_site_flagged: site.is_flagged })
 }
 
 data StoredTrap is Row { id: Int, set_on: Date, is_retired: Bool }

@@ -1,7 +1,7 @@
 import keys
 import server/scenarios
 import ./helpers {
-  add_account, assign_to, check_body, manager, new_site, new_species, new_trap, test_keys,
+  add_account, assign_to, check_body, manager, new_site, new_species, new_trap, standing, test_keys,
   with_server,
 }
 
@@ -65,5 +65,36 @@ test "a check is refused at another's site, and at a retired trap" {
 
     expect manager().post("{own.path()}/retire", "").status() == 204
     expect ann.client.post("{own.path()}/checks", body).status() == 409
+  })
+}
+
+test "a site is flagged while enough traps' latest checks are over threshold" {
+  with_server(() => {
+    (moth, fly) = (new_species("Moth", "2"), new_species("Fly", "0.5"))
+    (north, south) = (new_site("North", trigger_level: 2), new_site("South"))
+    (a, b) = (new_trap(north, "A"), new_trap(north, "B"))
+
+    // A trap that's over for two species, or at two checks, counts once.
+    expect a.check("2027-02-02", [(moth, 3), (fly, 1)]).json_at("is_site_flagged") == "false"
+    _ = a.check("2027-02-03", [(moth, 3), (fly, 0)])
+    _ = b.check("2027-02-03", [(moth, 4), (fly, 1)])  // exactly at both thresholds
+    expect standing(north) == (1, false)
+
+    expect b.check("2027-02-05", [(moth, 0), (fly, 2)]).json_at("is_site_flagged") == "true"
+    expect standing(north) == (2, true) and standing(south) == (0, false)
+
+    expect a.check("2027-02-06", []).json_at("is_site_flagged") == "false"
+    expect standing(north) == (1, false)
+  })
+}
+
+test "retiring a trap takes it out of the count" {
+  with_server(() => {
+    (moth, north) = (new_species("Moth", "2"), new_site("North"))
+    trap = new_trap(north, "A")
+    _ = trap.check("2027-02-02", [(moth, 3)])
+    expect standing(north) == (1, true)
+    expect manager().post("{trap.path()}/retire", "").status() == 204
+    expect standing(north) == (0, false)
   })
 }

@@ -97,5 +97,20 @@ pub Migrations is db.Schema {
           primary key (check_id, species_id))
         """,
     ),
+    // With site_counts_its_traps, this refuses a check that's saved without the flag it changes.
+    db_rules.always(
+      "trap_follows_its_latest_check",
+      "trap",
+      """
+        is_over_threshold = exists (
+          select 1 from trap_check
+          join species_count on species_count.check_id = trap_check.id
+          join species on species.id = species_count.species_id
+          where trap_check.trap_id = trap.id
+            and trap_check.checked_on = (
+              select max(latest.checked_on) from trap_check latest where latest.trap_id = trap.id)
+            and species_count.count > species.threshold * trap_check.nights)
+        """,
+    ),
   ]
 }

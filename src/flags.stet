@@ -6,6 +6,8 @@ import sql { Row }
 import time { Date }
 import server/db { Tx }
 import server/db_group
+import ./access { LatestCount }
+import ./catch_rate
 
 // A change loads all of a site's traps, so this includes the retired ones.
 pub const max_traps = 2_000
@@ -75,4 +77,30 @@ pub fn update(
     group => keep_rules(edit group, change),
   )
   saved
+}
+
+fn Trap.assess(edit self, latest: [LatestCount]) {
+  // A trap is over threshold exactly when its catch of some species is.
+  claim @is_over_threshold
+    == any found in latest { found.count * 1000 > found.threshold.units * found.nights }
+  claim self == Trap { ..old self, is_over_threshold: @is_over_threshold }
+
+  @is_over_threshold =
+    latest.any(found => catch_rate.is_over(found.count, found.nights, found.threshold))
+}
+
+// Brings these traps, and so their site's flag, up to date with their latest checks and the
+// thresholds. Call it in the transaction that changed either of those.
+pub fn reassess(edit tx: Tx, site_id: Int, trap_ids: [Int]) -> Site {
+  latest =
+    tx.all<LatestCount>("select * from {access.latest_counts()} where trap_id = any({trap_ids})")
+  by_trap = latest.group_by(found => found.trap_id)
+  saved = update(edit tx, site_id, group => {
+    for id in trap_ids {
+      edit trap = group.traps.get(id) else panic("the caller found the trap at this site")
+      trap.assess(by_trap.get(id) else [])  // Its latest check may have counted nothing.
+    }
+  })
+
+  saved.site
 }

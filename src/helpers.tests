@@ -76,3 +76,9 @@ pub fn check_body(day: Str, counts: [(Int, Int)], lure_replaced: Bool = false) -
 pub fn TestTrap.check(self, day: Str, counts: [(Int, Int)]) -> Reply {
   manager().post("{@path()}/checks", check_body(day, counts))
 }
+
+// Returns how many of the site's traps are over threshold, and whether it's flagged.
+pub fn standing(site_id: Int) -> (Int, Bool) {
+  site = manager().get("/sites/{site_id}")
+  (site.int_at("traps_over"), site.json_at("is_flagged") == "true")
+}
