@@ -146,7 +146,12 @@ pub fn all_traps(_: Manager) -> sql.Rows<Traps> { Traps.rows().read_only() }
 // ## Checks
 
 pub type Checks {}
-Checks is tables.Shared { name = "trap_check" }
+
+// Only a check's nights can change, when an earlier one is entered late.
+Checks is tables.Shared {
+  name = "trap_check"
+  fixed = ["site_id", "trap_id", "checked_on", "lure_replaced", "recorded_by"]
+}
 
 // A check's count of one species.
 pub type Counts {}

@@ -13,6 +13,7 @@ import ./calendar
 import ./catch_rate { Count, Nights }
 import ./catches { Check, CheckWithCatches }
 import ./flags
+import ./intervals
 
 pub fn add_routes(edit router: http.Router<Text>) {
   router.change("POST /sites/:site_id/traps/:trap_id/checks", record_check)
@@ -31,12 +32,7 @@ fn record_check(at: AtSite, edit tx: Tx, trap_id: Int, new: NewCheck) -> Created
   calendar.refuse_future("checked_on", new.checked_on)
   refuse_bad_species(edit tx, new.counts)
 
-  previous = tx.one<Date>("""
-    select checked_on from {at.checks()} where trap_id = {trap_id} order by checked_on desc limit 1
-    """)
-  nights = catch_rate.nights_between(previous else trap.set_on, new.checked_on)
-    else fail error.conflict("The trap was set or checked on that date, or later.")
-
+  nights = make_room(edit tx, at, trap, new.checked_on)
   check = insert_check(edit tx, at, trap_id, new, nights)
   site = flags.reassess(edit tx, at.site_id, [trap_id])
 
@@ -64,6 +60,36 @@ fn refuse_bad_species(edit tx: Tx, counts: [SpeciesCount]) {
   known = tx.all<Int>("select id from {access.species()} where id = any({ids})")
   if known.size < ids.size {
     fail error.bad_request("There's no such species.", code: "unknown_species")
+  }
+}
+
+// Returns the nights that a check on this date has, and takes them from the check after it, if any.
+fn make_room(edit tx: Tx, at: AtSite, trap: StoredTrap, day: Date) -> Nights {
+  checks = at.checks().where("trap_id = {trap.id}")
+  around = intervals.Neighbors {
+    set_on: trap.set_on,
+    previous: tx.one<Date>(
+      "select checked_on from {checks} where checked_on <= {day} order by checked_on desc limit 1"
+    ),
+    next: tx.one<Date>(
+      "select checked_on from {checks} where checked_on > {day} order by checked_on limit 1"
+    ),
+  }
+
+  split = intervals.split(around, day) catch refusal { fail conflict_for(refusal) }
+  if split.next_nights is some(nights) {
+    tx.must_change("update {checks} set nights = {nights} where checked_on = {around.next}")
+  }
+
+  split.nights
+}
+
+fn conflict_for(refusal: intervals.Refusal) -> error.Error {
+  match refusal {
+    :not_yet_set =>
+      error.conflict("A check has to be after the date its trap was set.", code: "not_yet_set")
+    :already_checked =>
+      error.conflict("The trap has a check on that date already.", code: "already_checked")
   }
 }
 

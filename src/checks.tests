@@ -1,5 +1,6 @@
 import keys
 import server/scenarios
+import server/test_db
 import ./helpers {
   add_account, assign_to, check_body, manager, new_site, new_species, new_trap, standing, test_keys,
   with_server,
@@ -96,5 +97,23 @@ test "retiring a trap takes it out of the count" {
     expect standing(north) == (1, true)
     expect manager().post("{trap.path()}/retire", "").status() == 204
     expect standing(north) == (0, false)
+  })
+}
+
+test "a late entry splits the next check's nights, which can put that one over threshold" {
+  with_server(() => {
+    (moth, north) = (new_species("Moth", "2"), new_site("North"))
+    trap = new_trap(north, "A")
+    _ = trap.check("2027-02-11", [(moth, 12)])
+
+    // This one's own catch is over, but it isn't the latest.
+    expect trap.check("2027-02-03", [(moth, 50)]).int_at("nights") == 2
+    expect standing(north) == (0, false)
+
+    expect trap.check("2027-02-08", [(moth, 0)]).int_at("nights") == 5
+    expect standing(north) == (1, true)
+    expect test_db.rows("select nights from trap_check order by checked_on")
+      == [["2"], ["5"], ["3"]]
+    expect trap.check("2027-02-03", []).contains("already_checked")
   })
 }

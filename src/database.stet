@@ -112,5 +112,32 @@ pub Migrations is db.Schema {
             and species_count.count > species.threshold * trap_check.nights)
         """,
     ),
+    // These two only read a check's neighbors. `always` would read the trap's whole history.
+    db_rules.on_insert(
+      "new_check_fits_its_neighbors",
+      "trap_check",
+      """
+        new.checked_on - new.nights = coalesce(
+          (select max(earlier.checked_on) from trap_check earlier
+            where earlier.trap_id = new.trap_id and earlier.checked_on < new.checked_on),
+          (select trap.set_on from trap where trap.id = new.trap_id))
+        and new.checked_on = coalesce(
+          (select later.checked_on - later.nights from trap_check later
+            where later.trap_id = new.trap_id and later.checked_on > new.checked_on
+            order by later.checked_on limit 1),
+          new.checked_on)
+        """,
+    ),
+    db_rules.on_update(
+      "changed_check_follows_previous",
+      "trap_check",
+      """
+        new.trap_id = old.trap_id and new.checked_on = old.checked_on
+        and new.checked_on - new.nights = coalesce(
+          (select max(earlier.checked_on) from trap_check earlier
+            where earlier.trap_id = new.trap_id and earlier.checked_on < new.checked_on),
+          (select trap.set_on from trap where trap.id = new.trap_id))
+        """,
+    ),
   ]
 }
