@@ -7,7 +7,7 @@ import time { Date }
 import server/db { Tx }
 import server/db_group
 import ./access { LatestCount }
-import ./catch_rate
+import ./catch_rate { Rate }
 
 // A change loads all of a site's traps, so this includes the retired ones.
 pub const max_traps = 2_000
@@ -103,4 +103,17 @@ pub fn reassess(edit tx: Tx, site_id: Int, trap_ids: [Int]) -> Site {
   })
 
   saved.site
+}
+
+data TrapsOfSite is Row { site_id: Int, trap_ids: List<Int> }
+
+// Reassesses each trap whose latest catch of this species has crossed the threshold, now that it's
+// no longer `previous`.
+pub fn reassess_species(edit tx: Tx, species_id: Int, previous: Rate) {
+  crossed = tx.all<TrapsOfSite>("""
+    select site_id, array_agg(trap_id) as trap_ids from {access.latest_counts()}
+    where species_id = {species_id} and (count > threshold * nights) <> (count > {previous} * nights)
+    group by site_id order by site_id
+    """)
+  for site in crossed { _ = reassess(edit tx, site.site_id, site.trap_ids) }
 }

@@ -17,6 +17,7 @@ pub fn add_routes(edit router: http.Router<Text>) {
   router.read("GET /sites", list_sites)
   router.change("POST /sites", add_site)
   router.query("GET /sites/:site_id", show_site)
+  router.change("PATCH /sites/:site_id", change_site)
   router.query("GET /sites/:site_id/technicians", list_technicians)
   router.change("PUT /sites/:site_id/technicians/:account_id", assign)
   router.change("DELETE /sites/:site_id/technicians/:account_id", unassign)
@@ -30,19 +31,36 @@ data Site is Json, Row {
   is_flagged: Bool,
 }
 
-fn list_sites(user: User, paging: owned.Wanted<100>) -> Page<Site> {
-  db.page<Site>(access.visible_sites(user), "id", paging.page())
+data SiteFilter is http.Query { is_flagged: Bool? = none }
+
+fn list_sites(user: User, filter: SiteFilter, paging: owned.Wanted<100>) -> Page<Site> {
+  var sites = access.visible_sites(user)
+  if filter.is_flagged is some(is_flagged) { sites = sites.where("is_flagged = {is_flagged}") }
+  db.page<Site>(sites, "id", paging.page())
 }
 
 fn show_site(at: AtSite, edit tx: Tx) -> Site { row.required(tx.find<Site>(at.site(), at.site_id)) }
 
-data Settings is Json { name: Name, trigger_level: TriggerLevel }
+data Settings is Json, Row { name: Name, trigger_level: TriggerLevel }
 
 fn add_site(manager: Manager, edit tx: Tx, new: Settings) -> Created<Site> {
   Created(row.required(tx.execute_one<Site>("""
     insert into {access.editable_sites(manager)} (name, trigger_level)
     values ({new.name}, {new.trigger_level}) returning *
     """)))
+}
+
+fn change_site(manager: Manager, edit tx: Tx, site_id: Int, patch: http.Patch<Settings>) -> Site {
+  sites = access.editable_sites(manager)
+  settings = patch.applied_to(
+    error.found(tx.one<Settings>("select name, trigger_level from {sites} where id = {site_id}"))
+  )
+  _ = flags.update(edit tx, site_id, group => {
+    group.site.name = settings.name
+    group.site.trigger_level = settings.trigger_level
+  })
+
+  row.required(tx.find<Site>(sites, site_id))
 }
 
 // ## Assignments

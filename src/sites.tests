@@ -1,6 +1,9 @@
 import keys
 import server/scenarios
-import ./helpers { add_account, new_site, assign_to, manager, test_keys, with_server }
+import ./helpers {
+  add_account, new_site, new_species, new_trap, standing, assign_to, manager, test_keys,
+  with_server,
+}
 
 with scenarios, Keys, keys.KeyChecks = test_keys()
 
@@ -48,5 +51,29 @@ test "only a manager assigns, and only a technician to a site that exists" {
     assign_to(add_account("bo"), new_site("South"))
     listed = cy.client.get("/sites/{north}/technicians")
     expect listed.int_at("items.size") == 1 and listed.text_at("items.0.name") == "ann"
+  })
+}
+
+test "a new trigger level applies at once, and sites can be listed by their flag" {
+  with_server(() => {
+    (ann, moth) = (add_account("ann"), new_species("Moth", "1"))
+    (north, south) = (new_site("North", trigger_level: 2), new_site("South"))
+    assign_to(ann, north)
+    _ = new_trap(north, "A").check("2027-02-02", [(moth, 2)])
+    expect ann.client.patch("/sites/{north}", `{"trigger_level":1}`).status() == 403
+    for body in [`{"trigger_level":0}`, `{"is_flagged":true}`] {
+      expect manager().patch("/sites/{north}", body).status() == 400
+    }
+
+    expect manager().patch("/sites/{north}", `{"trigger_level":1}`).body
+      == `{"id":1,"name":"North","trigger_level":1,"traps_over":1,"is_flagged":true}`
+    for (is_flagged, id) in [(true, north), (false, south)] {
+      listed = manager().get("/sites?is_flagged={is_flagged}")
+      expect listed.int_at("items.size") == 1 and listed.int_at("items.0.id") == id
+    }
+
+    expect manager().patch("/sites/{north}", `{"name":"Top","trigger_level":2}`).text_at("name")
+      == "Top"
+    expect standing(north) == (1, false)
   })
 }

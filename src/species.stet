@@ -10,11 +10,13 @@ import server/row_ids { Id }
 import server/verbs { Verbs }
 import ./access { AllSpecies, Manager, User }
 import ./catch_rate { Rate }
+import ./flags
 import ./names { Name }
 
 pub fn add_routes(edit router: http.Router<Text>) {
   router.read("GET /species", list_species)
   router.change("POST /species", add_species)
+  router.change("PATCH /species/:species_id", change_threshold)
 }
 
 data Species is Json, Row { id: Id<AllSpecies>, name: Text, threshold: Rate }
@@ -32,4 +34,15 @@ fn add_species(manager: Manager, edit tx: Tx, new: NewSpecies) -> Created<Specie
     on conflict (name_key) do nothing returning *
     """)
   Created(added else fail error.conflict("A species has that name already.", code: "name_taken"))
+}
+
+data NewThreshold is Json { threshold: Rate }
+
+fn change_threshold(manager: Manager, edit tx: Tx, species_id: Int, new: NewThreshold) -> Species {
+  species = access.editable_species(manager)
+  before = error.found(tx.find<Species>(species, species_id))
+  after = Species { ..copy before, threshold: new.threshold }
+  tx.save(species, before, after)
+  flags.reassess_species(edit tx, species_id, before.threshold)
+  after
 }

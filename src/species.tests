@@ -1,6 +1,9 @@
 import keys
 import server/scenarios
-import ./helpers { add_account, manager, species_body, test_keys, with_server }
+import ./helpers {
+  add_account, manager, new_site, new_species, new_trap, species_body, standing, test_keys,
+  with_server,
+}
 
 with scenarios, Keys, keys.KeyChecks = test_keys()
 
@@ -31,7 +34,27 @@ test "a species needs a name, and a threshold that can be stored exactly" {
 
 test "a technician can look up the species to count" {
   with_server(() => {
-    moth = helpers.new_species("Moth", "2")
+    moth = new_species("Moth", "2")
     expect add_account("ann").client.get("/species").int_at("items.0.id") == moth
+  })
+}
+
+test "a new threshold applies at once to every site's flag" {
+  with_server(() => {
+    (moth, fly) = (new_species("Moth", "5"), new_species("Fly", "1"))
+    (north, south) = (new_site("North"), new_site("South"))
+    _ = new_trap(north, "A").check("2027-02-03", [(moth, 8)])
+    _ = new_trap(south, "A").check("2027-02-03", [(moth, 6)])
+    _ = new_trap(south, "B").check("2027-02-03", [(moth, 8), (fly, 3)])
+    expect standing(north) == (0, false) and standing(south) == (1, true)
+
+    expect add_account("ann").client.patch("/species/{moth}", `{"threshold":0}`).status() == 403
+    expect manager().patch("/species/99", `{"threshold":0}`).status() == 404
+    expect manager().patch("/species/{moth}", `{"threshold":2.999}`).status() == 200
+    expect standing(north) == (1, true) and standing(south) == (2, true)
+
+    // South's second trap is still over for flies.
+    expect manager().patch("/species/{moth}", `{"threshold":4}`).status() == 200
+    expect standing(north) == (0, false) and standing(south) == (1, true)
   })
 }
