@@ -162,6 +162,16 @@ Counts is tables.OfParent {
   parent_column = "check_id"
 }
 
+fn checks_at(sites: sql.Rows<Sites>) -> sql.Writable<Checks, sql.Everyone> {
+  Checks.rows().where("site_id in (select site.id from {sites})")
+}
+
+pub fn visible_checks(user: User) -> sql.Rows<Checks> { checks_at(visible_sites(user)).read_only() }
+
+pub fn visible_counts(user: User) -> sql.Rows<Counts> {
+  Counts.under(checks_at(visible_sites(user)).as_parents()).readable()
+}
+
 pub fn AtSite.checks(self) -> sql.Writable<Checks, sql.Everyone> {
   Checks.rows().restrict_to("site_id = {@site_id}")
 }

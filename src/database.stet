@@ -139,5 +139,13 @@ pub Migrations is db.Schema {
           (select trap.set_on from trap where trap.id = new.trap_id))
         """,
     ),
+    db.step(
+      "index_searches",
+      """
+        create index check_by_date on trap_check (checked_on, id);
+        create index check_by_site on trap_check (site_id, checked_on, id);
+        create index count_by_species on species_count (species_id, check_id)
+        """,
+    ),
   ]
 }

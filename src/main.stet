@@ -13,6 +13,7 @@ import ./access { Role }
 import ./accounts
 import ./checks
 import ./database
+import ./search
 import ./sites
 import ./species
 import ./traps
@@ -23,6 +24,7 @@ fn add_routes(edit router: http.Router<Text>) {
   sites.add_routes(edit router)
   traps.add_routes(edit router)
   checks.add_routes(edit router)
+  search.add_routes(edit router)
   router.health("/healthz", () => true)
 }
 
