@@ -1,5 +1,11 @@
+import tasks
+import server/access_test { Customer }
 import server/scenarios { anonymous }
-import ./helpers { add_account, manager, test_keys, with_server }
+import server/test_db
+import ./helpers {
+  add_account, assign_to, check_body, manager, new_site, new_species, new_trap, standing, test_keys,
+  with_server,
+}
 
 with scenarios, Keys, KeyChecks = test_keys()
 
@@ -20,4 +26,126 @@ test "only managers list the accounts" {
     expect manager().get("/accounts").json_at("items.1")
       == `{"id":2,"name":"ann","role":"technician"}`
   })
+}
+
+// ## Callers at the same time
+
+test "when a trap's check is sent twice at once, only one is saved" {
+  with_server(() => {
+    trap = new_trap(new_site("North"), "A")
+    statuses = tasks.map_index(2, _ => trap.check("2027-02-05", []).status())
+    expect statuses.sorted() == [201, 409]
+  })
+}
+
+test "checks of one trap that arrive at once each count from the one before" {
+  with_server(() => {
+    (trap, days) =
+      (new_trap(new_site("North"), "A"), ["2027-02-11", "2027-02-02", "2027-02-07", "2027-02-04"])
+    expect tasks.map_index(4, i => trap.check(days[i], []).status()).all(status => status == 201)
+    expect test_db.rows("select nights from trap_check order by checked_on")
+      == [["1"], ["2"], ["3"], ["4"]]
+  })
+}
+
+test "traps that go over at once are all counted" {
+  with_server(() => {
+    (moth, north) = (new_species("Moth", "1"), new_site("North", trigger_level: 3))
+    hung = [new_trap(north, "A"), new_trap(north, "B"), new_trap(north, "C")]
+    replies = tasks.map_index(3, i => hung[i].check("2027-02-02", [(moth, 5)]))
+    expect replies.count(reply => reply.json_at("is_site_flagged") == "true") == 1
+    expect standing(north) == (3, true)
+  })
+}
+
+test "a check that races a new threshold ends up judged by it" {
+  with_server(() => {
+    (moth, north) = (new_species("Moth", "9"), new_site("North"))
+    trap = new_trap(north, "A")
+    statuses = simulate(only: [], () => tasks.map_index(2, i => {
+      if i == 0 { return trap.check("2027-02-02", [(moth, 5)]).status() }
+      manager().patch("/species/{moth}", `{"threshold":1}`).status()
+    }))
+
+    expect statuses == [201, 200] and standing(north) == (1, true)
+  })
+}
+
+// ## Failures
+
+test "whatever fails, a check and its flag are saved together, and a retry saves them once" {
+  set_time_limit(5m)
+  with_server(() => {
+    (moth, north) = (new_species("Moth", "1"), new_site("North"))
+    (path, body) = ("{new_trap(north, "A").path()}/checks", check_body("2027-02-02", [(moth, 5)]))
+    client = manager().with_header("idempotency-key", "k")
+
+    reply = simulate(() => client.post(path, body))
+    saved = manager().get("/checks").int_at("items.size")
+    expect standing(north) == (saved, saved == 1)
+    if reply.end is :status(201) { expect saved == 1 }
+
+    expect client.post(path, body).status() == 201
+    expect manager().get("/checks").int_at("items.size") == 1 and standing(north) == (1, true)
+  })
+}
+
+// ## Who may reach what
+
+test "a technician who's been unassigned can't get a check's reply again" {
+  with_server(() => {
+    (ann, north) = (add_account("ann"), new_site("North"))
+    (path, body) = ("{new_trap(north, "A").path()}/checks", check_body("2027-02-02", []))
+    client = ann.client.with_header("idempotency-key", "k")
+    assign_to(ann, north)
+    expect client.post(path, body).status() == 201
+    expect manager().delete("/sites/{north}/technicians/{ann.id}").status() == 204
+    repeat = client.post(path, body)
+    expect repeat.status() == 409 and repeat.text_at("code") == "already_done"
+    expect ann.client.post(path, check_body("2027-02-03", [])).status() == 404
+  })
+}
+
+fn with_moth(scene: fn()) {
+  with_server(() => {
+    _ = new_species("Moth", "1")
+    scene()
+  })
+}
+
+fn set_up_crew(name: Str) -> Customer {
+  (technician, spare, site_id) = (add_account(name), add_account("{name} spare"), new_site(name))
+  assign_to(technician, site_id)
+  assign_to(spare, site_id)
+  for label in ["{name} A", "{name} B"] {
+    path = "{new_trap(site_id, label).path()}/checks"
+    _ = technician.client.post(path, check_body("2027-02-05", [(1, 9)]))
+  }
+
+  Customer {
+    people: [technician.client],
+    staff: [manager()],
+    staff_only: [
+      "/accounts/*",
+      "POST /species",
+      "PATCH /species/:species_id",
+      "POST /sites",
+      "PATCH /sites/:site_id",
+      "/sites/:site_id/technicians/*",
+      "POST /sites/:site_id/traps",
+      "POST /sites/:site_id/traps/:trap_id/retire",
+    ],
+    leavers: [
+      (
+        spare.client,
+        manager().new_request("DELETE", "/sites/{site_id}/technicians/{spare.id}", ""),
+      ),
+    ],
+  }
+}
+
+// This finds each route by itself, including any that's added later.
+test "no route lets a technician reach another crew's site" {
+  set_time_limit(5m)
+  access_test.run(with_moth, set_up_crew, [:shared("GET /species")])
 }
