@@ -16,7 +16,11 @@ import ./names { Name }
 pub fn add_routes(edit router: http.Router<Text>) {
   router.read("GET /species", list_species)
   router.change("POST /species", add_species)
-  router.change("PATCH /species/:species_id", change_threshold)
+
+  // This may have to change every site's flag, and each takes some milliseconds.
+  router.with(http.Options { time_limit: 10m }, group => {
+    group.change("PATCH /species/:species_id", change_threshold)
+  })
 }
 
 data Species is Json, Row { id: Id<AllSpecies>, name: Text, threshold: Rate }

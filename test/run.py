@@ -1,0 +1,132 @@
+#!/usr/bin/env python3
+# Runs two copies of the built server on one database. It's given the program's path in PROGRAM, free
+# ports from PORT on, and an empty database in DATABASE_URL.
+import collections
+import http.client
+import json
+import os
+import socket
+import subprocess
+import time
+from concurrent.futures import ThreadPoolExecutor
+
+PORTS = [int(os.environ["PORT"]), int(os.environ["PORT"]) + 1]
+TOKEN = "the-admins-token-for-tests"
+MAX_TRAPS, MAX_SPECIES, MAX_COUNT = 2000, 100, 1_000_000
+
+servers = []
+
+
+def start(port):
+    env = {**os.environ, "PORT": str(port), "ADMIN_TOKEN": TOKEN}
+    server = subprocess.Popen([os.environ["PROGRAM"]], env=env)
+    servers.append(server)
+    while server.poll() is None:
+        try:
+            socket.create_connection(("127.0.0.1", port)).close()
+            return
+        except ConnectionRefusedError:
+            time.sleep(0.05)
+    raise AssertionError("the server didn't start")
+
+
+def kill_all():
+    while servers:
+        server = servers.pop()
+        server.kill()
+        server.wait()
+
+
+def send(method, path, body=None, port=PORTS[0]):
+    """Returns the reply's status and its JSON."""
+    headers = {"Content-Type": "application/json", "Authorization": f"Bearer {TOKEN}"}
+    connection = http.client.HTTPConnection("127.0.0.1", port, timeout=120)
+    connection.request(method, path, None if body is None else json.dumps(body), headers)
+    response = connection.getresponse()
+    text = response.read()
+    connection.close()
+    return response.status, json.loads(text)
+
+
+def call(method, path, body=None):
+    status, reply = send(method, path, body)
+    assert status in (200, 201), (method, path, status, reply)
+    return reply
+
+
+def check_body(day, species, count):
+    counts = [{"species_id": each, "count": count} for each in species]
+    return {"checked_on": f"2026-06-{day:02}", "counts": counts, "lure_replaced": False}
+
+
+def standing(site):
+    shown = call("GET", f"/sites/{site}")
+    return shown["traps_over"], shown["is_flagged"]
+
+
+def race_two_copies(moth):
+    """Both copies are sent every check at once, in no order of dates."""
+    site = call("POST", "/sites", {"name": "Raced", "trigger_level": 4})["id"]
+    traps = [
+        call("POST", f"/sites/{site}/traps", {"label": label, "set_on": "2026-06-01"})["id"]
+        for label in "ABCD"
+    ]
+
+    # 3 moths are over the threshold only if the nights are as few as they end up.
+    requests = [
+        ("POST", f"/sites/{site}/traps/{trap}/checks", check_body(day, [moth], 3), port)
+        for trap in traps for day in (11, 5, 9, 3, 7) for port in PORTS
+    ]
+    with ThreadPoolExecutor(8) as pool:
+        statuses = collections.Counter(pool.map(lambda request: send(*request)[0], requests))
+    assert statuses == {201: 20, 409: 20}, statuses
+
+    kill_all()
+    start(PORTS[0])
+    checks = call("GET", f"/checks?site_id={site}")["items"]
+    assert [check["nights"] for check in checks] == [2] * 20, checks
+    assert standing(site) == (4, True)
+
+
+def fill_largest_site(species):
+    """A site has all the traps that it can, and each check counts all the species that it can."""
+    site = call("POST", "/sites", {"name": "Largest", "trigger_level": MAX_TRAPS})["id"]
+    subprocess.run(["psql", os.environ["DATABASE_URL"], "-qc", f"""
+        insert into trap (site_id, label, set_on, is_over_threshold, is_retired)
+        select {site}, n::text, '2026-06-01', false, false from generate_series(2, {MAX_TRAPS}) n;
+        insert into trap_check (site_id, trap_id, checked_on, nights, lure_replaced, recorded_by)
+        select site_id, id, '2026-06-02', 1, false, 1 from trap where site_id = {site};
+        insert into species_count
+        select trap_check.id, species.id, 1 from trap_check, species where site_id = {site};
+        analyze trap, trap_check, species_count
+        """], check=True)
+
+    traps = f"/sites/{site}/traps"
+    last = call("POST", traps, {"label": "é" * 100, "set_on": "2026-06-01"})["id"]
+    assert send("POST", traps, {"label": "more", "set_on": "2026-06-01"})[1]["code"] == "too_many_traps"
+
+    checks = f"{traps}/{last}/checks"
+    assert send("POST", checks, check_body(2, species + [add_species("Extra")], 1))[0] == 400
+    recorded = call("POST", checks, check_body(2, species, MAX_COUNT))
+    assert [catch["per_trap_night"] for catch in recorded["catches"]] == [MAX_COUNT] * MAX_SPECIES
+    assert standing(site) == (1, False)
+
+    call("PATCH", f"/species/{species[-1]}", {"threshold": 0.999})
+    assert standing(site) == (MAX_TRAPS, True)
+
+    page = call("GET", f"/checks?species_id={species[-1]}")["items"]
+    assert [len(check["catches"]) for check in page] == [MAX_SPECIES] * 100
+
+
+def add_species(name):
+    return call("POST", "/species", {"name": name, "threshold": 1})["id"]
+
+
+try:
+    for port in PORTS:
+        start(port)
+    all_species = [add_species(f"Species {n}") for n in range(MAX_SPECIES)]
+    race_two_copies(all_species[0])
+    fill_largest_site(all_species)
+finally:
+    kill_all()
