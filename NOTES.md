@@ -15,3 +15,15 @@
 4. A site is flagged exactly when the number of its traps over threshold reaches its trigger level.
 5. A check and the flag that it changes are saved together, or neither is.
 6. A technician sees, and records checks at, only the sites that they're assigned to.
+
+## Other rules
+- A catch that equals the threshold isn't over it. The exact catch is compared, and not the rounded one that's shown.
+- A species that a check leaves out isn't over threshold, and a check may count nothing at all. A search by species finds the checks that list it, even with a count of 0.
+- A species has one threshold for all sites. Changing it updates every flag at once, and `is_over_threshold` on an old check is by today's threshold.
+- Replacing a lure is recorded, and doesn't affect the nights.
+- A check or a trap can't have a future date. Sites have no time zones, so a date is accepted once it has begun at UTC+14.
+- A retired trap keeps its checks, takes no new ones, and can't be brought back. A trap that's hung again, as in a new season, is added as a new one.
+- Species' names are unique, and so are the labels of a site's traps in use, ignoring case and spaces at either end. Sites and accounts may share a name.
+- A search includes both of its dates, and is refused if `to` is before `from`.
+- A site that a technician isn't assigned to gets 404, and a search of it finds nothing.
+- A name has up to 100 characters. A count or a threshold is 0 to 1,000,000, and a threshold has up to three decimal places. A check counts up to 100 species. A site has up to 2,000 traps, including retired ones, and its trigger level is 1 to 2,000, even if it has fewer traps than that.
