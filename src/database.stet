@@ -147,5 +147,32 @@ pub Migrations is db.Schema {
         create index count_by_species on species_count (species_id, check_id)
         """,
     ),
+    // A check's nights can also go wrong with no write to its own row: the check before it is
+    // deleted, or the date that its trap was set is moved.
+    db_rules.on_delete(
+      "deleted_check_leaves_no_gap",
+      "trap_check",
+      """
+        coalesce(
+          (select later.checked_on - later.nights from trap_check later
+            where later.trap_id = old.trap_id and later.checked_on >= old.checked_on
+            order by later.checked_on limit 1)
+          = coalesce(
+            (select max(earlier.checked_on) from trap_check earlier
+              where earlier.trap_id = old.trap_id and earlier.checked_on < old.checked_on),
+            (select trap.set_on from trap where trap.id = old.trap_id)),
+          true)
+        """,
+    ),
+    db_rules.always(
+      "first_check_counts_from_set_on",
+      "trap",
+      """
+        set_on = coalesce(
+          (select earliest.checked_on - earliest.nights from trap_check earliest
+            where earliest.trap_id = trap.id order by earliest.checked_on limit 1),
+          set_on)
+        """,
+    ),
   ]
 }

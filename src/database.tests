@@ -1,10 +1,14 @@
 // The database refuses to break a rule, even for a statement that no route would send.
 import keys
 import sql
+import tasks
+import time { Date }
 import server/db { Db }
 import server/scenarios
 import server/test_db
-import ./helpers { new_site, new_species, new_trap, test_keys, with_server }
+import ./helpers {
+  check_body, manager, new_site, new_species, new_trap, standing, test_keys, trap_body, with_server,
+}
 
 with scenarios, Keys, keys.KeyChecks = test_keys()
 
@@ -18,11 +22,21 @@ fn with_one_check(scene: fn()) {
   })
 }
 
-fn commits(statements: [sql.Statement]) -> Bool {
+fn send(edit tx: db.Tx, statements: [sql.Statement]) {
+  for statement in statements { tx.execute(statement) }
+}
+
+// Only a constraint or a rule may refuse them, so a mistyped statement doesn't pass for a refusal.
+fn commits(statements: [sql.Statement], is_serializable: Bool = true) -> Bool {
   with db.Pool = db.new_pool(), Db = test_db.of_scene() {
-    db.transaction(tx => {
-      for statement in statements { tx.execute(statement) }
-    }) catch _ {
+    {
+      if is_serializable {
+        db.transaction(tx => send(edit tx, statements))
+      } else {
+        db.read_committed(tx => send(edit tx, statements))
+      }
+    } catch e {
+      expect e.code.starts_with("23")
       return false
     }
   }
@@ -62,5 +76,140 @@ test "a check can't be saved without the flag that it changes, nor a flag withou
     expect not commits([trap, site])
     expect not commits(["update species set threshold = 0.5"])
     expect commits([insert_check(12, 1), count, trap, site])
+  })
+}
+
+test "a check can't be deleted unless the next one takes its nights, and the flag follows" {
+  with_server(() => {
+    (moth, north) = (new_species("Moth", "2"), new_site("North"))
+    trap = new_trap(north, "A")
+    _ = trap.check("2027-02-05", [])
+    _ = trap.check("2027-02-09", [(moth, 12)])
+    expect standing(north) == (1, true)
+
+    delete: sql.Statement = "delete from trap_check where id = 1"
+    lengthen: sql.Statement = "update trap_check set nights = 8 where id = 2"
+    expect not commits([delete])
+    expect not commits([delete, lengthen])
+    expect commits([
+      delete,
+      lengthen,
+      "update trap set is_over_threshold = false",
+      "update site set traps_over = 0, is_flagged = false",
+    ])
+  })
+}
+
+test "the date that a trap was set can't move unless its first check's nights do" {
+  with_one_check(() => {
+    expect not commits(["update trap set set_on = '2027-02-20'"])
+    expect not commits(["update trap set set_on = '2027-02-11'"])
+    expect not commits(["update trap set set_on = '2027-02-03'"])
+    expect not commits(["update trap set set_on = '2027-01-20'"])
+    expect commits(["update trap set set_on = '2027-02-03'", "update trap_check set nights = 8"])
+  })
+}
+
+// ## Any edit to a trap's history
+
+// One trap, set on February 2 and checked on the 4th, the 6th and the 8th. It caught nothing.
+fn with_three_checks(scene: fn()) {
+  with_server(() => {
+    path = "/sites/{new_site("North")}/traps"
+    expect manager().post(path, trap_body("A", "2027-02-02")).status() == 201
+    for day in [4, 6, 8] {
+      expect manager().post("{path}/1/checks", check_body("2027-02-0{day}", [])).status() == 201
+    }
+
+    scene()
+  })
+}
+
+// Rules 1 to 3, from the stored rows.
+fn expect_right_nights() {
+  var previous = test_db.rows("select extract(day from set_on) from trap")[0][0]
+  for check in test_db.rows("""
+    select extract(day from checked_on), extract(day from checked_on - nights), nights >= 1
+    from trap_check order by checked_on
+    """) {
+    expect check[1] == previous and check[2] == "t"
+    previous = check[0]
+  }
+}
+
+type Day = Int where 1 <= it <= 9  // of February
+type FewNights = Int where 0 <= it <= 4
+
+type Edit =
+  | add(Day, FewNights)
+  | delete(Day)
+  | set_nights(Day, FewNights)
+  | move_check(Day, Day)
+  | move_set_on(Day)
+  | recount
+
+fn feb(day: Day) -> Date { Date.of(2027, 2, day) else panic("that's a date") }
+
+fn Edit.statement(self) -> sql.Statement {
+  match self {
+    :add(day, nights) => """
+      insert into trap_check (site_id, trap_id, checked_on, nights, lure_replaced, recorded_by)
+      values (1, 1, {feb(day)}, {nights}, false, 1)
+      """
+    :delete(day) => "delete from trap_check where checked_on = {feb(day)}"
+    :set_nights(day, nights) =>
+      "update trap_check set nights = {nights} where checked_on = {feb(day)}"
+    :move_check(day, to) =>
+      "update trap_check set checked_on = {feb(to)} where checked_on = {feb(day)}"
+    :move_set_on(day) => "update trap set set_on = {feb(day)}"
+    :recount => """
+      update trap_check set nights = checked_on - coalesce(
+        (select max(checked_on) from trap_check other where other.checked_on < trap_check.checked_on),
+        (select set_on from trap))
+      """
+  }
+}
+
+fn edits_commit(edits: [Edit], is_serializable: Bool = true) -> Bool {
+  commits(edits.map(one => one.statement()), is_serializable)
+}
+
+type Edits = List<Edit> where it.size <= 3
+type Transactions = List<Edits> where it.size <= 12
+
+test "whatever is sent, no commit leaves a check with the wrong nights" (sent: Transactions) {
+  set_time_limit(5m)
+  with_three_checks(() => {
+    for edits in sent {
+      _ = edits_commit(edits)
+      expect_right_nights()
+    }
+  })
+}
+
+test "any checks can be deleted, but a later one has to be given their nights" {
+  days: List<Day> = each([4], [6], [8], [4, 6], [4, 8], [6, 8], [4, 6, 8])
+  with_three_checks(() => {
+    deletes = days.map(day => Edit.delete(day))
+    has_no_later = days[0] + 2 * days.size == 10
+    expect edits_commit(deletes) == has_no_later
+    expect edits_commit(deletes + [:recount])
+    expect_right_nights()
+  })
+}
+
+test "edits that are each right can't overlap to leave the wrong nights" {
+  set_time_limit(5m)
+  is_serializable = each(true, false)  // The server is, but psql and most other programs aren't.
+  pair: List<List<Edit>> = each(
+    [[:delete(8)], [:add(9, 1)]],
+    [[:delete(4), :set_nights(6, 4)], [:move_set_on(1), :set_nights(4, 3)]],
+    [[:move_set_on(3), :set_nights(4, 1)], [:add(3, 1), :set_nights(4, 1)]],
+  )
+  with_three_checks(() => {
+    saved =
+      simulate(only: [], () => tasks.map_index(2, i => edits_commit(pair[i], is_serializable)))
+    expect saved.has(true)
+    expect_right_nights()
   })
 }
