@@ -45,6 +45,20 @@ fn SiteWithTraps.has_right_flag(self) -> Bool {
   @site.traps_over == over and @site.is_flagged == (over >= @site.trigger_level)
 }
 
+spec fn SiteWithTraps.is_same_but_for_flag(self, other: SiteWithTraps) -> Bool {
+  identical(@traps, other.traps)
+    and @site == Site { ..other.site, traps_over: @site.traps_over, is_flagged: @site.is_flagged }
+}
+
+// A claim can't name a closure's call, but it can name this one, and see the group as it left it.
+fn apply(
+  edit group: SiteWithTraps,
+  change: pure fn(edit SiteWithTraps) fails error.Error,
+) -> ProofOnly<SiteWithTraps> {
+  change(edit group)
+  proof_only(group)
+}
+
 fn keep_rules(edit group: SiteWithTraps, change: pure fn(edit SiteWithTraps) fails error.Error) {
   // A site is flagged exactly when the number of its traps over threshold reaches its trigger
   // level.
@@ -55,7 +69,26 @@ fn keep_rules(edit group: SiteWithTraps, change: pure fn(edit SiteWithTraps) fai
     any _, trap in group.traps { trap.is_over_threshold and not trap.is_retired }
   }
 
-  change(edit group)
+  // Only the count and the flag differ from what the change left. So the flag is made to fit the
+  // traps and the trigger level, and never the other way round.
+  claim if succeeds {
+    last apply(_, _) returned changed and group.is_same_but_for_flag(changed)
+  }
+
+  // It's the caller's change, made once, and it's refused only if the caller refuses it.
+  claim before apply(given, _) { identical(given, old group) and apply never called }
+  claim fails == apply failed _
+
+  // No change loses a trap, moves the date that its first check counts from, or brings one back.
+  claim every id: Int {
+    if succeeds and (old group).traps.get(id) is some(was) {
+      group.traps.get(id) is some(now)
+        and now.set_on == was.set_on
+        and (now.is_retired or not was.is_retired)
+    }
+  }
+
+  _ = apply(edit group, change)
   group.site.traps_over = Int(maps.count(group.traps, trap => trap.counts_toward_flag()))
   group.site.is_flagged = group.site.traps_over >= group.site.trigger_level
 }
@@ -89,20 +122,39 @@ fn Trap.assess(edit self, latest: [LatestCount]) {
     latest.any(found => catch_rate.is_over(found.count, found.nights, found.threshold))
 }
 
+// `latest` has the counts of these traps' latest checks, in any order.
+fn SiteWithTraps.assess(edit self, trap_ids: [Int], latest: [LatestCount]) {
+  // Each of them is judged by its own counts, and not by another trap's.
+  claim every id in trap_ids {
+    @traps.get(id) is some(trap)
+      and trap.is_over_threshold == any found in latest {
+        found.trap_id == id and found.count * 1000 > found.threshold.units * found.nights
+      }
+  }
+
+  // Nothing else changes.
+  claim @site == old @site
+  claim every id: Int { trap_ids.has(id) or @traps.get(id) == (old @traps).get(id) }
+  claim every id: Int {
+    if (old @traps).get(id) is some(was) {
+      @traps.get(id) is some(now)
+        and now == Trap { ..was, is_over_threshold: now.is_over_threshold }
+    }
+  }
+
+  by_trap = latest.group_by(found => found.trap_id)
+  for id in trap_ids {
+    edit trap = @traps.get(id) else panic("the caller found the trap at this site")
+    trap.assess(by_trap.get(id) else [])  // Its latest check may have counted nothing.
+  }
+}
+
 // Brings these traps, and so their site's flag, up to date with their latest checks and the
 // thresholds. Call it in the transaction that changed either of those.
 pub fn reassess(edit tx: Tx, site_id: Int, trap_ids: [Int]) -> Site {
   latest =
     tx.all<LatestCount>("select * from {access.latest_counts()} where trap_id = any({trap_ids})")
-  by_trap = latest.group_by(found => found.trap_id)
-  saved = update(edit tx, site_id, group => {
-    for id in trap_ids {
-      edit trap = group.traps.get(id) else panic("the caller found the trap at this site")
-      trap.assess(by_trap.get(id) else [])  // Its latest check may have counted nothing.
-    }
-  })
-
-  saved.site
+  update(edit tx, site_id, group => group.assess(trap_ids, latest)).site
 }
 
 data TrapsOfSite is Row { site_id: Int, trap_ids: List<Int> }
