@@ -28,6 +28,16 @@ data NewCheck is Json { checked_on: Date, counts: SpeciesCounts, lure_replaced: 
 data Recorded is Json { check: format.Flat<CheckWithCatches>, is_site_flagged: Bool }
 
 fn record_check(at: AtSite, edit tx: Tx, trap_id: Int, new: NewCheck) -> Created<Recorded> {
+  // The reply shows the check as it was saved, and the flag as it was saved after that.
+  claim if succeeds {
+    last insert_check returned saved and result.value.check.value.check.value == saved
+  }
+
+  claim before flags.reassess { insert_check returned _ }
+  claim if succeeds {
+    last flags.reassess returned saved and result.value.is_site_flagged == saved.is_flagged
+  }
+
   trap = find_trap_in_use(edit tx, at, trap_id)
   calendar.refuse_future("checked_on", new.checked_on)
   refuse_bad_species(edit tx, new.counts)
