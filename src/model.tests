@@ -1,98 +1,266 @@
 // Compares the server with a plain model, which keeps only what was entered and works everything
 // else out again from the spec's words.
 import keys
-import server/scenarios
-import ./helpers { manager, new_site, new_species, new_trap, standing, test_keys, with_server }
+import server/scenarios { Reply }
+import ./helpers {
+  Account, TestTrap, add_account, assign_to, check_body, manager, new_site, new_species, new_trap,
+  test_keys, with_server,
+}
 
 with scenarios, Keys, keys.KeyChecks = test_keys()
 
-// These are small, so that dates collide and catches often equal a threshold.
-type TrapIndex = Int where 0 <= it <= 2
-type SpeciesIndex = Int where 0 <= it <= 1
+// These are small, so that dates collide and catches often equal a threshold. The server's ids
+// count from 1 too.
+type SiteId = Int where 1 <= it <= 2
+type TrapId = Int where 1 <= it <= 4
+type SpeciesId = Int where 1 <= it <= 2
 type Day = Int where 1 <= it <= 7  // of February. The traps were set on the 1st.
 type Few = Int where 0 <= it <= 5
 type Level = Int where 1 <= it <= 3
 
-data Entry { trap: TrapIndex, day: Day, counts: [Few?; 2] }
+// Account 1 is the manager's.
+type AccountId = Int where 1 <= it <= 3
+type TechnicianId = Int where 2 <= it <= 3
+
+fn site_of(trap: TrapId) -> SiteId {
+  if trap <= 3 { 1 } else { 2 }
+}
+
+fn date_of(day: Day) -> Text { "2027-02-0{day}" }
+
+data Entry { sender: AccountId, trap: TrapId, day: Day, counts: [Few?; 2], lure_replaced: Bool }
+
+// Each species that the entry counts, with its count.
+fn Entry.counted(self) -> List<(Int, Int)> {
+  [1, 2].filter_map(species => @counts[species - 1].map(count => (species, Int(count))))
+}
+
+type Setting =
+  | threshold_in_halves(SpeciesId, Few)
+  | trigger_level(SiteId, Level)
+  | retire(TrapId)
+  | assign(TechnicianId, SiteId)
+  | unassign(TechnicianId, SiteId)
 
 // Most steps should be checks, so each has one, and may change a setting afterward.
-type Setting = threshold_in_halves(SpeciesIndex, Few) | trigger_level(Level) | retire(TrapIndex)
 data Step { entry: Entry, setting: Setting? }
-type Steps = List<Step> where it.size <= 12
+
+// A generated list is usually too short to put several traps over at once.
+type Steps = [Step; 16]
+
+data Search {
+  site: SiteId? = none,
+  trap: TrapId? = none,
+  species: SpeciesId? = none,
+  from: Day? = none,
+  to: Day? = none,
+}
+
+type Searches = List<Search> where it.size <= 3
+
+// ## The model
 
 type Model {
   entries: List<Entry> = [],
   halves: [Int; 2] = [2, 1],
-  trigger_level: Int = 2,
+  trigger_levels: [Int; 2] = [2, 1],
   retired: List<Int> = [],
+  assignments: List<(Int, Int)> = [(2, 1), (3, 1), (3, 2)],  // an account and a site
+}
+
+fn Model.sees(self, account: Int, site: Int) -> Bool {
+  account == 1 or @assignments.has((account, site))
 }
 
 fn Model.days_of(self, trap: Int) -> List<Int> {
   @entries.filter(entry => entry.trap == trap).map(entry => Int(entry.day))
 }
 
-fn Model.accepts(self, entry: Entry) -> Bool {
-  entry.day > 1 and not @days_of(entry.trap).has(entry.day) and not @retired.has(entry.trap)
+fn Model.status_of(self, entry: Entry) -> Int {
+  if not @sees(entry.sender, site_of(entry.trap)) { return 404 }
+  is_free = entry.day > 1 and not @days_of(entry.trap).has(entry.day)
+  if is_free and not @retired.has(entry.trap) { 201 } else { 409 }
 }
 
 fn Model.nights(self, entry: Entry) -> Int {
   entry.day - (@days_of(entry.trap).filter(day => day < entry.day).max() else 1)
 }
 
-fn Model.traps_over(self) -> Int {
-  @entries.count(entry => {
-    is_latest = @days_of(entry.trap).all(day => day <= entry.day)
-    is_over = [0, 1].any(species => {
-      entry.counts[species] is some(count)
-        and F64(count) / F64(@nights(entry)) > F64(@halves[species]) / 2.0
-    })
-
-    is_latest and is_over and not @retired.has(entry.trap)
-  })
+fn Model.is_over(self, entry: Entry, species: Int, count: Int) -> Bool {
+  F64(count) / F64(@nights(entry)) > F64(@halves[species - 1]) / 2.0
 }
 
-fn Model.expect_flag(self, site_id: Int) {
-  expect standing(site_id) == (@traps_over(), @traps_over() >= @trigger_level)
+fn Model.is_trap_over(self, trap: Int) -> Bool {
+  latest = @entries.filter(entry => entry.trap == trap).max_by(entry => entry.day) else return false
+  latest.counted().any(((species, count)) => @is_over(latest, species, count))
 }
 
-test "nights and flags agree with a plain model" (steps: Steps) {
+fn traps_at(site: Int) -> List<TrapId> {
+  all: List<TrapId> = [1, 2, 3, 4]
+  all.filter(trap => site_of(trap) == site)
+}
+
+fn Model.traps_over(self, site: Int) -> Int {
+  traps_at(site).count(trap => @is_trap_over(trap) and not @retired.has(trap))
+}
+
+fn Model.is_flagged(self, site: Int) -> Bool { @traps_over(site) >= @trigger_levels[site - 1] }
+
+fn Search.finds(self, entry: Entry) -> Bool {
+  (@site is none or @site == site_of(entry.trap))
+    and (@trap is none or @trap == entry.trap)
+    and (@species is not some(species) or entry.counts[species - 1] is not none)
+    and (@from else 1) <= entry.day <= (@to else 7)
+}
+
+// ## What the server should say
+
+// The check's fields begin with `at`.
+fn Model.expect_check(self, reply: Reply, at: Str, entry: Entry) {
+  expect reply.int_at("{at}site_id") == site_of(entry.trap)
+  expect reply.int_at("{at}trap_id") == entry.trap
+  expect reply.text_at("{at}checked_on") == date_of(entry.day)
+  expect reply.int_at("{at}nights") == @nights(entry)
+  expect reply.json_at("{at}lure_replaced") == "{entry.lure_replaced}"
+  expect reply.int_at("{at}recorded_by") == entry.sender
+
+  expect reply.int_at("{at}catches.size") == entry.counted().size
+  for i, (species, count) in entry.counted() {
+    shown = "{at}catches.{i}"
+    expect (reply.int_at("{shown}.species_id"), reply.int_at("{shown}.count")) == (species, count)
+    expect reply.json_at("{shown}.per_trap_night") == (F64(count) / F64(@nights(entry))).to_fixed(3)
+    expect reply.json_at("{shown}.is_over_threshold") == "{@is_over(entry, species, count)}"
+  }
+}
+
+fn Model.expect_site(self, reply: Reply, at: Str, site: Int) {
+  expect reply.int_at("{at}id") == site and reply.int_at("{at}traps_over") == @traps_over(site)
+  expect reply.int_at("{at}trigger_level") == @trigger_levels[site - 1]
+  expect reply.json_at("{at}is_flagged") == "{@is_flagged(site)}"
+}
+
+fn Model.expect_sites(self, viewer: Account) {
+  (listed, seen) = (viewer.client.get("/sites"), [1, 2].filter(site => @sees(viewer.id, site)))
+  expect listed.int_at("items.size") == seen.size
+  for i, site in seen { @expect_site(listed, "items.{i}.", site) }
+}
+
+fn Model.expect_site_and_traps(self, viewer: Account, site: Int) {
+  (shown, traps) = (viewer.client.get("/sites/{site}"), viewer.client.get("/sites/{site}/traps"))
+  if not @sees(viewer.id, site) {
+    expect shown.status() == 404 and traps.status() == 404
+    return
+  }
+
+  @expect_site(shown, "", site)
+  expect traps.int_at("items.size") == traps_at(site).size
+  for i, trap in traps_at(site) {
+    expect traps.int_at("items.{i}.id") == trap
+    expect traps.json_at("items.{i}.is_over_threshold") == "{@is_trap_over(trap)}"
+    expect traps.json_at("items.{i}.is_retired") == "{@retired.has(trap)}"
+  }
+}
+
+fn Search.query(self) -> Text {
+  terms = [
+    @site.map(id => "site_id={id}"),
+    @trap.map(id => "trap_id={id}"),
+    @species.map(id => "species_id={id}"),
+    @from.map(day => "from={date_of(day)}"),
+    @to.map(day => "to={date_of(day)}"),
+  ]
+  terms.filter_map(term => term).join("&")
+}
+
+fn Model.expect_search(self, viewer: Account, search: Search) {
+  reply = viewer.client.get("/checks?{search.query()}")
+  if (search.to else 7) < (search.from else 1) {
+    expect reply.status() == 400
+    return
+  }
+
+  found = @entries.filter(entry => @sees(viewer.id, site_of(entry.trap)) and search.finds(entry))
+  expect reply.int_at("items.size") == found.size
+  for i, entry in found.sorted_by(entry => entry.day).reversed() {
+    @expect_check(reply, "items.{i}.", entry)
+  }
+}
+
+// ## Steps, taken in both
+
+fn path_of(trap: TrapId) -> Text { TestTrap { site_id: site_of(trap), id: trap }.path() }
+
+fn Model.enter(edit self, sender: Account, entry: Entry) {
+  body = check_body(date_of(entry.day), entry.counted(), entry.lure_replaced)
+  reply = sender.client.post("{path_of(entry.trap)}/checks", body)
+  expect reply.status() == @status_of(entry)
+  if reply.status() != 201 { return }
+
+  @entries.push(entry)
+  @expect_check(reply, "", entry)
+  expect reply.json_at("is_site_flagged") == "{@is_flagged(site_of(entry.trap))}"
+}
+
+fn Model.change(edit self, setting: Setting) {
+  match setting {
+    :threshold_in_halves(species, halves) => {
+      _ = manager().patch("/species/{species}", "\{\"threshold\":{F64(halves) / 2.0}}")
+      @halves[species - 1] = halves
+    }
+    :trigger_level(site, level) => {
+      _ = manager().patch("/sites/{site}", "\{\"trigger_level\":{level}}")
+      @trigger_levels[site - 1] = level
+    }
+    :retire(trap) => {
+      _ = manager().post("{path_of(trap)}/retire", "")
+      @retired.push(trap)
+    }
+    :assign(account, site) => {
+      _ = manager().put("/sites/{site}/technicians/{account}", "")
+      @assignments.push((account, site))
+    }
+    :unassign(account, site) => {
+      _ = manager().delete("/sites/{site}/technicians/{account}")
+      @assignments.retain(held => held != (account, site))
+    }
+  }
+}
+
+// Gives the server what a new Model has, and returns the accounts in the order of their ids.
+fn set_up() -> List<Account> {
+  _ = [new_species("Moth", "1"), new_species("Fly", "0.5"), new_site("North", 2), new_site("South")]
+  for site in [1, 2] {
+    for trap in traps_at(site) { expect new_trap(site, "Trap {trap}").id == trap }
+  }
+
+  accounts: List<Account> = [
+    Account { id: 1, client: manager() },
+    add_account("ann"),
+    add_account("bo"),
+  ]
+  for (account, site) in (Model {}).assignments { assign_to(accounts[account - 1], site) }
+  accounts
+}
+
+test "what each account can record and see agrees with a plain model" (
+  steps: Steps,
+  searches: Searches,
+) {
   set_time_limit(5m)
   with_server(() => {
-    (species, site_id) =
-      ([new_species("Moth", "1"), new_species("Fly", "0.5")], new_site("North", 2))
-    traps = [new_trap(site_id, "A"), new_trap(site_id, "B"), new_trap(site_id, "C")]
+    accounts = set_up()
     var model = Model {}
     for step in steps {
-      entry = step.entry
-      counts = [0, 1].filter_map(i => entry.counts[i].map(count => (species[i], Int(count))))
-      status = traps[entry.trap].check("2027-02-0{entry.day}", counts).status()
-      expect status == if model.accepts(entry) { 201 } else { 409 }
-      if status == 201 { model.entries.push(entry) }
-      model.expect_flag(site_id)
+      model.enter(accounts[step.entry.sender - 1], step.entry)
+      model.expect_sites(accounts[0])
 
-      match step.setting else continue {
-        :threshold_in_halves(i, halves) => {
-          _ = manager().patch("/species/{species[i]}", "\{\"threshold\":{F64(halves) / 2.0}}")
-          model.halves[i] = halves
-        }
-        :trigger_level(level) => {
-          _ = manager().patch("/sites/{site_id}", "\{\"trigger_level\":{level}}")
-          model.trigger_level = level
-        }
-        :retire(i) => {
-          _ = manager().post("{traps[i].path()}/retire", "")
-          model.retired.push(i)
-        }
-      }
-
-      model.expect_flag(site_id)
+      model.change(step.setting else continue)
+      for viewer in accounts { model.expect_sites(viewer) }
     }
 
-    for entry in model.entries {
-      day = "2027-02-0{entry.day}"
-      found = manager().get("/checks?trap_id={traps[entry.trap].id}&from={day}&to={day}")
-      expect found.int_at("items.size") == 1
-        and found.int_at("items.0.nights") == model.nights(entry)
+    for viewer in accounts {
+      for site in [1, 2] { model.expect_site_and_traps(viewer, site) }
+      for search in [Search {}] + searches { model.expect_search(viewer, search) }
     }
   })
 }
