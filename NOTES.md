@@ -7,6 +7,7 @@
 - **Does a flag expire, or clear once the site is treated?** Neither. A trap's latest check stands until its next one, or until a manager retires the trap.
 - **Can a mistyped check be corrected?** No, since the spec only speaks of recording them. Its counts bear on the flag until that trap's next check.
 - **Do managers have sites of their own?** No. The service is for one organization, and each manager sees every site.
+- **May a technician know how many sites, traps and checks there are elsewhere?** Yes. Ids are numbered in order across all sites, so the gaps in those that they see count the rest. Hiding that would take random ids.
 
 ## What must always hold
 1. A catch per trap-night is the count divided by the nights since that trap's previous check.
