@@ -33,9 +33,9 @@ fn record_check(at: AtSite, edit tx: Tx, trap_id: Int, new: NewCheck) -> Created
     last insert_check returned saved and result.value.check.value.check.value == saved
   }
 
-  claim before flags.reassess { insert_check returned _ }
+  claim before flags.reassess_trap { insert_check returned _ }
   claim if succeeds {
-    last flags.reassess returned saved and result.value.is_site_flagged == saved.is_flagged
+    last flags.reassess_trap returned saved and result.value.is_site_flagged == saved.is_flagged
   }
 
   trap = find_trap_in_use(edit tx, at, trap_id)
@@ -44,7 +44,7 @@ fn record_check(at: AtSite, edit tx: Tx, trap_id: Int, new: NewCheck) -> Created
 
   nights = make_room(edit tx, at, trap, new.checked_on)
   check = insert_check(edit tx, at, trap_id, new, nights)
-  site = flags.reassess(edit tx, at.site_id, [trap_id])
+  site = flags.reassess_trap(at, edit tx, trap_id)
 
   shown = catches.add_to(edit tx, [check], at.counts().read_only())[0]
   Created(Recorded { check: format.Flat(shown), is_site_flagged: site.is_flagged })

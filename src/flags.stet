@@ -1,12 +1,12 @@
-// A site's flag. Every change to a site or its traps goes through `update`, which locks them, and
-// saves the flag along with the change.
+// A site's flag. Every change to a site or its traps goes through `save_change`, which locks them,
+// and saves the flag along with the change.
 import error
 import maps
 import sql { Row }
 import time { Date }
 import server/db { Tx }
 import server/db_group
-import ./access { LatestCount }
+import ./access { AtSite, LatestCount, Manager }
 import ./catch_rate { Rate }
 
 // A change loads all of a site's traps, so this includes the retired ones.
@@ -94,8 +94,8 @@ fn keep_rules(edit group: SiteWithTraps, change: pure fn(edit SiteWithTraps) fai
 }
 
 // Returns the site and its traps as they're now stored. Fails with 404 if there's no such site.
-// Careful: this reaches any site, so check the caller first.
-pub fn update(
+// This reaches any site, so each public function here takes a caller who may.
+fn save_change(
   edit tx: Tx,
   site_id: Int,
   change: pure fn(edit SiteWithTraps) fails error.Error,
@@ -110,6 +110,16 @@ pub fn update(
     group => keep_rules(edit group, change),
   )
   saved
+}
+
+// Like `save_change`. Only a manager sets up a site and its traps.
+pub fn update(
+  _: Manager,
+  edit tx: Tx,
+  site_id: Int,
+  change: pure fn(edit SiteWithTraps) fails error.Error,
+) -> SiteWithTraps {
+  save_change(edit tx, site_id, change)
 }
 
 fn Trap.assess(edit self, latest: [LatestCount]) {
@@ -151,17 +161,25 @@ fn SiteWithTraps.assess(edit self, trap_ids: [Int], latest: [LatestCount]) {
 
 // Brings these traps, and so their site's flag, up to date with their latest checks and the
 // thresholds. Call it in the transaction that changed either of those.
-pub fn reassess(edit tx: Tx, site_id: Int, trap_ids: [Int]) -> Site {
+fn reassess(edit tx: Tx, site_id: Int, trap_ids: [Int]) -> Site {
   latest =
     tx.all<LatestCount>("select * from {access.latest_counts()} where trap_id = any({trap_ids})")
-  update(edit tx, site_id, group => group.assess(trap_ids, latest)).site
+  save_change(edit tx, site_id, group => group.assess(trap_ids, latest)).site
+}
+
+// Reassesses a trap that has just been checked.
+pub fn reassess_trap(at: AtSite, edit tx: Tx, trap_id: Int) -> Site {
+  // A technician's check can only change the site that they were let into.
+  claim before save_change(_, site_id, _) { site_id == at.site_id }
+
+  reassess(edit tx, at.site_id, [trap_id])
 }
 
 data TrapsOfSite is Row { site_id: Int, trap_ids: List<Int> }
 
 // Reassesses each trap whose latest catch of this species has crossed the threshold, now that it's
 // no longer `previous`.
-pub fn reassess_species(edit tx: Tx, species_id: Int, previous: Rate) {
+pub fn reassess_species(_: Manager, edit tx: Tx, species_id: Int, previous: Rate) {
   crossed = tx.all<TrapsOfSite>("""
     select site_id, array_agg(trap_id) as trap_ids from {access.latest_counts()}
     where species_id = {species_id} and (count > threshold * nights) <> (count > {previous} * nights)

@@ -55,7 +55,7 @@ fn change_site(manager: Manager, edit tx: Tx, site_id: Int, patch: http.Patch<Se
   settings = patch.applied_to(
     error.found(tx.one<Settings>("select name, trigger_level from {sites} where id = {site_id}"))
   )
-  _ = flags.update(edit tx, site_id, group => {
+  _ = flags.update(manager, edit tx, site_id, group => {
     group.site.name = settings.name
     group.site.trigger_level = settings.trigger_level
   })

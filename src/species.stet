@@ -47,6 +47,6 @@ fn change_threshold(manager: Manager, edit tx: Tx, species_id: Int, new: NewThre
   before = error.found(tx.find<Species>(species, species_id))
   after = Species { ..copy before, threshold: new.threshold }
   tx.save(species, before, after)
-  flags.reassess_species(edit tx, species_id, before.threshold)
+  flags.reassess_species(manager, edit tx, species_id, before.threshold)
   after
 }

@@ -37,7 +37,7 @@ data NewTrap is Json { label: Name, set_on: Date }
 
 fn add_trap(manager: Manager, edit tx: Tx, site_id: Int, new: NewTrap) -> Created<ShownTrap> {
   calendar.refuse_future("set_on", new.set_on)
-  saved = flags.update(edit tx, site_id, group => {
+  saved = flags.update(manager, edit tx, site_id, group => {
     if group.traps.size >= flags.max_traps {
       fail error.conflict("The site has as many traps as it can.", code: "too_many_traps")
     }
@@ -53,8 +53,8 @@ fn add_trap(manager: Manager, edit tx: Tx, site_id: Int, new: NewTrap) -> Create
 }
 
 // A trap that's been taken down keeps its checks, but no longer counts toward the flag.
-fn retire_trap(_: Manager, edit tx: Tx, site_id: Int, trap_id: Int) {
-  _ = flags.update(edit tx, site_id, group => {
+fn retire_trap(manager: Manager, edit tx: Tx, site_id: Int, trap_id: Int) {
+  _ = flags.update(manager, edit tx, site_id, group => {
     edit trap = group.traps.get(trap_id) else fail error.not_found()
     trap.is_retired = true
   })
