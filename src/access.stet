@@ -95,8 +95,22 @@ Assignments is tables.OfMember {
   member_column = "account_id"
 }
 
-// The one rule for who sees what. Managers see every site, and a technician those that they're
+// Returns those of these sites that the caller is assigned to.
+fn assigned_among(edit tx: Tx, caller: SignedIn<Text>, site_ids: [Int]) -> List<Int> {
+  tx.all<Int>(
+    "select site_id from {Assignments.readable(caller.owner())} where site_id = any({site_ids})"
+  )
+}
+
+// Who sees what. Managers see every site, and a technician those that they've been found to be
 // assigned to.
+pub spec fn may_see(user: User, site_id: Int) -> Bool {
+  user.staff is not none or any assigned_among(_, caller, _) returned assigned {
+    caller.id == user.caller.id and assigned.has(site_id)
+  }
+}
+
+// The same rule in SQL, for lists.
 pub fn visible_sites(user: User) -> sql.Rows<Sites> {
   if user.staff is not none { return Sites.rows().read_only() }
   assigned = Assignments.readable(user.caller.owner())
@@ -118,10 +132,39 @@ pub AtSite is verbs.Caller<Text> {
   checks = ["sees the site"]
 
   fn admit(take by: User, given: SiteInPath, edit tx: Tx) -> AtSite {
-    found = tx.one<Int>("select id from {visible_sites(by)} where id = {given.site_id}")
+    // It's the site that they asked for, they may see it, and what they record is in their own
+    // name.
+    claim if succeeds {
+      result.site_id == given.site_id and may_see(by, result.site_id)
+    }
+
+    claim if succeeds { by.caller.id.to_int() == result.account_id }
+
+    // Nobody is turned away unless that site was looked up for them, and wasn't found.
+    claim if fails and assigned_among never failed and site_exists never failed {
+      if by.staff is not none {
+        site_exists(site_id: given.site_id) returned false
+      } else {
+        any assigned_among(_, caller, asked) returned assigned {
+          caller.id == by.caller.id and asked.has(given.site_id) and not assigned.has(given.site_id)
+        }
+      }
+    }
+
+    is_visible = if by.staff is some(manager) {
+      site_exists(manager, edit tx, given.site_id)
+    } else {
+      assigned_among(edit tx, by.caller, [given.site_id]).has(given.site_id)
+    }
+
+    if not is_visible { fail error.not_found() }
     account_id = by.caller.id.to_int() else panic("sign_in gives an account's id")
-    AtSite { site_id: error.found(found), account_id }
+    AtSite { site_id: given.site_id, account_id }
   }
+}
+
+fn site_exists(_: Manager, edit tx: Tx, site_id: Int) -> Bool {
+  tx.one<Int>("select id from {Sites.rows()} where id = {site_id}") is not none
 }
 
 pub fn AtSite.site(self) -> sql.Rows<Sites> { Sites.rows().where("id = {@site_id}").read_only() }
