@@ -110,11 +110,25 @@ pub spec fn may_see(user: User, site_id: Int) -> Bool {
   }
 }
 
-// The same rule in SQL, for lists.
+// The same rule in SQL, for lists. A proof can't see which rows that gives, so a route has to pass
+// the sites that it will show to `confirm_visible`.
 pub fn visible_sites(user: User) -> sql.Rows<Sites> {
   if user.staff is not none { return Sites.rows().read_only() }
   assigned = Assignments.readable(user.caller.owner())
   Sites.rows().where("id in (select assignment.site_id from {assigned})").read_only()
+}
+
+// Fails with 500 if the user may not see one of these sites, since a list's SQL is then wrong.
+pub fn confirm_visible(user: User, edit tx: Tx, site_ids: [Int]) {
+  claim if succeeds {
+    every site_id in site_ids { may_see(user, site_id) }
+  }
+
+  if user.staff is not none { return }
+  assigned = assigned_among(edit tx, user.caller, site_ids)
+  if not site_ids.all(site_id => assigned.has(site_id)) {
+    fail error.other("a list has a site that its technician isn't assigned to")
+  }
 }
 
 pub fn editable_sites(_: Manager) -> sql.Writable<Sites, sql.Everyone> { Sites.rows() }

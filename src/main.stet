@@ -18,6 +18,10 @@ import ./sites
 import ./species
 import ./traps
 
+// Only these read rows from several sites for a technician. Each claims that `access.may_see` is
+// true of all that it returns, so give a new one that claim before you add it here.
+claim never uses access.visible_sites except [sites.list_sites, search.search_checks]
+
 fn add_routes(edit router: http.Router<Text>) {
   accounts.add_routes(edit router)
   species.add_routes(edit router)

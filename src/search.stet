@@ -82,11 +82,16 @@ fn search_checks(
   search: Search,
   paging: owned.Wanted<100>,
 ) -> Page<CheckWithCatches> {
+  claim if succeeds {
+    every found in result.items { access.may_see(user, found.check.value.site_id) }
+  }
+
   if search.from is some(first) and search.to is some(last) and last < first {
     fail error.bad_request("The range of dates ends before it begins.")
   }
 
   query = db_query.build("checks", search.filter(), newest_first, name => table_for(user, name))
   page = query.page_in<Check>(edit tx, paging.page())
+  access.confirm_visible(user, edit tx, page.items.map(check => check.site_id))
   Page { items: catches.add_to(edit tx, page.items, access.visible_counts(user)), next: page.next }
 }

@@ -14,7 +14,7 @@ import ./flags { TriggerLevel }
 import ./names { Name }
 
 pub fn add_routes(edit router: http.Router<Text>) {
-  router.read("GET /sites", list_sites)
+  router.query("GET /sites", list_sites)
   router.change("POST /sites", add_site)
   router.query("GET /sites/:site_id", show_site)
   router.change("PATCH /sites/:site_id", change_site)
@@ -33,10 +33,21 @@ data Site is Json, Row {
 
 data SiteFilter is http.Query { is_flagged: Bool? = none }
 
-fn list_sites(user: User, filter: SiteFilter, paging: owned.Wanted<100>) -> Page<Site> {
+fn list_sites(
+  user: User,
+  edit tx: Tx,
+  filter: SiteFilter,
+  paging: owned.Wanted<100>,
+) -> Page<Site> {
+  claim if succeeds {
+    every site in result.items { access.may_see(user, site.id.value) }
+  }
+
   var sites = access.visible_sites(user)
   if filter.is_flagged is some(is_flagged) { sites = sites.where("is_flagged = {is_flagged}") }
-  db.page<Site>(sites, "id", paging.page())
+  page = tx.page<Site>(sites, "id", paging.page())
+  access.confirm_visible(user, edit tx, page.items.map(site => site.id.value))
+  page
 }
 
 fn show_site(at: AtSite, edit tx: Tx) -> Site { row.required(tx.find<Site>(at.site(), at.site_id)) }
