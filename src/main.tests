@@ -1,5 +1,6 @@
 import tasks
 import server/access_test { Customer }
+import server/request_search
 import server/scenarios { anonymous }
 import server/test_db
 import ./helpers {
@@ -68,6 +69,23 @@ test "a check that races a new threshold ends up judged by it" {
     }))
 
     expect statuses == [201, 200] and standing(north) == (1, true)
+  })
+}
+
+test "a check that races its technician's removal is saved with its flag, or not at all" {
+  with_server(() => {
+    (ann, moth, north) = (add_account("ann"), new_species("Moth", "1"), new_site("North"))
+    (path, body) = ("{new_trap(north, "A").path()}/checks", check_body("2027-02-02", [(moth, 5)]))
+    assign_to(ann, north)
+    statuses = simulate(only: [], () => tasks.map_index(2, i => {
+      if i == 0 { return ann.client.post(path, body).status() }
+      manager().delete("/sites/{north}/technicians/{ann.id}").status()
+    }))
+
+    saved = manager().get("/checks").int_at("items.size")
+    expect statuses == [if saved == 1 { 201 } else { 404 }, 204]
+    expect standing(north) == (saved, saved == 1)
+    expect ann.client.get("/checks").int_at("items.size") == 0
   })
 }
 
@@ -148,4 +166,10 @@ fn set_up_crew(name: Str) -> Customer {
 test "no route lets a technician reach another crew's site" {
   set_time_limit(5m)
   access_test.run(with_moth, set_up_crew, [:shared("GET /species")])
+}
+
+// The database's rules refuse a commit with 500, so this finds a route that would break one.
+test "no generated request breaks a rule, or gets a 500" (seed: request_search.Seed) {
+  set_time_limit(5m)
+  request_search.run(with_moth, seed, set_up_crew, requests: 250)
 }
