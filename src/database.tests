@@ -175,7 +175,7 @@ fn edits_commit(edits: [Edit], is_serializable: Bool = true) -> Bool {
 }
 
 type Edits = List<Edit> where it.size <= 3
-type Transactions = List<Edits> where it.size <= 12
+type Transactions = [Edits; 12]
 
 test "whatever is sent, no commit leaves a check with the wrong nights" (sent: Transactions) {
   set_time_limit(5m)
