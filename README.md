@@ -46,20 +46,29 @@ A list has up to 100 `items`, or `?limit=`. Pass its `next` as `?after=` for the
 
 ## What's proved, and what isn't
 
+A proof can't see what a SQL statement does. So each one starts from what the database returned, and stops at the values that are saved, or written as JSON.
+
 **Proved**
-- Given the dates on either side of a check, it's accepted exactly when it's at least one night after the previous check, or after the trap was set, and it gets exactly those nights. A late entry neither loses a night nor counts one twice.
-- The catch that's worked out from a count and its nights is right to the nearest thousandth.
-- Given the counts of its latest check, a trap is over threshold exactly when some count divided by the nights is more than that species' threshold. A count of zero never is.
-- After a change to a site's traps or trigger level, it's flagged exactly when the number of its traps that are in use and over threshold reaches that level.
+- Given the dates on either side of a check, it's accepted exactly when it's at least one night after the previous check, or after the trap was set, and it gets exactly those nights. A late entry neither loses a night nor counts one twice. Finding those dates isn't proved.
+- Each catch in a reply is the count beside it over that check's nights, to the nearest thousandth. Of the counts that were read, a check shows all of its own and no other's, each marked as over threshold exactly when it is. Reading them is only tested.
+- Given the counts of its latest check, a trap is over threshold exactly when one of its own counts divided by the nights is more than that species' threshold. A count of zero never is. Judging some traps changes nothing else at the site. Finding those counts, and the traps that a new threshold affects, isn't proved.
+- After a change to a site's traps or trigger level, it's flagged exactly when the number of its traps that are in use and over threshold reaches that level. Setting the flag leaves the traps, the level and the name as the change left them. No such change loses a trap, moves the date that it was set, or brings back a retired one. That it's the change which was asked for is only tested.
+- To see one site or its traps, or record a check there, a technician has to be let into that site. They're let in exactly when looking up their assignments finds it, and as their own account. That lookup, signing in, and keeping to that site's rows afterward are only tested.
 
-Finding those dates and counts, and saving the answers, isn't proved.
+**Checked on each call**
+- A list of sites or a search fails if its page has a site that the technician isn't assigned to. It's proved that neither returns a page which hasn't passed that check.
 
-**Checked by the database at each commit**
+**Checked by the compiler**
+- Only those two routes use the SQL for all of a technician's sites.
+- Changing a site's traps or flag takes a manager, except to reassess a trap at the site that the caller was let into.
+
+**Checked by the database at each commit,** whoever sends it
 - No trap has two checks on one date.
-- A check that's added or changed has the nights since its trap's previous check, and at least one.
+- Each check has the nights since its trap's previous check, or since the trap was set, and at least one. That includes when a check is deleted, or that date is moved.
 - Each site's flag agrees with its traps' latest checks and the thresholds, so a check can't be saved without the flag that it changes.
 
 **Only tested**
-- A technician reaches only their own sites, and only managers set things up.
-- Searches, the contents of replies, and refusals of bad input.
+- What a manager and two technicians can record, list and search at two sites agrees with a plain model, as assignments and settings change.
+- No list, cursor or refusal tells a technician anything about another site. Gaps in ids do tell how many rows there are elsewhere (NOTES.md), and timing isn't tested.
+- Only managers set things up, and bad input is refused.
 - Checks that arrive at once, crashes and retries, and the largest allowed site.
