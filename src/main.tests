@@ -1,11 +1,11 @@
 import tasks
 import server/access_test { Customer }
 import server/request_search
-import server/scenarios { anonymous }
+import server/scenarios { Reply, TestClient, anonymous, wait }
 import server/test_db
 import ./helpers {
-  add_account, assign_to, check_body, manager, new_site, new_species, new_trap, standing, test_keys,
-  with_server,
+  Account, add_account, assign_to, check_body, manager, new_site, new_species, new_trap, standing,
+  test_keys, with_server,
 }
 
 with scenarios, Keys, KeyChecks = test_keys()
@@ -26,6 +26,29 @@ test "only managers list the accounts" {
     expect ann.client.get("/accounts").status() == 403
     expect manager().get("/accounts").json_at("items.1")
       == `{"id":2,"name":"ann","role":"technician"}`
+  })
+}
+
+// ## Tokens that have ended
+
+// The request signs in with its headers, but its token is replaced before its body has arrived.
+// With a body that took a few seconds more, the library would sign it in again.
+fn send_while_replaced(sender: Account, send: fn(TestClient) -> Reply) -> Reply {
+  replies = tasks.map_index(2, i => {
+    if i == 0 { return send(sender.client.with_slow_body(2s)) }
+    wait(1s)
+    manager().post("/accounts/{sender.id}/token", "")
+  })
+
+  expect replies[1].status() == 201
+  replies[0]
+}
+
+test "a manager whose token is replaced can't get another with a request that they began earlier" {
+  with_server(() => {
+    cy = add_account("cy", "manager")
+    reply = send_while_replaced(cy, client => client.post("/accounts/{cy.id}/token", `{}`))
+    expect reply.status() == 401
   })
 }
 
