@@ -9,5 +9,8 @@ limits src/main.stet
   only src/access may use server/tables
   only src/flags may use src/access.latest_counts
 
+  // The library's callers are only known to have had a token when their request began.
+  only src/access may use http.SignedIn.admit, http.Staff.admit, http.MaybeStaff.admit
+
   // A group's key can name any site, and one file makes those.
   only src/flags may use db.unchecked

@@ -1,7 +1,7 @@
 import tasks
 import server/access_test { Customer }
 import server/request_search
-import server/scenarios { Reply, TestClient, anonymous, wait }
+import server/scenarios { Reply, TestClient, anonymous, fill_in_path, served_routes, wait }
 import server/test_db
 import ./helpers {
   Account, add_account, assign_to, check_body, manager, new_site, new_species, new_trap, standing,
@@ -49,6 +49,27 @@ test "a manager whose token is replaced can't get another with a request that th
     cy = add_account("cy", "manager")
     reply = send_while_replaced(cy, client => client.post("/accounts/{cy.id}/token", `{}`))
     expect reply.status() == 401
+  })
+}
+
+// This finds each route by itself, including any that's added later. Each id in a path is 1.
+test "no route reads or writes for a token that was replaced while its request was arriving" {
+  set_time_limit(5m)
+  role = each("manager", "technician")
+  with_moth(() => {
+    _ = new_trap(new_site("North"), "A")
+    routes = served_routes().filter(((_, pattern)) => pattern != "/healthz")
+    expect not routes.is_empty()
+
+    for (method, pattern) in routes {
+      sender = add_account("ann", role)
+      if role == "technician" { assign_to(sender, 1) }
+      path = fill_in_path(pattern, ["1"])[0]
+      is_forbidden = sender.client.call(method, path, `{}`).status() == 403
+      reply = send_while_replaced(sender, client => client.call(method, path, `{}`))
+      expect (method, pattern, reply.status())
+        == (method, pattern, if is_forbidden { 403 } else { 401 })
+    }
   })
 }
 
