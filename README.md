@@ -53,7 +53,8 @@ A proof can't see what a SQL statement does. So each one starts from what the da
 - Each catch in a reply is the count beside it over that check's nights, to the nearest thousandth. Of the counts that were read, a check shows all of its own and no other's, each marked as over threshold exactly when it is. Reading them is only tested.
 - Given the counts of its latest check, a trap is over threshold exactly when one of its own counts divided by the nights is more than that species' threshold. A count of zero never is. Judging some traps changes nothing else at the site. Finding those counts, and the traps that a new threshold affects, isn't proved.
 - After a change to a site's traps or trigger level, it's flagged exactly when the number of its traps that are in use and over threshold reaches that level. Setting the flag leaves the traps, the level and the name as the change left them. No such change loses a trap, moves the date that it was set, or brings back a retired one. That it's the change which was asked for is only tested.
-- To see one site or its traps, or record a check there, a technician has to be let into that site. They're let in exactly when looking up their assignments finds it, and as their own account. That lookup, signing in, and keeping to that site's rows afterward are only tested.
+- To see one site or its traps, or record a check there, a technician has to be let into that site. With a current token, they're let in exactly when looking up their assignments finds it, and as their own account. That lookup, signing in, and keeping to that site's rows afterward are only tested.
+- Nobody is let in as a manager or a technician until a check that their token hasn't been replaced has passed. The check itself, and that it's in the request's own transaction, are only tested.
 
 **Checked on each call**
 - A list of sites or a search fails if its page has a site that the technician isn't assigned to. It's proved that neither returns a page which hasn't passed that check.

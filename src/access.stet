@@ -20,30 +20,78 @@ pub type Role = technician | manager
 pub Role is Json
 pub Role is Row
 
-pub type Manager = Staff<Text>
-
-// A manager or a technician.
-pub type User = MaybeStaff<Text>
+// Who a request signed in as, and with which stored token. The admin's isn't stored.
+pub type Login { account_id: Int, token_hash: [u8; 32]? }
 
 // The first migration adds this account, which is a manager's.
-const admin_id: Str = "1"
+const admin_id = 1
 
 data TokenOwner is Row { id: Int, role: Role }
 
 // The admin's token is a setting. Every other is stored, as its hash.
-pub fn sign_in(request: http.SignInRequest, admin_token: keys.Key) -> auth.SignIn<Text> {
+pub fn sign_in(request: http.SignInRequest, admin_token: keys.Key) -> auth.SignIn<Login> {
   proof = auth.verify_key("ADMIN_TOKEN", request.bearer(), admin_token) catch e {
     return auth.key_unavailable(e)
   }
 
   if proof is not none {
-    return auth.by_proof_lookup(proof, _ => :found(copy admin_id, Int(Role.manager)))
+    admin = Login { account_id: admin_id, token_hash: none }
+    return auth.by_proof_lookup_with_id(proof, _ => :found(admin, Int(Role.manager)), Login.account)
   }
 
-  auth.by_hash(request.bearer(), hash => {
-    owner = Accounts.whole().find_by_token<TokenOwner>("token_hash", hash) else return :unknown
-    :found("{owner.id}", Int(owner.role))
-  })
+  auth.by_hash_with_id(request.bearer(), find_login, Login.account)
+}
+
+fn find_login(take hash: [u8; 32]) -> auth.LookupResult<Login> {
+  owner = Accounts.whole().find_by_token<TokenOwner>("token_hash", hash) else return :unknown
+  :found(Login { account_id: owner.id, token_hash: hash }, Int(owner.role))
+}
+
+// The library's name for the account, which its rows and idempotency keys go by.
+fn Login.account(self) -> Text { "{@account_id}" }
+
+// A request signs in before its body arrives, and its token can be replaced in between. So each
+// caller below is only admitted if this is true in the request's own transaction.
+fn has_current_token(edit tx: Tx, caller: SignedIn<Login>) -> Bool {
+  hash = caller.id.token_hash else return true
+  own = Accounts.readable(caller.owner())
+  tx.one<Int>("select id from {own} where token_hash = {hash}") is not none
+}
+
+fn confirm_token(edit tx: Tx, caller: SignedIn<Login>) {
+  claim if succeeds { has_current_token(caller: caller) returned true }
+  claim if fails { has_current_token never returned true }
+
+  if not has_current_token(edit tx, caller) { fail error.new(401, "The token has been replaced.") }
+}
+
+pub check Manager { staff: Staff<Login> }
+
+pub Manager is verbs.Caller<Login> {
+  checks = ["current token"]
+
+  fn admit(take by: Staff<Login>, _given: (), edit tx: Tx) -> Manager {
+    claim if succeeds {
+      any confirm_token(_, caller) returned _ { caller.id == result.staff.id }
+    }
+
+    confirm_token(edit tx, http.caller_of_staff(by))
+    Manager { staff: by }
+  }
+}
+
+// A manager or a technician.
+pub check User { by: MaybeStaff<Login> }
+
+pub User is verbs.Caller<Login> {
+  checks = ["current token"]
+
+  fn admit(take by: MaybeStaff<Login>, _given: (), edit tx: Tx) -> User {
+    claim if succeeds { confirm_token(caller: result.by.caller) returned _ }
+
+    confirm_token(edit tx, by.caller)
+    User { by }
+  }
 }
 
 // ## Accounts
@@ -56,7 +104,7 @@ Accounts is tables.OfMember {
 }
 
 pub fn accounts(manager: Manager) -> sql.Writable<Accounts, sql.Everyone> {
-  Accounts.whole().for_staff(manager)
+  Accounts.whole().for_staff(manager.staff)
 }
 
 // ## Species
@@ -96,7 +144,7 @@ Assignments is tables.OfMember {
 }
 
 // Returns those of these sites that the caller is assigned to.
-fn assigned_among(edit tx: Tx, caller: SignedIn<Text>, site_ids: [Int]) -> List<Int> {
+fn assigned_among(edit tx: Tx, caller: SignedIn<Login>, site_ids: [Int]) -> List<Int> {
   tx.all<Int>(
     "select site_id from {Assignments.readable(caller.owner())} where site_id = any({site_ids})"
   )
@@ -104,17 +152,19 @@ fn assigned_among(edit tx: Tx, caller: SignedIn<Text>, site_ids: [Int]) -> List<
 
 // Who sees what. Managers see every site, and a technician those that they've been found to be
 // assigned to.
-pub spec fn may_see(user: User, site_id: Int) -> Bool {
-  user.staff is not none or any assigned_among(_, caller, _) returned assigned {
-    caller.id == user.caller.id and assigned.has(site_id)
+spec fn sees(by: MaybeStaff<Login>, site_id: Int) -> Bool {
+  by.staff is not none or any assigned_among(_, caller, _) returned assigned {
+    caller.id == by.caller.id and assigned.has(site_id)
   }
 }
+
+pub spec fn may_see(user: User, site_id: Int) -> Bool { sees(user.by, site_id) }
 
 // The same rule in SQL, for lists. A proof can't see which rows that gives, so a route has to pass
 // the sites that it will show to `confirm_visible`.
 pub fn visible_sites(user: User) -> sql.Rows<Sites> {
-  if user.staff is not none { return Sites.rows().read_only() }
-  assigned = Assignments.readable(user.caller.owner())
+  if user.by.staff is not none { return Sites.rows().read_only() }
+  assigned = Assignments.readable(user.by.caller.owner())
   Sites.rows().where("id in (select assignment.site_id from {assigned})").read_only()
 }
 
@@ -124,8 +174,8 @@ pub fn confirm_visible(user: User, edit tx: Tx, site_ids: [Int]) {
     every site_id in site_ids { may_see(user, site_id) }
   }
 
-  if user.staff is not none { return }
-  assigned = assigned_among(edit tx, user.caller, site_ids)
+  if user.by.staff is not none { return }
+  assigned = assigned_among(edit tx, user.by.caller, site_ids)
   if not site_ids.all(site_id => assigned.has(site_id)) {
     fail error.other("a list has a site that its technician isn't assigned to")
   }
@@ -134,7 +184,7 @@ pub fn confirm_visible(user: User, edit tx: Tx, site_ids: [Int]) {
 pub fn editable_sites(_: Manager) -> sql.Writable<Sites, sql.Everyone> { Sites.rows() }
 
 pub fn assignments(manager: Manager) -> sql.Writable<Assignments, sql.Everyone> {
-  Assignments.whole().for_staff(manager)
+  Assignments.whole().for_staff(manager.staff)
 }
 
 // A caller who may see the site in the path. Any other gets 404, as if the site didn't exist.
@@ -142,20 +192,23 @@ pub check AtSite { pub readonly site_id: Int, pub readonly account_id: Int }
 
 pub data SiteInPath { site_id: Int }
 
-pub AtSite is verbs.Caller<Text> {
-  checks = ["sees the site"]
+pub AtSite is verbs.Caller<Login> {
+  checks = ["current token", "sees the site"]
 
-  fn admit(take by: User, given: SiteInPath, edit tx: Tx) -> AtSite {
+  fn admit(take by: MaybeStaff<Login>, given: SiteInPath, edit tx: Tx) -> AtSite {
     // It's the site that they asked for, they may see it, and what they record is in their own
     // name.
-    claim if succeeds {
-      result.site_id == given.site_id and may_see(by, result.site_id)
-    }
+    claim if succeeds { result.site_id == given.site_id and sees(by, result.site_id) }
 
-    claim if succeeds { by.caller.id.to_int() == result.account_id }
+    claim if succeeds { by.caller.id.account_id == result.account_id }
+    claim if succeeds { confirm_token(caller: by.caller) returned _ }
 
-    // Nobody is turned away unless that site was looked up for them, and wasn't found.
-    claim if fails and assigned_among never failed and site_exists never failed {
+    // Nobody with a current token is turned away unless that site was looked up for them, and
+    // wasn't found.
+    claim if fails
+        and confirm_token never failed
+        and assigned_among never failed
+        and site_exists never failed {
       if by.staff is not none {
         site_exists(site_id: given.site_id) returned false
       } else {
@@ -165,19 +218,19 @@ pub AtSite is verbs.Caller<Text> {
       }
     }
 
-    is_visible = if by.staff is some(manager) {
-      site_exists(manager, edit tx, given.site_id)
+    confirm_token(edit tx, by.caller)
+    is_visible = if by.staff is some(staff) {
+      site_exists(staff, edit tx, given.site_id)
     } else {
       assigned_among(edit tx, by.caller, [given.site_id]).has(given.site_id)
     }
 
     if not is_visible { fail error.not_found() }
-    account_id = by.caller.id.to_int() else panic("sign_in gives an account's id")
-    AtSite { site_id: given.site_id, account_id }
+    AtSite { site_id: given.site_id, account_id: by.caller.id.account_id }
   }
 }
 
-fn site_exists(_: Manager, edit tx: Tx, site_id: Int) -> Bool {
+fn site_exists(_: Staff<Login>, edit tx: Tx, site_id: Int) -> Bool {
   tx.one<Int>("select id from {Sites.rows()} where id = {site_id}") is not none
 }
 

@@ -3,15 +3,15 @@ import json { Json }
 import sql { Row }
 import server/auth
 import server/db { Page, Tx }
-import server/http { Created, Staff }
+import server/http { Created }
 import server/owned
 import server/row
 import server/verbs { Verbs }
-import ./access { Manager, Role }
+import ./access { Login, Manager, Role }
 import ./names { Name }
 
-pub fn add_routes(edit router: http.Router<Text>) {
-  router.read("GET /accounts", list_accounts)
+pub fn add_routes(edit router: http.Router<Login>) {
+  router.query("GET /accounts", list_accounts)
   router.change("POST /accounts", add_account)
 
   // A token is never stored, so a retry can't be sent the same one. It gets a new one.
@@ -20,8 +20,8 @@ pub fn add_routes(edit router: http.Router<Text>) {
 
 pub data Account is Json, Row { id: Int, name: Text, role: Role }
 
-fn list_accounts(manager: Manager, paging: owned.Wanted<100>) -> Page<Account> {
-  db.page<Account>(access.accounts(manager), "id", paging.page())
+fn list_accounts(manager: Manager, edit tx: Tx, paging: owned.Wanted<100>) -> Page<Account> {
+  tx.page<Account>(access.accounts(manager), "id", paging.page())
 }
 
 data NewAccount is Json { name: Name, role: Role }

@@ -8,14 +8,14 @@ import server/db { Tx }
 import server/http { Created }
 import server/row
 import server/verbs { Verbs }
-import ./access { AtSite }
+import ./access { AtSite, Login }
 import ./calendar
 import ./catch_rate { Count, Nights }
 import ./catches { Check, CheckWithCatches }
 import ./flags
 import ./intervals
 
-pub fn add_routes(edit router: http.Router<Text>) {
+pub fn add_routes(edit router: http.Router<Login>) {
   router.change("POST /sites/:site_id/traps/:trap_id/checks", record_check)
 }
 

@@ -9,7 +9,7 @@ import system
 import server/config
 import server/db { Db, Tx }
 import server/http
-import ./access { Role }
+import ./access { Login, Role }
 import ./accounts
 import ./checks
 import ./database
@@ -22,7 +22,7 @@ import ./traps
 // true of all that it returns, so give a new one that claim before you add it here.
 claim never uses access.visible_sites except [sites.list_sites, search.search_checks]
 
-fn add_routes(edit router: http.Router<Text>) {
+fn add_routes(edit router: http.Router<Login>) {
   accounts.add_routes(edit router)
   species.add_routes(edit router)
   sites.add_routes(edit router)

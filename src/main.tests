@@ -5,7 +5,7 @@ import server/scenarios { Reply, TestClient, anonymous, fill_in_path, served_rou
 import server/test_db
 import ./helpers {
   Account, add_account, assign_to, check_body, manager, new_site, new_species, new_trap, standing,
-  test_keys, with_server,
+  test_keys, with_server, with_token,
 }
 
 with scenarios, Keys, KeyChecks = test_keys()
@@ -49,6 +49,22 @@ test "a manager whose token is replaced can't get another with a request that th
     cy = add_account("cy", "manager")
     reply = send_while_replaced(cy, client => client.post("/accounts/{cy.id}/token", `{}`))
     expect reply.status() == 401
+  })
+}
+
+test "whichever comes first, a manager who races their token's replacement is shut out" {
+  with_server(() => {
+    cy = add_account("cy", "manager")
+    senders = [manager(), cy.client]
+    replies = simulate(
+      only: [],
+      () => tasks.map_index(2, i => senders[i].post("/accounts/{cy.id}/token", "")),
+    )
+
+    expect with_token("new", replies[0].text_at("token")).get("/accounts").status() == 200
+    if replies[1].status() != 401 {
+      expect with_token("cy", replies[1].text_at("token")).get("/accounts").status() == 401
+    }
   })
 }
 

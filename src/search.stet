@@ -7,10 +7,10 @@ import server/db_query
 import server/http
 import server/owned
 import server/verbs { Verbs }
-import ./access { User }
+import ./access { Login, User }
 import ./catches { Check, CheckWithCatches }
 
-pub fn add_routes(edit router: http.Router<Text>) { router.query("GET /checks", search_checks) }
+pub fn add_routes(edit router: http.Router<Login>) { router.query("GET /checks", search_checks) }
 
 // A check has to match all that are given. Both dates are included.
 data Search is http.Query {

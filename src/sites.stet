@@ -8,12 +8,12 @@ import server/owned
 import server/row
 import server/row_ids { Id }
 import server/verbs { Verbs }
-import ./access { AtSite, Manager, Role, Sites, User }
+import ./access { AtSite, Login, Manager, Role, Sites, User }
 import ./accounts { Account }
 import ./flags { TriggerLevel }
 import ./names { Name }
 
-pub fn add_routes(edit router: http.Router<Text>) {
+pub fn add_routes(edit router: http.Router<Login>) {
   router.query("GET /sites", list_sites)
   router.change("POST /sites", add_site)
   router.query("GET /sites/:site_id", show_site)

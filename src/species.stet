@@ -8,13 +8,13 @@ import server/http { Created }
 import server/owned
 import server/row_ids { Id }
 import server/verbs { Verbs }
-import ./access { AllSpecies, Manager, User }
+import ./access { AllSpecies, Login, Manager, User }
 import ./catch_rate { Rate }
 import ./flags
 import ./names { Name }
 
-pub fn add_routes(edit router: http.Router<Text>) {
-  router.read("GET /species", list_species)
+pub fn add_routes(edit router: http.Router<Login>) {
+  router.query("GET /species", list_species)
   router.change("POST /species", add_species)
 
   // This may have to change every site's flag, and each takes some milliseconds.
@@ -25,8 +25,8 @@ pub fn add_routes(edit router: http.Router<Text>) {
 
 data Species is Json, Row { id: Id<AllSpecies>, name: Text, threshold: Rate }
 
-fn list_species(_: User, paging: owned.Wanted<100>) -> Page<Species> {
-  db.page<Species>(access.species(), "id", paging.page())
+fn list_species(_: User, edit tx: Tx, paging: owned.Wanted<100>) -> Page<Species> {
+  tx.page<Species>(access.species(), "id", paging.page())
 }
 
 data NewSpecies is Json { name: Name, threshold: Rate }

@@ -10,12 +10,12 @@ import server/owned
 import server/row
 import server/row_ids { Id }
 import server/verbs { Verbs }
-import ./access { AtSite, Manager, Traps }
+import ./access { AtSite, Login, Manager, Traps }
 import ./calendar
 import ./flags
 import ./names { Name }
 
-pub fn add_routes(edit router: http.Router<Text>) {
+pub fn add_routes(edit router: http.Router<Login>) {
   router.query("GET /sites/:site_id/traps", list_traps)
   router.change("POST /sites/:site_id/traps", add_trap)
   router.change("POST /sites/:site_id/traps/:trap_id/retire", retire_trap)
