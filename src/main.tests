@@ -31,6 +31,14 @@ test "only managers list the accounts" {
 
 // ## Tokens that have ended
 
+test "the admin can't be given a token that would outlast ADMIN_TOKEN" {
+  with_server(() => {
+    reply = add_account("cy", "manager").client.post("/accounts/1/token", "")
+    expect reply.status() == 409 and reply.text_at("code") == "token_is_a_setting"
+    expect manager().get("/accounts").status() == 200
+  })
+}
+
 // The request signs in with its headers, but its token is replaced before its body has arrived.
 // With a body that took a few seconds more, the library would sign it in again.
 fn send_while_replaced(sender: Account, send: fn(TestClient) -> Reply) -> Reply {
