@@ -39,6 +39,35 @@ test "the admin can't be given a token that would outlast ADMIN_TOKEN" {
   })
 }
 
+// Account 1 is the admin's, 2 is another manager's, and 3 is a technician's.
+type AccountId = Int where 1 <= it <= 3
+data Replacement { sender: AccountId, of: AccountId }
+
+test "only the newest of the tokens that an account has been given signs in" (
+  replacements: [Replacement; 6],
+) {
+  with_server(() => {
+    var given: List<List<TestClient>> = [
+      [manager()],
+      [add_account("cy", "manager").client],
+      [add_account("ann").client],
+    ]
+    for replacement in replacements {
+      sender = given[replacement.sender - 1].last() else panic("each account began with a token")
+      reply = sender.post("/accounts/{replacement.of}/token", "")
+      if reply.status() == 201 {
+        given[replacement.of - 1].push(with_token("new", reply.text_at("token")))
+      }
+    }
+
+    for clients in given {
+      for i, client in clients {
+        expect client.get("/sites").status() == if i == clients.size - 1 { 200 } else { 401 }
+      }
+    }
+  })
+}
+
 // The request signs in with its headers, but its token is replaced before its body has arrived.
 // With a body that took a few seconds more, the library would sign it in again.
 fn send_while_replaced(sender: Account, send: fn(TestClient) -> Reply) -> Reply {
