@@ -16,7 +16,7 @@
 4. A site is flagged exactly when the number of its traps over threshold reaches its trigger level.
 5. A check and the flag that it changes are saved together, or neither is.
 6. A technician sees, and records checks at, only the sites that they're assigned to.
-7. A token that has been replaced does nothing more, even in a request that was still arriving. A transaction that had already begun may finish.
+7. An account has at most one token that works. One that has been replaced does nothing more, even in a request that was still arriving. A transaction that had already begun may finish.
 
 ## Other rules
 - A catch that equals the threshold isn't over it. The exact catch is compared, and not the rounded one that's shown.

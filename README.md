@@ -10,7 +10,7 @@ Build it with `stet build`, which writes tmp/main. It needs Postgres 14 or later
     export ADMIN_TOKEN=$(openssl rand -hex 16)
     tmp/main &
 
-It listens on 127.0.0.1:8080, unless you set HOST or PORT. HOSTS lists the names that it answers to. ADMIN_TOKEN signs in the first manager.
+It listens on 127.0.0.1:8080, unless you set HOST or PORT. HOSTS lists the names that it answers to. ADMIN_TOKEN signs in the first manager, whose account is number 1. To replace that token, change the setting and restart.
 
     call() { curl -s "127.0.0.1:8080$1" -H "Authorization: Bearer $ADMIN_TOKEN" "${@:2}"; echo; }
     call /species --json '{"name": "Codling moth", "threshold": 2}'
@@ -30,7 +30,7 @@ A manager may use every route. A technician may use those marked *, and only for
 | Route | What it takes or does |
 |-|-|
 | `GET`, `POST /accounts` | `name`, and a `role` of `technician` or `manager` |
-| `POST /accounts/:id/token` | Gives the account a bearer token, and ends its last one |
+| `POST /accounts/:id/token` | Gives the account a bearer token, and ends its last one. Account 1 gets 409 |
 | `GET`*, `POST /species` | `name`, and a `threshold` in insects per trap-night |
 | `PATCH /species/:id` | `threshold` |
 | `GET`*, `POST /sites` | `name` and `trigger_level`. The list takes `?is_flagged=` |

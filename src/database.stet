@@ -174,5 +174,14 @@ pub Migrations is db.Schema {
           set_on)
         """,
     ),
+    // The admin's token is a setting, and changing that wouldn't end a stored one.
+    db.step(
+      "admin_has_no_stored_token",
+      """
+        update account set token_hash = null where id = 1;
+        alter table account
+          add constraint admin_has_no_stored_token check (id <> 1 or token_hash is null)
+        """,
+    ),
   ]
 }

@@ -8,7 +8,9 @@ import server/scenarios
 import server/test_db
 import ./helpers {
   check_body, manager, new_site, new_species, new_trap, standing, test_keys, trap_body, with_server,
+  with_token,
 }
+import ./main
 
 with scenarios, Keys, keys.KeyChecks = test_keys()
 
@@ -107,6 +109,20 @@ test "the date that a trap was set can't move unless its first check's nights do
     expect not commits(["update trap set set_on = '2027-02-03'"])
     expect not commits(["update trap set set_on = '2027-01-20'"])
     expect commits(["update trap set set_on = '2027-02-03'", "update trap_check set nights = 8"])
+  })
+}
+
+test "an upgrade ends a token that was stored for the admin, and no other" {
+  stored: Sql = """
+    update account set token_hash = sha256('a token that the admin was given');
+    insert into account (name, role, token_hash)
+    values ('cy', 'manager', sha256('a token that cy was given'))
+    """
+  test_db.run(main.main, Migrations.steps[..15], inserts: [stored], () => {
+    expect with_token("old", "a token that the admin was given").get("/sites").status() == 401
+    expect with_token("cy", "a token that cy was given").get("/sites").status() == 200
+    expect manager().get("/sites").status() == 200
+    expect not commits(["update account set token_hash = sha256('another') where id = 1"])
   })
 }
 
