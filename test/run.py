@@ -7,12 +7,14 @@ import json
 import os
 import socket
 import subprocess
+import threading
 import time
 from concurrent.futures import ThreadPoolExecutor
 
 PORTS = [int(os.environ["PORT"]), int(os.environ["PORT"]) + 1]
 TOKEN = "the-admins-token-for-tests"
 MAX_TRAPS, MAX_SPECIES, MAX_COUNT = 2000, 100, 1_000_000
+MANY_SITES = 2000
 
 servers = []
 
@@ -64,6 +66,10 @@ def standing(site):
     return shown["traps_over"], shown["is_flagged"]
 
 
+def run_sql(statements):
+    subprocess.run(["psql", os.environ["DATABASE_URL"], "-qc", statements], check=True)
+
+
 def race_two_copies(moth):
     """Both copies are sent every check at once, in no order of dates."""
     site = call("POST", "/sites", {"name": "Raced", "trigger_level": 4})["id"]
@@ -91,7 +97,7 @@ def race_two_copies(moth):
 def fill_largest_site(species):
     """A site has all the traps that it can, and each check counts all the species that it can."""
     site = call("POST", "/sites", {"name": "Largest", "trigger_level": MAX_TRAPS})["id"]
-    subprocess.run(["psql", os.environ["DATABASE_URL"], "-qc", f"""
+    run_sql(f"""
         insert into trap (site_id, label, set_on, is_over_threshold, is_retired)
         select {site}, n::text, '2026-06-01', false, false from generate_series(2, {MAX_TRAPS}) n;
         insert into trap_check (site_id, trap_id, checked_on, nights, lure_replaced, recorded_by)
@@ -99,7 +105,7 @@ def fill_largest_site(species):
         insert into species_count
         select trap_check.id, species.id, 1 from trap_check, species where site_id = {site};
         analyze trap, trap_check, species_count
-        """], check=True)
+        """)
 
     traps = f"/sites/{site}/traps"
     last = call("POST", traps, {"label": "é" * 100, "set_on": "2026-06-01"})["id"]
@@ -118,6 +124,41 @@ def fill_largest_site(species):
     assert [len(check["catches"]) for check in page] == [MAX_SPECIES] * 100
 
 
+def change_threshold_while_busy():
+    """A new threshold flags every one of many sites, while two crews go on sending checks."""
+    beetle = add_species("Beetle")
+    first, last = 1000, 1000 + MANY_SITES - 1
+    run_sql(f"""
+        insert into site (id, name, trigger_level) select n, n, 5 from generate_series({first}, {last}) n;
+        insert into trap (id, site_id, label, set_on, is_over_threshold, is_retired)
+        select 10 * id + n, id, n, '2026-06-01', false, false
+        from site, generate_series(1, 5) n where id >= {first};
+        insert into trap_check (site_id, trap_id, checked_on, nights, lure_replaced, recorded_by)
+        select site_id, id, '2026-06-02', 1, false, 1 from trap where site_id >= {first};
+        insert into species_count select id, {beetle}, 1 from trap_check where site_id >= {first};
+        analyze site, trap, trap_check, species_count
+        """)
+
+    is_done = threading.Event()
+
+    def crew(trap):
+        for site in range(last, first, -1):
+            call("POST", f"/sites/{site}/traps/{10 * site + trap}/checks", check_body(3, [beetle], 1))
+            if is_done.wait(0.1):
+                return
+
+    with ThreadPoolExecutor(2) as pool:
+        crews = [pool.submit(crew, trap) for trap in (1, 2)]
+        try:
+            call("PATCH", f"/species/{beetle}", {"threshold": 0.5})
+        finally:
+            is_done.set()
+        for each in crews:
+            each.result()
+
+    assert call("GET", "/sites?is_flagged=false")["items"] == []
+
+
 def add_species(name):
     return call("POST", "/species", {"name": name, "threshold": 1})["id"]
 
@@ -128,5 +169,6 @@ try:
     all_species = [add_species(f"Species {n}") for n in range(MAX_SPECIES)]
     race_two_copies(all_species[0])
     fill_largest_site(all_species)
+    change_threshold_while_busy()
 finally:
     kill_all()
