@@ -22,6 +22,7 @@
 - A catch that equals the threshold isn't over it. The exact catch is compared, and not the rounded one that's shown.
 - A species that a check leaves out isn't over threshold, and a check may count nothing at all. A search by species finds the checks that list it, even with a count of 0.
 - A species has one threshold for all sites. Changing it updates every flag at once, and `is_over_threshold` on an old check is by today's threshold.
+- Other writes may wait up to 15 s for a new threshold, which takes about 2 ms for each site that it affects. One that takes longer than that can get 503 while checks keep coming, and then changes nothing.
 - Replacing a lure is recorded, and doesn't affect the nights.
 - A check or a trap can't have a future date. Sites have no time zones, so a date is accepted once it has begun at UTC+14.
 - A retired trap keeps its checks, takes no new ones, and can't be brought back. A trap that's hung again, as in a new season, is added as a new one.

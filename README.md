@@ -72,4 +72,4 @@ A proof can't see what a SQL statement does. So each one starts from what the da
 - What a manager and two technicians can record, list and search at two sites agrees with a plain model, as assignments and settings change.
 - No list, cursor or refusal tells a technician anything about another site. Gaps in ids do tell how many rows there are elsewhere (NOTES.md), and timing isn't tested.
 - Only managers set things up, and bad input is refused.
-- Checks that arrive at once, crashes and retries, and the largest allowed site.
+- Checks that arrive at once, crashes and retries, the largest allowed site, and a new threshold for 2,000 sites while checks keep coming.
