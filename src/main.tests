@@ -55,7 +55,9 @@ test "only the newest of the tokens that an account has been given signs in" (
     for replacement in replacements {
       sender = given[replacement.sender - 1].last() else panic("each account began with a token")
       reply = sender.post("/accounts/{replacement.of}/token", "")
-      if reply.status() == 201 {
+      status = if replacement.sender == 3 { 403 } else if replacement.of == 1 { 409 } else { 201 }
+      expect reply.status() == status
+      if status == 201 {
         given[replacement.of - 1].push(with_token("new", reply.text_at("token")))
       }
     }

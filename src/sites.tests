@@ -38,6 +38,19 @@ test "a technician sees a site only while they're assigned to it" {
   })
 }
 
+test "unassigning a technician from a site leaves every other assignment" {
+  with_server(() => {
+    crew = [add_account("ann"), add_account("bo"), add_account("cy")]
+    for site in [new_site("North"), new_site("South"), new_site("East")] {
+      for technician in crew { assign_to(technician, site) }
+    }
+
+    expect manager().delete("/sites/2/technicians/{crew[1].id}").status() == 204
+    expect crew.map(technician => technician.client.get("/sites").int_at("items.size")) == [3, 2, 3]
+    expect crew[1].client.get("/sites/2").status() == 404
+  })
+}
+
 test "only a manager assigns, and only a technician to a site that exists" {
   with_server(() => {
     (ann, cy, north) = (add_account("ann"), add_account("cy", "manager"), new_site("North"))
