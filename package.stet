@@ -11,6 +11,7 @@ limits src/main.stet
 
   // The library's callers are only known to have had a token when their request began.
   only src/access may use http.SignedIn.admit, http.Staff.admit, http.MaybeStaff.admit
+  only src/access may use http.IfSignedIn.admit, verbs.HasRole.admit
 
   // A group's key can name any site, and one file makes those.
   only src/flags may use db.unchecked
