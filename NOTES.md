@@ -5,7 +5,13 @@
 - **What does a trap's first check count its nights from?** From the date that the trap was set, which is given when it's added.
 - **May a check be entered late, after a later one?** Yes. It takes its place by date, and the check after it then counts its nights from it. Refusing it would leave that later catch spread over too many nights, which could hide an outbreak.
 - **Does a flag expire, or clear once the site is treated?** Neither. A trap's latest check stands until its next one, or until a manager retires the trap.
-- **Can a mistyped check be corrected?** No, since the spec only speaks of recording them. Its counts bear on the flag until that trap's next check.
+- **Can a mistyped check be corrected?** No, since the spec only speaks of recording them. Its counts bear on the flag until that trap's next check, and stay in searches for good. Nor can the date that a trap was set: a wrong year thins its first catch, and the only cure is to retire it. The alternative is to let a manager correct both.
+- **Should a check that leaves a species out clear that species' alarm?** It does. After 25 moths a night, a check that counts only flies, or nothing, takes the trap off the count and can unflag the site. The alternatives are to keep each species' last count, or to require every species that the trap's last check had.
+- **Should sites have time zones?** They don't, so in most of the world a check can be dated tomorrow for much of the day. It then stays the trap's latest, and today's real check can't flag the site. A time zone would refuse it.
+- **May a late check be entered once its trap is retired?** No, so the check after it keeps too many nights in searches. Flags aren't affected. The alternative is to accept any that's dated before the trap's last.
+- **Should retired traps count toward a site's 2,000?** They do, so a site that hangs 200 new traps each season is full after ten, and has to be added again. The alternative is to count only those in use.
+- **Should a search refuse a filter that it doesn't know?** It ignores one, so `?site=9` for `?site_id=9` finds the checks of every site that the caller may see.
+- **How is someone's access ended, and may a manager act as someone else?** An account can't be closed or demoted, so a manager replaces its token and throws the new one away. Any manager can get a token for any account but the admin's, and record checks in that name. So when a manager leaves, replace every token that they may have handed out. The alternative is accounts that can be closed, and tokens that only the admin gives.
 - **Do managers have sites of their own?** No. The service is for one organization, and each manager sees every site.
 - **May a technician know how many sites, traps and checks there are elsewhere?** Yes. Ids are numbered in order across all sites, so the gaps in those that they see count the rest. Hiding that would take random ids.
 
@@ -20,7 +26,7 @@
 
 ## Other rules
 - A catch that equals the threshold isn't over it. The exact catch is compared, and not the rounded one that's shown.
-- A species that a check leaves out isn't over threshold, and a check may count nothing at all. A search by species finds the checks that list it, even with a count of 0.
+- A check may count nothing at all. A search by species finds the checks that list it, even with a count of 0.
 - A species has one threshold for all sites. Changing it updates every flag at once, and `is_over_threshold` on an old check is by today's threshold.
 - Other writes may wait up to 15 s for a new threshold, which takes about 2 ms for each site that it affects. One that takes longer than that can get 503 while checks keep coming, and then changes nothing.
 - Replacing a lure is recorded, and doesn't affect the nights.

@@ -50,7 +50,7 @@ A proof can't see what a SQL statement does. So each one starts from what the da
 
 **Proved**
 - Given the dates on either side of a check, it's accepted exactly when it's at least one night after the previous check, or after the trap was set, and it gets exactly those nights. A late entry neither loses a night nor counts one twice. Finding those dates isn't proved.
-- Each catch in a reply is the count beside it over that check's nights, to the nearest thousandth. Of the counts that were read, a check shows all of its own and no other's, each marked as over threshold exactly when it is. Reading them is only tested.
+- Each catch in a reply is the count beside it over that check's nights, to the nearest thousandth. Of the counts that were read, a check shows all of its own and no other's, each marked as over threshold exactly when it is. Saving the counts that were sent, and reading them, are only tested.
 - Given the counts of its latest check, a trap is over threshold exactly when one of its own counts divided by the nights is more than that species' threshold. A count of zero never is. Judging some traps changes nothing else at the site. Finding those counts, and the traps that a new threshold affects, isn't proved.
 - After a change to a site's traps or trigger level, it's flagged exactly when the number of its traps that are in use and over threshold reaches that level. Setting the flag leaves the traps, the level and the name as the change left them. No such change loses a trap, moves the date that it was set, or brings back a retired one. That it's the change which was asked for is only tested.
 - To see one site or its traps, or record a check there, a technician has to be let into that site. With a current token, they're let in exactly when looking up their assignments finds it, and as their own account. That lookup, signing in, and keeping to that site's rows afterward are only tested.
@@ -71,5 +71,5 @@ A proof can't see what a SQL statement does. So each one starts from what the da
 **Only tested**
 - What a manager and two technicians can record, list and search at two sites agrees with a plain model, as assignments and settings change.
 - No list, cursor or refusal tells a technician anything about another site. Gaps in ids do tell how many rows there are elsewhere (NOTES.md), and timing isn't tested.
-- Only managers set things up, and bad input is refused.
+- Only managers set things up, bad input is refused, and only an account's newest token works.
 - Checks that arrive at once, crashes and retries, the largest allowed site, and a new threshold for 2,000 sites while checks keep coming.
