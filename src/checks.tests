@@ -3,7 +3,7 @@ import server/scenarios
 import server/test_db
 import ./helpers {
   add_account, assign_to, check_body, manager, new_site, new_species, new_trap, standing, test_keys,
-  with_server,
+  with_server, with_june_trap, moths, flies, nights_and_catch,
 }
 
 with scenarios, Keys, keys.KeyChecks = test_keys()
@@ -115,5 +115,47 @@ test "a late entry splits the next check's nights, which can put that one over t
     expect test_db.rows("select nights from trap_check order by checked_on")
       == [["2"], ["5"], ["3"]]
     expect trap.check("2027-02-03", []).contains("already_checked")
+  })
+}
+
+// ## Species that a check leaves out
+
+test "a species' alarm stands until a check counts that species again" {
+  with_june_trap(trap => {
+    expect trap.check("2026-06-05", [(moths, 100)]).json_at("is_site_flagged") == "true"
+
+    lure_only = trap.check("2026-06-06", [])
+    expect lure_only.int_at("nights") == 1 and lure_only.json_at("is_site_flagged") == "true"
+    expect standing(1) == (1, true)
+    expect manager().get("/sites/1/traps").json_at("items.0.is_over_threshold") == "true"
+
+    expect trap.check("2026-06-08", [(flies, 0)]).json_at("is_site_flagged") == "true"
+    expect standing(1) == (1, true)
+    expect manager().get("/sites/1/traps").json_at("items.0.is_over_threshold") == "true"
+
+    expect trap.check("2026-06-10", [(moths, 4)]).json_at("is_site_flagged") == "false"
+    expect nights_and_catch("2026-06-10") == (2, "2.000") and standing(1) == (0, false)
+  })
+}
+
+test "a new threshold reaches a count that later checks left out" {
+  with_june_trap(trap => {
+    _ = [trap.check("2026-06-05", [(moths, 10)]), trap.check("2026-06-09", [(flies, 0)])]
+    expect nights_and_catch("2026-06-05") == (4, "2.500") and standing(1) == (1, true)
+
+    expect manager().patch("/species/{moths}", `{"threshold":2.5}`).status() == 200
+    expect standing(1) == (0, false)
+    expect manager().patch("/species/{moths}", `{"threshold":2}`).status() == 200
+    expect standing(1) == (1, true)
+  })
+}
+
+test "a late entry can put a count over threshold that later checks left out" {
+  with_june_trap(trap => {
+    _ = [trap.check("2026-06-05", [(moths, 6)]), trap.check("2026-06-09", [(flies, 0)])]
+    expect nights_and_catch("2026-06-05") == (4, "1.500") and standing(1) == (0, false)
+
+    expect trap.check("2026-06-03", []).json_at("is_site_flagged") == "true"
+    expect nights_and_catch("2026-06-05") == (2, "3.000") and standing(1) == (1, true)
   })
 }

@@ -126,6 +126,40 @@ test "an upgrade ends a token that was stored for the admin, and no other" {
   })
 }
 
+test "an upgrade restores each alarm that was cleared by a check that left its species out" {
+  // Trap 1 lost its alarm, and so did trap 2, which is retired. Trap 3's was cleared by a count of
+  // 0, and trap 4 still has its own.
+  stored: Sql = """
+    do $$ begin
+    insert into species (name, name_key, threshold) values ('Moth', 'moth', 2), ('Fly', 'fly', 0.5);
+    insert into site (name, trigger_level, traps_over) values ('North', 1, 0), ('South', 2, 1);
+    insert into trap (site_id, label, set_on, is_over_threshold, is_retired)
+    values (1, 'A', '2026-06-01', false, false), (2, 'B', '2026-06-01', false, true),
+      (2, 'C', '2026-06-01', false, false), (2, 'D', '2026-06-01', true, false);
+    insert into trap_check (site_id, trap_id, checked_on, nights, lure_replaced, recorded_by)
+    values (1, 1, '2026-06-05', 4, false, 1), (1, 1, '2026-06-06', 1, true, 1),
+      (2, 2, '2026-06-05', 4, false, 1), (2, 2, '2026-06-06', 1, false, 1),
+      (2, 3, '2026-06-06', 1, false, 1), (2, 3, '2026-06-05', 4, false, 1),
+      (2, 4, '2026-06-05', 4, false, 1);
+    insert into species_count
+    values (1, 1, 100), (3, 1, 100), (4, 2, 0), (5, 1, 0), (6, 1, 100), (7, 2, 3);
+    end $$
+    """
+  test_db.run(main.main, Migrations.steps[..16], inserts: [stored], () => {
+    expect standing(1) == (1, true) and standing(2) == (1, false)
+    expect manager().get("/sites/1/traps").json_at("items.0.is_over_threshold") == "true"
+    expect test_db.rows("select is_over_threshold from trap order by id")
+      == [["t"], ["t"], ["f"], ["t"]]
+
+    checks = manager().get("/checks?site_id=1")
+    expect checks.int_at("items.size") == 2
+    expect checks.int_at("items.0.nights") == 1 and checks.json_at("items.0.catches") == "[]"
+    expect checks.int_at("items.1.nights") == 4
+      and checks.json_at("items.1.catches")
+        == `[{"species_id":1,"count":100,"per_trap_night":25.000,"is_over_threshold":true}]`
+  })
+}
+
 // ## Any edit to a trap's history
 
 // One trap, set on February 2 and checked on the 4th, the 6th and the 8th. It caught nothing.

@@ -82,3 +82,23 @@ pub fn standing(site_id: Int) -> (Int, Bool) {
   site = manager().get("/sites/{site_id}")
   (site.int_at("traps_over"), site.json_at("is_flagged") == "true")
 }
+
+// Moths have a threshold of 2, and flies 0.5. The one site has a trigger level of 1, and the scene
+// is given its one trap, which was set on 2026-06-01.
+pub fn with_june_trap(scene: fn(TestTrap)) {
+  with_server(() => {
+    expect [new_species("Moth", "2"), new_species("Fly", "0.5")] == [moths, flies]
+    site_id = new_site("North")
+    added = manager().post("/sites/{site_id}/traps", trap_body("A", "2026-06-01"))
+    scene(TestTrap { site_id, id: added.int_at("id") })
+  })
+}
+
+pub const moths = 1
+pub const flies = 2
+
+// Returns the check's nights, and its catch of the first species that it lists.
+pub fn nights_and_catch(day: Str) -> (Int, Text) {
+  found = manager().get("/checks?from={day}&to={day}")
+  (found.int_at("items.0.nights"), found.json_at("items.0.catches.0.per_trap_night"))
+}
