@@ -159,3 +159,23 @@ test "a late entry can put a count over threshold that later checks left out" {
     expect nights_and_catch("2026-06-05") == (2, "3.000") and standing(1) == (1, true)
   })
 }
+
+type OtherDay = Int where 2 <= it <= 9 and it != 5
+type MothsOverThreshold = Int where 9 <= it <= 20
+
+data Visit { day: OtherDay, lists_flies: Bool }
+
+test "in any order of dates, no check clears the alarm of a species that it doesn't list" (
+  count: MothsOverThreshold,
+  visits: [Visit; 6],
+) {
+  with_june_trap(trap => {
+    _ = trap.check("2026-06-05", [(moths, count)])
+    for i, visit in visits {
+      counts: List<(Int, Int)> = if visit.lists_flies { [(flies, 0)] } else { [] }
+      is_free = visits[..i].all(earlier => earlier.day != visit.day)
+      expect trap.check("2026-06-0{visit.day}", counts).status() == if is_free { 201 } else { 409 }
+      expect standing(1) == (1, true)
+    }
+  })
+}

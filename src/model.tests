@@ -90,9 +90,13 @@ fn Model.is_over(self, entry: Entry, species: Int, count: Int) -> Bool {
   F64(count) / F64(@nights(entry)) > F64(@halves[species - 1]) / 2.0
 }
 
+// Each species is judged by the trap's latest check that lists it.
 fn Model.is_trap_over(self, trap: Int) -> Bool {
-  latest = @entries.filter(entry => entry.trap == trap).max_by(entry => entry.day) else return false
-  latest.counted().any(((species, count)) => @is_over(latest, species, count))
+  [1, 2].any(species => {
+    listing = @entries.filter(entry => entry.trap == trap and entry.counts[species - 1] is not none)
+    latest = listing.max_by(entry => entry.day) else return false
+    latest.counts[species - 1] is some(count) and @is_over(latest, species, count)
+  })
 }
 
 fn traps_at(site: Int) -> List<TrapId> {
