@@ -1,12 +1,11 @@
 # Notes
 
 ## Open questions about the spec
-- **Is there one flag for a site, or one for each species?** One. A trap is over threshold when any species in its latest check is, so two traps that are over for different species count as two.
+- **Is there one flag for a site, or one for each species?** One. A trap is over threshold when any species is, so two traps that are over for different species count as two.
 - **What does a trap's first check count its nights from?** From the date that the trap was set, which is given when it's added.
 - **May a check be entered late, after a later one?** Yes. It takes its place by date, and the check after it then counts its nights from it. Refusing it would leave that later catch spread over too many nights, which could hide an outbreak.
-- **Does a flag expire, or clear once the site is treated?** Neither. A trap's latest check stands until its next one, or until a manager retires the trap.
+- **Does a flag expire, or clear once the site is treated?** Neither. A trap's latest count of a species stands until its next one, or until a manager retires the trap.
 - **Can a mistyped check be corrected?** No, since the spec only speaks of recording them. Its counts bear on the flag until that trap's next check, and stay in searches for good. Nor can the date that a trap was set: a wrong year thins its first catch, and the only cure is to retire it. The alternative is to let a manager correct both.
-- **Should a check that leaves a species out clear that species' alarm?** It does. After 25 moths a night, a check that counts only flies, or nothing, takes the trap off the count and can unflag the site. The alternatives are to keep each species' last count, or to require every species that the trap's last check had.
 - **Should sites have time zones?** They don't, so in most of the world a check can be dated tomorrow for much of the day. It then stays the trap's latest, and today's real check can't flag the site. A time zone would refuse it.
 - **May a late check be entered once its trap is retired?** No, so the check after it keeps too many nights in searches. Flags aren't affected. The alternative is to accept any that's dated before the trap's last.
 - **Should retired traps count toward a site's 2,000?** They do, so a site that hangs 200 new traps each season is full after ten, and has to be added again. The alternative is to count only those in use.
@@ -23,8 +22,10 @@
 5. A check and the flag that it changes are saved together, or neither is.
 6. A technician sees, and records checks at, only the sites that they're assigned to.
 7. An account has at most one token that works. One that has been replaced does nothing more, even in a request that was still arriving. A transaction that had already begun may finish.
+8. Recording a check that doesn't list a species never clears that species' alarm.
 
 ## Other rules
+- A species that a check leaves out wasn't counted. For each species, a trap is judged by its latest check, by date, that lists it, even with a count of 0. That count is divided by that check's own nights, which run from the trap's previous check, whatever that one listed.
 - A catch that equals the threshold isn't over it. The exact catch is compared, and not the rounded one that's shown.
 - A check may count nothing at all. A search by species finds the checks that list it, even with a count of 0.
 - A species has one threshold for all sites. Changing it updates every flag at once, and `is_over_threshold` on an old check is by today's threshold.

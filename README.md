@@ -12,6 +12,8 @@ Build it with `stet build`, which writes tmp/main. It needs Postgres 14 or later
 
 It listens on 127.0.0.1:8080, unless you set HOST or PORT. HOSTS lists the names that it answers to. ADMIN_TOKEN signs in the first manager, whose account is number 1. To replace that token, change the setting and restart.
 
+Stop every older copy before you upgrade. The new one brings the stored flags up to date before it serves, and an older one can't record checks properly after that, or start again.
+
     call() { curl -s "127.0.0.1:8080$1" -H "Authorization: Bearer $ADMIN_TOKEN" "${@:2}"; echo; }
     call /species --json '{"name": "Codling moth", "threshold": 2}'
     call /sites --json '{"name": "North orchard", "trigger_level": 1}'
@@ -51,7 +53,7 @@ A proof can't see what a SQL statement does. So each one starts from what the da
 **Proved**
 - Given the dates on either side of a check, it's accepted exactly when it's at least one night after the previous check, or after the trap was set, and it gets exactly those nights. A late entry neither loses a night nor counts one twice. Finding those dates isn't proved.
 - Each catch in a reply is the count beside it over that check's nights, to the nearest thousandth. Of the counts that were read, a check shows all of its own and no other's, each marked as over threshold exactly when it is. Saving the counts that were sent, and reading them, are only tested.
-- Given the counts of its latest check, a trap is over threshold exactly when one of its own counts divided by the nights is more than that species' threshold. A count of zero never is. Judging some traps changes nothing else at the site. Finding those counts, and the traps that a new threshold affects, isn't proved.
+- Given its latest count of each species, a trap is over threshold exactly when one of those divided by its own check's nights is more than that species' threshold. A count of zero never is. Judging some traps changes nothing else at the site. Finding those counts, and the traps that a new threshold affects, isn't proved.
 - After a change to a site's traps or trigger level, it's flagged exactly when the number of its traps that are in use and over threshold reaches that level. Setting the flag leaves the traps, the level and the name as the change left them. No such change loses a trap, moves the date that it was set, or brings back a retired one. That it's the change which was asked for is only tested.
 - To see one site or its traps, or record a check there, a technician has to be let into that site. With a current token, they're let in exactly when looking up their assignments finds it, and as their own account. That lookup, signing in, and keeping to that site's rows afterward are only tested.
 - Nobody is let in as a manager or a technician until a check that their token hasn't been replaced has passed. The check itself, and that it's in the request's own transaction, are only tested.
@@ -66,10 +68,10 @@ A proof can't see what a SQL statement does. So each one starts from what the da
 **Checked by the database at each commit,** whoever sends it
 - No trap has two checks on one date.
 - Each check has the nights since its trap's previous check, or since the trap was set, and at least one. That includes when a check is deleted, or that date is moved.
-- Each site's flag agrees with its traps' latest checks and the thresholds, so a check can't be saved without the flag that it changes.
+- Each site's flag agrees with the thresholds and its traps' latest count of each species. So a check can't be saved without the flag that it changes, or clear the alarm of a species that it doesn't list.
 
 **Only tested**
 - What a manager and two technicians can record, list and search at two sites agrees with a plain model, as assignments and settings change.
 - No list, cursor or refusal tells a technician anything about another site. Gaps in ids do tell how many rows there are elsewhere (NOTES.md), and timing isn't tested.
 - Only managers set things up, bad input is refused, and only an account's newest token works.
-- Checks that arrive at once, crashes and retries, the largest allowed site, and a new threshold for 2,000 sites while checks keep coming.
+- Checks that arrive at once, crashes and retries, an upgrade's repair of stored flags, the largest allowed site, a trap with 1,000 checks, and a new threshold for 2,000 sites while checks keep coming.

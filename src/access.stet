@@ -299,16 +299,36 @@ pub data LatestCount is Row {
   threshold: Rate,
 }
 
-// The counts from each trap's latest check, at every site. package.stet says who may call this.
+// A copy of each trap's latest count of each species.
+type Latest {}
+Latest is tables.Shared { name = "latest_count" }
+
+// These two reach every site. package.stet says who may call them.
 pub fn latest_counts() -> sql.Rows<LatestCount> {
-  checks = Checks.rows()
+  // The limit has Postgres look up each check. With a plain join, it may scan them all for one
+  // site.
   """
-    select trap.site_id, trap.id as trap_id, species_id, count, nights, threshold
-    from {Traps.rows()}
+    select site_id, trap_id, species_id, count, nights, threshold
+    from {Latest.rows()}
     cross join lateral (
-      select trap_check.id, nights from {checks}
-      where trap_check.trap_id = trap.id order by checked_on desc limit 1) latest
-    join {Counts.under(checks.as_parents()).readable()} on check_id = latest.id
+      select site_id, nights from {Checks.rows()}
+      where trap_id = latest_count.trap_id and checked_on = latest_count.checked_on limit 1) own
     join {species()} on species.id = species_id
     """
+}
+
+// Finds the trap's latest count of each of these species again.
+pub fn update_latest_counts(edit tx: Tx, trap_id: Int, species_ids: [Int]) {
+  checks = Checks.rows()
+  tx.execute("""
+    insert into {Latest.rows()} (trap_id, species_id, checked_on, count)
+    select latest.* from unnest({species_ids}::bigint[]) listed (id)
+    cross join lateral (
+      select trap_id, species_id, checked_on, count from {checks}
+      join {Counts.under(checks.as_parents()).readable()} on check_id = trap_check.id
+      where trap_id = {trap_id} and species_id = listed.id
+      order by checked_on desc limit 1) latest
+    on conflict (trap_id, species_id)
+    do update set checked_on = excluded.checked_on, count = excluded.count
+    """)
 }

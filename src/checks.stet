@@ -44,7 +44,7 @@ fn record_check(at: AtSite, edit tx: Tx, trap_id: Int, new: NewCheck) -> Created
 
   nights = make_room(edit tx, at, trap, new.checked_on)
   check = insert_check(edit tx, at, trap_id, new, nights)
-  site = flags.reassess_trap(at, edit tx, trap_id)
+  site = flags.reassess_trap(at, edit tx, trap_id, new.counts.map(count => count.species_id))
 
   shown = catches.add_to(edit tx, [check], at.counts().read_only())[0]
   Created(Recorded { check: format.Flat(shown), is_site_flagged: site.is_flagged })

@@ -84,7 +84,7 @@ test "a site is flagged while enough traps' latest checks are over threshold" {
     expect b.check("2027-02-05", [(moth, 0), (fly, 2)]).json_at("is_site_flagged") == "true"
     expect standing(north) == (2, true) and standing(south) == (0, false)
 
-    expect a.check("2027-02-06", []).json_at("is_site_flagged") == "false"
+    expect a.check("2027-02-06", [(moth, 0)]).json_at("is_site_flagged") == "false"
     expect standing(north) == (1, false)
   })
 }

@@ -97,7 +97,7 @@ pub Migrations is db.Schema {
           primary key (check_id, species_id))
         """,
     ),
-    // With site_counts_its_traps, this refuses a check that's saved without the flag it changes.
+    // trap_follows_its_latest_counts has taken this one's place.
     db_rules.always(
       "trap_follows_its_latest_check",
       "trap",
@@ -183,5 +183,117 @@ pub Migrations is db.Schema {
           add constraint admin_has_no_stored_token check (id <> 1 or token_hash is null)
         """,
     ),
+    // Each trap's latest count of each species. Finding those afresh would read the trap's whole
+    // history at every check. An older build doesn't keep them.
+    db.step(
+      "create_latest_count",
+      """
+        create table latest_count (
+          trap_id bigint not null,
+          species_id bigint not null references species,
+          checked_on date not null,
+          count integer not null,
+          primary key (trap_id, species_id),
+          foreign key (trap_id, checked_on) references trap_check (trap_id, checked_on)
+            on delete cascade);
+        create index latest_by_species on latest_count (species_id)
+        """,
+    ).block_rollback(),
+    // If an older build is still serving, it mustn't move a flag between the repair below and the
+    // rule that follows it. That rule's step would then fail at every start.
+    db_rules.on_insert("checks_wait_for_upgrade", "trap_check", "false"),
+    db_rules.on_update("thresholds_wait_for_upgrade", "species", "false"),
+    db_rules.drop("trap_follows_its_latest_check"),
+    // A trap that was over threshold still is, so this only has to raise alarms.
+    db.step(
+      "judge_each_species_by_its_latest_count",
+      """
+        insert into latest_count (trap_id, species_id, checked_on, count)
+        select distinct on (trap_id, species_id) trap_id, species_id, checked_on, count
+        from trap_check join species_count on check_id = trap_check.id
+        order by trap_id, species_id, checked_on desc;
+        analyze latest_count;
+        update trap set is_over_threshold = true
+        where not is_over_threshold and id in (
+          select trap_id from latest_count
+          join trap_check using (trap_id, checked_on)
+          join species on species.id = species_id
+          where count > threshold * nights);
+        update site set traps_over = counted.traps, is_flagged = counted.traps >= trigger_level
+        from (
+          select site_id, count(*) as traps from trap
+          where is_over_threshold and not is_retired group by site_id) counted
+        where counted.site_id = site.id and counted.traps <> traps_over
+        """,
+    ),
+    // With site_counts_its_traps, this refuses a check that's saved without the flag it changes.
+    db_rules.always(
+      "trap_follows_its_latest_counts",
+      "trap",
+      """
+        is_over_threshold = exists (
+          select 1 from trap_check
+          join latest_count
+            on latest_count.trap_id = trap.id and latest_count.checked_on = trap_check.checked_on
+          join species on species.id = latest_count.species_id
+          where trap_check.trap_id = trap.id
+            and latest_count.count > species.threshold * trap_check.nights)
+        """,
+    ),
+    // These six keep latest_count right, through any write to it or to the counts. Again, `always`
+    // would read the trap's whole history.
+    db_rules.on_insert(
+      "new_count_is_latest_or_outdated",
+      "species_count",
+      """
+        exists (
+          select 1 from trap_check join latest_count on latest_count.trap_id = trap_check.trap_id
+          where trap_check.id = new.check_id and latest_count.species_id = new.species_id
+            and latest_count.checked_on >= trap_check.checked_on)
+        """,
+    ),
+    db_rules.on_update("count_is_final", "species_count", "false"),
+    db_rules.on_delete(
+      "count_goes_with_its_check",
+      "species_count",
+      "not exists (select 1 from trap_check where trap_check.id = old.check_id)",
+    ),
+    db_rules.on_insert(
+      "new_latest_count_is_latest",
+      "latest_count",
+      """
+        (new.checked_on, new.count) = (
+          select trap_check.checked_on, species_count.count
+          from trap_check join species_count on species_count.check_id = trap_check.id
+          where trap_check.trap_id = new.trap_id and species_count.species_id = new.species_id
+          order by trap_check.checked_on desc limit 1)
+        """,
+    ),
+    db_rules.on_update(
+      "changed_latest_count_is_latest",
+      "latest_count",
+      """
+        new.trap_id = old.trap_id and new.species_id = old.species_id
+        and (new.checked_on, new.count) = (
+          select trap_check.checked_on, species_count.count
+          from trap_check join species_count on species_count.check_id = trap_check.id
+          where trap_check.trap_id = new.trap_id and species_count.species_id = new.species_id
+          order by trap_check.checked_on desc limit 1)
+        """,
+    ),
+    db_rules.on_delete(
+      "deleted_latest_count_is_replaced",
+      "latest_count",
+      """
+        exists (
+          select 1 from latest_count
+          where latest_count.trap_id = old.trap_id and latest_count.species_id = old.species_id)
+        or not exists (
+          select 1 from trap_check join species_count on species_count.check_id = trap_check.id
+          where trap_check.trap_id = old.trap_id and species_count.species_id = old.species_id)
+        """,
+    ),
+    db_rules.drop("checks_wait_for_upgrade"),
+    db_rules.drop("thresholds_wait_for_upgrade"),
   ]
 }

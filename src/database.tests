@@ -8,7 +8,7 @@ import server/scenarios
 import server/test_db
 import ./helpers {
   check_body, manager, new_site, new_species, new_trap, standing, test_keys, trap_body, with_server,
-  with_token,
+  with_token, with_june_trap, moths,
 }
 import ./main
 
@@ -69,15 +69,57 @@ test "a check can't be saved on a date that has one, or with the wrong nights" {
 test "a check can't be saved without the flag that it changes, nor a flag without its cause" {
   with_one_check(() => {
     count: sql.Statement = "insert into species_count values (100, 1, 3)"
+    latest: sql.Statement = "update latest_count set checked_on = '2027-02-12', count = 3"
     trap: sql.Statement = "update trap set is_over_threshold = true"
     site: sql.Statement = "update site set traps_over = 1, is_flagged = true"
     expect not commits([insert_check(12, 1), count])
-    expect not commits([insert_check(12, 1), count, trap])
-    expect not commits([insert_check(12, 1), count, trap, "update site set traps_over = 1"])
+    expect not commits([insert_check(12, 1), count, latest])
+    expect not commits([insert_check(12, 1), count, latest, trap])
+    expect not commits([insert_check(12, 1), count, latest, trap, "update site set traps_over = 1"])
     expect not commits([site])
     expect not commits([trap, site])
     expect not commits(["update species set threshold = 0.5"])
-    expect commits([insert_check(12, 1), count, trap, site])
+    expect commits([insert_check(12, 1), count, latest, trap, site])
+  })
+}
+
+test "an alarm can't be cleared by a check that doesn't list its species" {
+  with_june_trap(trap => {
+    _ = [trap.check("2026-06-05", [(moths, 100)]), trap.check("2026-06-06", [])]
+    clear: List<sql.Statement> = [
+      "update trap set is_over_threshold = false",
+      "update site set traps_over = 0, is_flagged = false",
+    ]
+    expect not commits(clear)
+    expect not commits(clear + ["delete from latest_count"])
+    expect not commits(clear + ["update latest_count set checked_on = '2026-06-06', count = 0"])
+  })
+}
+
+// No catch here is near its threshold, so only the rules about latest_count can refuse these.
+test "the copy of each species' latest count can't come apart from the counts" {
+  with_june_trap(trap => {
+    _ = [trap.check("2026-06-05", [(moths, 1)]), trap.check("2026-06-09", [(moths, 2)])]
+    _ = trap.check("2026-06-13", [])
+    add_flies: sql.Statement = "insert into species_count values (1, 2, 0)"
+    add_moths: sql.Statement = "insert into species_count values (3, 1, 0)"
+    forget: sql.Statement = "delete from latest_count"
+    wrong: List<List<sql.Statement>> = [
+      [add_flies],
+      [add_moths],
+      ["update species_count set count = 0 where check_id = 2"],
+      ["delete from species_count where check_id = 2"],
+      ["insert into latest_count values (1, 2, '2026-06-05', 0)"],
+      ["update latest_count set count = 0"],
+      ["update latest_count set checked_on = '2026-06-05', count = 1"],
+      [add_flies, "update latest_count set species_id = 2, checked_on = '2026-06-05', count = 0"],
+      [forget],
+      [forget, "insert into latest_count values (1, 1, '2026-06-05', 1)"],
+    ]
+    for statements in wrong { expect not commits(statements) }
+
+    expect commits([add_moths, forget, "insert into latest_count values (1, 1, '2026-06-13', 0)"])
+    expect commits([add_flies, "insert into latest_count values (1, 2, '2026-06-05', 0)"])
   })
 }
 

@@ -20,7 +20,7 @@ pub data Site is Row { name: Text, trigger_level: TriggerLevel, traps_over: Int,
 pub data Trap is Row {
   label: Text,
   set_on: Date,
-  is_over_threshold: Bool = false,  // at its latest check, for any species
+  is_over_threshold: Bool = false,  // for any species, at the latest check that lists it
   is_retired: Bool = false,
 }
 
@@ -132,7 +132,7 @@ fn Trap.assess(edit self, latest: [LatestCount]) {
     latest.any(found => catch_rate.is_over(found.count, found.nights, found.threshold))
 }
 
-// `latest` has the counts of these traps' latest checks, in any order.
+// `latest` has these traps' latest count of each species, in any order.
 fn SiteWithTraps.assess(edit self, trap_ids: [Int], latest: [LatestCount]) {
   // Each of them is judged by its own counts, and not by another trap's.
   claim every id in trap_ids {
@@ -155,11 +155,11 @@ fn SiteWithTraps.assess(edit self, trap_ids: [Int], latest: [LatestCount]) {
   by_trap = latest.group_by(found => found.trap_id)
   for id in trap_ids {
     edit trap = @traps.get(id) else panic("the caller found the trap at this site")
-    trap.assess(by_trap.get(id) else [])  // Its latest check may have counted nothing.
+    trap.assess(by_trap.get(id) else [])  // It may never have had a count.
   }
 }
 
-// Brings these traps, and so their site's flag, up to date with their latest checks and the
+// Brings these traps, and so their site's flag, up to date with their latest counts and the
 // thresholds. Call it in the transaction that changed either of those.
 fn reassess(edit tx: Tx, site_id: Int, trap_ids: [Int]) -> Site {
   latest =
@@ -167,11 +167,12 @@ fn reassess(edit tx: Tx, site_id: Int, trap_ids: [Int]) -> Site {
   save_change(edit tx, site_id, group => group.assess(trap_ids, latest)).site
 }
 
-// Reassesses a trap that has just been checked.
-pub fn reassess_trap(at: AtSite, edit tx: Tx, trap_id: Int) -> Site {
+// Reassesses a trap that has just been given a check, which lists these species.
+pub fn reassess_trap(at: AtSite, edit tx: Tx, trap_id: Int, species_ids: [Int]) -> Site {
   // A technician's check can only change the site that they were let into.
   claim before save_change(_, site_id, _) { site_id == at.site_id }
 
+  access.update_latest_counts(edit tx, trap_id, species_ids)
   reassess(edit tx, at.site_id, [trap_id])
 }
 

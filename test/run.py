@@ -14,7 +14,7 @@ from concurrent.futures import ThreadPoolExecutor
 PORTS = [int(os.environ["PORT"]), int(os.environ["PORT"]) + 1]
 TOKEN = "the-admins-token-for-tests"
 MAX_TRAPS, MAX_SPECIES, MAX_COUNT = 2000, 100, 1_000_000
-MANY_SITES = 2000
+MANY_SITES, MANY_CHECKS = 2000, 1000
 
 servers = []
 
@@ -70,6 +70,21 @@ def run_sql(statements):
     subprocess.run(["psql", os.environ["DATABASE_URL"], "-qc", statements], check=True)
 
 
+def add_counts(rows):
+    """Returns SQL that saves these counts, and copies the latest as the server would. Checking the
+    rules about that copy for each row would make this script take twice as long."""
+    return f"""
+        alter table species_count disable trigger user;
+        alter table latest_count disable trigger user;
+        with added as (insert into species_count {rows} returning *)
+        insert into latest_count
+        select distinct on (trap_id, species_id) trap_id, species_id, checked_on, count
+        from trap_check join added on check_id = id order by trap_id, species_id, checked_on desc;
+        alter table species_count enable trigger user;
+        alter table latest_count enable trigger user;
+        analyze site, trap, trap_check, species_count, latest_count"""
+
+
 def race_two_copies(moth):
     """Both copies are sent every check at once, in no order of dates."""
     site = call("POST", "/sites", {"name": "Raced", "trigger_level": 4})["id"]
@@ -102,9 +117,7 @@ def fill_largest_site(species):
         select {site}, n::text, '2026-06-01', false, false from generate_series(2, {MAX_TRAPS}) n;
         insert into trap_check (site_id, trap_id, checked_on, nights, lure_replaced, recorded_by)
         select site_id, id, '2026-06-02', 1, false, 1 from trap where site_id = {site};
-        insert into species_count
-        select trap_check.id, species.id, 1 from trap_check, species where site_id = {site};
-        analyze trap, trap_check, species_count
+        {add_counts(f"select trap_check.id, species.id, 1 from trap_check, species where site_id = {site}")}
         """)
 
     traps = f"/sites/{site}/traps"
@@ -124,6 +137,26 @@ def fill_largest_site(species):
     assert [len(check["catches"]) for check in page] == [MAX_SPECIES] * 100
 
 
+def check_after_long_history(species):
+    """A trap has years of checks that each count all that they can, and an alarm from its first."""
+    site = call("POST", "/sites", {"name": "Oldest", "trigger_level": 1})["id"]
+    trap = call("POST", f"/sites/{site}/traps", {"label": "A", "set_on": "2020-01-01"})["id"]
+    checks = f"/sites/{site}/traps/{trap}/checks"
+    call("POST", checks, {**check_body(1, species[:1], MAX_COUNT), "checked_on": "2020-01-02"})
+    others = f"""
+        select trap_check.id, species.id, 0 from trap_check, species
+        where trap_id = {trap} and checked_on > '2020-01-02'
+          and species.id between {species[1]} and {species[-1]}"""
+    run_sql(f"""
+        insert into trap_check (site_id, trap_id, checked_on, nights, lure_replaced, recorded_by)
+        select {site}, {trap}, date '2020-01-02' + n, 1, false, 1 from generate_series(1, {MANY_CHECKS}) n;
+        {add_counts(others)}
+        """)
+
+    assert call("POST", checks, check_body(1, species[1:], 0))["is_site_flagged"]
+    assert not call("POST", checks, check_body(2, species, 0))["is_site_flagged"]
+
+
 def change_threshold_while_busy():
     """A new threshold flags every one of many sites, while two crews go on sending checks."""
     beetle = add_species("Beetle")
@@ -135,8 +168,7 @@ def change_threshold_while_busy():
         from site, generate_series(1, 5) n where id >= {first};
         insert into trap_check (site_id, trap_id, checked_on, nights, lure_replaced, recorded_by)
         select site_id, id, '2026-06-02', 1, false, 1 from trap where site_id >= {first};
-        insert into species_count select id, {beetle}, 1 from trap_check where site_id >= {first};
-        analyze site, trap, trap_check, species_count
+        {add_counts(f"select id, {beetle}, 1 from trap_check where site_id >= {first}")}
         """)
 
     is_done = threading.Event()
@@ -170,5 +202,6 @@ try:
     race_two_copies(all_species[0])
     fill_largest_site(all_species)
     change_threshold_while_busy()
+    check_after_long_history(all_species)
 finally:
     kill_all()
