@@ -3,7 +3,7 @@ import server/scenarios
 import server/test_db
 import ./helpers {
   add_account, assign_to, check_body, manager, new_site, new_species, new_trap, standing, test_keys,
-  with_server, with_june_trap, moths, flies, nights_and_catch,
+  with_server, with_june_trap, moths, flies, nights_and_catch, TestTrap,
 }
 
 with scenarios, Keys, keys.KeyChecks = test_keys()
@@ -150,13 +150,17 @@ test "a new threshold reaches a count that later checks left out" {
   })
 }
 
-test "a late entry can put a count over threshold that later checks left out" {
+test "a late entry can put a count over threshold that later checks left out, until it's withdrawn" {
   with_june_trap(trap => {
     _ = [trap.check("2026-06-05", [(moths, 6)]), trap.check("2026-06-09", [(flies, 0)])]
     expect nights_and_catch("2026-06-05") == (4, "1.500") and standing(1) == (0, false)
 
     expect trap.check("2026-06-03", []).json_at("is_site_flagged") == "true"
     expect nights_and_catch("2026-06-05") == (2, "3.000") and standing(1) == (1, true)
+
+    withdrawn = trap.withdraw(3)
+    expect withdrawn.status() == 200 and withdrawn.json_at("is_site_flagged") == "false"
+    expect nights_and_catch("2026-06-05") == (4, "1.500") and standing(1) == (0, false)
   })
 }
 
@@ -177,5 +181,81 @@ test "in any order of dates, no check clears the alarm of a species that it does
       expect trap.check("2026-06-0{visit.day}", counts).status() == if is_free { 201 } else { 409 }
       expect standing(1) == (1, true)
     }
+  })
+}
+
+// ## Withdrawing a check
+
+test "a withdrawn check frees its date, but not its id" {
+  with_june_trap(trap => {
+    mistyped = trap.check("2026-06-05", [(moths, 40)]).int_at("id")
+    expect standing(1) == (1, true)
+
+    withdrawn = trap.withdraw(mistyped)
+    expect withdrawn.status() == 200 and withdrawn.body == `{"is_site_flagged":false}`
+    expect manager().get("/checks?site_id=1").int_at("items.size") == 0
+    expect trap.withdraw(mistyped).status() == 404
+
+    right = trap.check("2026-06-05", [(moths, 4)])
+    expect right.status() == 201 and right.int_at("id") != mistyped
+    expect nights_and_catch("2026-06-05") == (4, "1.000")
+  })
+}
+
+test "a withdrawn check gives its nights to the next, and an earlier count can stand again" {
+  with_june_trap(trap => {
+    for (day, count) in [(5, 12), (7, 0), (9, 6)] {
+      _ = trap.check("2026-06-0{day}", [(moths, count)])
+    }
+
+    expect nights_and_catch("2026-06-09") == (2, "3.000") and standing(1) == (1, true)
+
+    expect trap.withdraw(2).json_at("is_site_flagged") == "false"
+    expect nights_and_catch("2026-06-09") == (4, "1.500") and standing(1) == (0, false)
+
+    expect trap.withdraw(3).json_at("is_site_flagged") == "true"
+    expect nights_and_catch("2026-06-05") == (4, "3.000") and standing(1) == (1, true)
+  })
+}
+
+test "only a manager withdraws a check, by its own path, and not from a retired trap" {
+  with_june_trap(trap => {
+    (ann, beside, elsewhere) =
+      (add_account("ann"), new_trap(1, "B"), new_trap(new_site("South"), "A"))
+    assign_to(ann, 1)
+    id = ann.client.post("{trap.path()}/checks", check_body("2026-06-05", [(moths, 40)]))
+      .int_at("id")
+    wrong_paths = [
+      beside,
+      elsewhere,
+      TestTrap { ..trap, site_id: 2 },
+      TestTrap { ..trap, site_id: 9 },
+    ]
+
+    expect ann.client.delete("{trap.path()}/checks/{id}").status() == 403
+    for other in wrong_paths { expect other.withdraw(id).status() == 404 }
+    expect standing(1) == (1, true)
+
+    for retired in [trap, beside] {
+      expect manager().post("{retired.path()}/retire", "").status() == 204
+    }
+
+    refused = trap.withdraw(id)
+    expect refused.status() == 409 and refused.text_at("code") == "trap_retired"
+    for other in wrong_paths { expect other.withdraw(id).status() == 404 }
+    expect trap.withdraw(id + 1).status() == 404
+    expect nights_and_catch("2026-06-05") == (4, "10.000")
+  })
+}
+
+test "a retry neither brings back a withdrawn check nor says that it's recorded" {
+  with_june_trap(trap => {
+    (path, body) = ("{trap.path()}/checks", check_body("2026-06-05", [(moths, 40)]))
+    client = manager().with_header("idempotency-key", "k")
+    expect trap.withdraw(client.post(path, body).int_at("id")).status() == 200
+
+    repeat = client.post(path, body)
+    expect repeat.status() == 409 and repeat.text_at("code") == "already_done"
+    expect standing(1) == (0, false) and manager().get("/checks").int_at("items.size") == 0
   })
 }

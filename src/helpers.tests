@@ -77,6 +77,10 @@ pub fn TestTrap.check(self, day: Str, counts: [(Int, Int)]) -> Reply {
   manager().post("{@path()}/checks", check_body(day, counts))
 }
 
+pub fn TestTrap.withdraw(self, check_id: Int) -> Reply {
+  manager().delete("{@path()}/checks/{check_id}")
+}
+
 // Returns how many of the site's traps are over threshold, and whether it's flagged.
 pub fn standing(site_id: Int) -> (Int, Bool) {
   site = manager().get("/sites/{site_id}")
