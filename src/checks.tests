@@ -3,7 +3,7 @@ import server/scenarios
 import server/test_db
 import ./helpers {
   add_account, assign_to, check_body, manager, new_site, new_species, new_trap, standing, test_keys,
-  with_server, with_june_trap, moths, flies, nights_and_catch, TestTrap,
+  with_server, with_june_trap, moths, flies, nights_and_catch, TestTrap, trap_body,
 }
 
 with scenarios, Keys, keys.KeyChecks = test_keys()
@@ -257,5 +257,45 @@ test "a retry neither brings back a withdrawn check nor says that it's recorded"
     repeat = client.post(path, body)
     expect repeat.status() == 409 and repeat.text_at("code") == "already_done"
     expect standing(1) == (0, false) and manager().get("/checks").int_at("items.size") == 0
+  })
+}
+
+// What a manager is shown of a trap that's alone at its site, apart from ids.
+fn TestTrap.picture(self) -> List<Text> {
+  found = manager().get("/checks?trap_id={@id}")
+  var shown: List<Text> = ["{standing(@site_id)}"]
+  for i in 0..found.int_at("items.size") {
+    for field in ["checked_on", "nights", "catches"] {
+      shown.push(found.json_at("items.{i}.{field}"))
+    }
+  }
+
+  shown
+}
+
+// Each of these checks would change the flag, or the nights that a catch is over threshold by.
+const june_checks: List<(Text, List<(Int, Int)>)> = [
+  ("2026-06-03", [(moths, 5), (flies, 0)]),
+  ("2026-06-05", [(flies, 2)]),
+  ("2026-06-07", []),
+  ("2026-06-09", [(moths, 5), (flies, 0)]),
+]
+
+test "whichever checks are withdrawn, a trap ends up like one where they were never entered" {
+  is_mistake = [each(false, true), each(false, true), each(false, true), each(false, true)]
+  order: List<Int> = each([0, 1, 2, 3], [3, 2, 1, 0])
+  with_june_trap(trap => {
+    added = manager().post("/sites/{new_site("South")}/traps", trap_body("A", "2026-06-01"))
+    twin = TestTrap { site_id: 2, id: added.int_at("id") }
+    ids = june_checks.map(((day, counts)) => trap.check(day, counts).int_at("id"))
+    for i in order {
+      if is_mistake[i] {
+        expect trap.withdraw(ids[i]).status() == 200
+      } else {
+        expect twin.check(june_checks[i].0, june_checks[i].1).status() == 201
+      }
+    }
+
+    expect trap.picture() == twin.picture()
   })
 }

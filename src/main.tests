@@ -5,7 +5,7 @@ import server/scenarios { Reply, TestClient, anonymous, fill_in_path, served_rou
 import server/test_db
 import ./helpers {
   Account, add_account, assign_to, check_body, manager, new_site, new_species, new_trap, standing,
-  test_keys, with_server, with_token,
+  test_keys, with_server, with_token, with_june_trap, moths, nights_and_catch,
 }
 
 with scenarios, Keys, KeyChecks = test_keys()
@@ -188,6 +188,39 @@ test "a check that races its technician's removal is saved with its flag, or not
   })
 }
 
+test "withdrawals and a late entry that arrive at once leave the nights of the checks that remain" {
+  with_june_trap(trap => {
+    for (day, count) in [(5, 0), (7, 0), (9, 13)] {
+      _ = trap.check("2026-06-0{day}", [(moths, count)])
+    }
+
+    statuses = simulate(only: [], () => tasks.map_index(4, i => {
+      if i == 0 { return trap.check("2026-06-02", []).status() }
+      trap.withdraw(min(i, 2)).status()
+    }))
+
+    expect statuses[..2] == [201, 200] and statuses[2..].sorted() == [200, 404]
+    expect nights_and_catch("2026-06-09") == (7, "1.857") and standing(1) == (0, false)
+  })
+}
+
+test "a withdrawal that races its trap's retirement is made in full, or refused" {
+  with_june_trap(trap => {
+    _ = trap.check("2026-06-05", [(moths, 40)])
+    statuses = simulate(only: [], () => tasks.map_index(2, i => {
+      if i == 0 {
+        trap.withdraw(1).status()
+      } else {
+        manager().post("{trap.path()}/retire", "").status()
+      }
+    }))
+
+    is_kept = manager().get("/checks").int_at("items.size") == 1
+    expect statuses == [if is_kept { 409 } else { 200 }, 204] and standing(1) == (0, false)
+    expect manager().get("/sites/1/traps").json_at("items.0.is_over_threshold") == "{is_kept}"
+  })
+}
+
 // ## Failures
 
 test "whatever fails, a check and its flag are saved together, and a retry saves them once" {
@@ -204,6 +237,23 @@ test "whatever fails, a check and its flag are saved together, and a retry saves
 
     expect client.post(path, body).status() == 201
     expect manager().get("/checks").int_at("items.size") == 1 and standing(north) == (1, true)
+  })
+}
+
+test "whatever fails, a withdrawal, the next check's nights and the flag are saved together" {
+  set_time_limit(5m)
+  with_june_trap(trap => {
+    _ = [trap.check("2026-06-07", [(moths, 0)]), trap.check("2026-06-09", [(moths, 6)])]
+    (client, path) = (manager().with_header("idempotency-key", "k"), "{trap.path()}/checks/1")
+
+    reply = simulate(() => client.delete(path))
+    is_kept = manager().get("/checks").int_at("items.size") == 2
+    expect nights_and_catch("2026-06-09").0 == if is_kept { 2 } else { 8 }
+    expect standing(1).1 == is_kept
+    if reply.end is :status(200) { expect not is_kept }
+
+    expect client.delete(path).json_at("is_site_flagged") == "false"
+    expect nights_and_catch("2026-06-09") == (8, "0.750") and standing(1) == (0, false)
   })
 }
 

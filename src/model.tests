@@ -42,8 +42,9 @@ type Setting =
   | assign(TechnicianId, SiteId)
   | unassign(TechnicianId, SiteId)
 
-// Most steps should be checks, so each has one, and may change a setting afterward.
-data Step { entry: Entry, setting: Setting? }
+// Most steps should be checks, so each has one. It may then withdraw the check that was accepted so
+// many before the last, and change a setting.
+data Step { entry: Entry, withdrawal: Few?, setting: Setting? }
 
 // A generated list is usually too short to put several traps over at once.
 type Steps = [Step; 16]
@@ -60,12 +61,19 @@ type Searches = List<Search> where it.size <= 3
 
 // ## The model
 
+data Accepted { id: Int, entry: Entry, is_withdrawn: Bool = false }
+
 type Model {
-  entries: List<Entry> = [],
+  accepted: List<Accepted> = [],
   halves: [Int; 2] = [2, 1],
   trigger_levels: [Int; 2] = [2, 1],
   retired: List<Int> = [],
   assignments: List<(Int, Int)> = [(2, 1), (3, 1), (3, 2)],  // an account and a site
+}
+
+// A check that's withdrawn was never entered.
+fn Model.entries(self) -> List<Entry> {
+  @accepted.filter(check => not check.is_withdrawn).map(check => check.entry)
 }
 
 fn Model.sees(self, account: Int, site: Int) -> Bool {
@@ -73,7 +81,7 @@ fn Model.sees(self, account: Int, site: Int) -> Bool {
 }
 
 fn Model.days_of(self, trap: Int) -> List<Int> {
-  @entries.filter(entry => entry.trap == trap).map(entry => Int(entry.day))
+  @entries().filter(entry => entry.trap == trap).map(entry => Int(entry.day))
 }
 
 fn Model.status_of(self, entry: Entry) -> Int {
@@ -93,7 +101,8 @@ fn Model.is_over(self, entry: Entry, species: Int, count: Int) -> Bool {
 // Each species is judged by the trap's latest check that lists it.
 fn Model.is_trap_over(self, trap: Int) -> Bool {
   [1, 2].any(species => {
-    listing = @entries.filter(entry => entry.trap == trap and entry.counts[species - 1] is not none)
+    listing =
+      @entries().filter(entry => entry.trap == trap and entry.counts[species - 1] is not none)
     latest = listing.max_by(entry => entry.day) else return false
     latest.counts[species - 1] is some(count) and @is_over(latest, species, count)
   })
@@ -183,10 +192,16 @@ fn Model.expect_search(self, viewer: Account, search: Search) {
     return
   }
 
-  found = @entries.filter(entry => @sees(viewer.id, site_of(entry.trap)) and search.finds(entry))
+  found = @accepted.filter(check => {
+    not check.is_withdrawn
+      and @sees(viewer.id, site_of(check.entry.trap))
+      and search.finds(check.entry)
+  })
+
   expect reply.int_at("items.size") == found.size
-  for i, entry in found.sorted_by(entry => entry.day).reversed() {
-    @expect_check(reply, "items.{i}.", entry)
+  for i, check in found.sorted_by(check => check.entry.day).reversed() {
+    expect reply.int_at("items.{i}.id") == check.id
+    @expect_check(reply, "items.{i}.", check.entry)
   }
 }
 
@@ -200,9 +215,24 @@ fn Model.enter(edit self, sender: Account, entry: Entry) {
   expect reply.status() == @status_of(entry)
   if reply.status() != 201 { return }
 
-  @entries.push(entry)
+  id = reply.int_at("id")
+  expect @accepted.all(earlier => earlier.id < id)
+  @accepted.push(Accepted { id, entry })
   @expect_check(reply, "", entry)
   expect reply.json_at("is_site_flagged") == "{@is_flagged(site_of(entry.trap))}"
+}
+
+fn Model.withdraw(edit self, before_last: Few) {
+  if before_last >= @accepted.size { return }
+  at = @accepted.size - 1 - before_last
+  (id, trap) = (@accepted[at].id, @accepted[at].entry.trap)
+  reply = manager().delete("{path_of(trap)}/checks/{id}")
+  expect reply.status()
+    == if @accepted[at].is_withdrawn { 404 } else if @retired.has(trap) { 409 } else { 200 }
+  if reply.status() != 200 { return }
+
+  @accepted[at].is_withdrawn = true
+  expect reply.json_at("is_site_flagged") == "{@is_flagged(site_of(trap))}"
 }
 
 fn Model.change(edit self, setting: Setting) {
@@ -246,7 +276,7 @@ fn set_up() -> List<Account> {
   accounts
 }
 
-test "what each account can record and see agrees with a plain model" (
+test "what each account can record, withdraw and see agrees with a plain model" (
   steps: Steps,
   searches: Searches,
 ) {
@@ -257,6 +287,12 @@ test "what each account can record and see agrees with a plain model" (
     for step in steps {
       model.enter(accounts[step.entry.sender - 1], step.entry)
       model.expect_sites(accounts[0])
+
+      if step.withdrawal is some(before_last) {
+        model.withdraw(before_last)
+        model.expect_sites(accounts[0])
+        model.expect_search(accounts[0], Search {})
+      }
 
       model.change(step.setting else continue)
       for viewer in accounts { model.expect_sites(viewer) }
