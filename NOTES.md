@@ -5,7 +5,6 @@
 - **What does a trap's first check count its nights from?** From the date that the trap was set, which is given when it's added.
 - **May a check be entered late, after a later one?** Yes. It takes its place by date, and the check after it then counts its nights from it. Refusing it would leave that later catch spread over too many nights, which could hide an outbreak.
 - **Does a flag expire, or clear once the site is treated?** Neither. A trap's latest count of a species stands until its next one, or until a manager retires the trap.
-- **Can a mistyped check be corrected?** No, since the spec only speaks of recording them. Its counts bear on the flag until that trap's next check, and stay in searches for good. Nor can the date that a trap was set: a wrong year thins its first catch, and the only cure is to retire it. The alternative is to let a manager correct both.
 - **Should sites have time zones?** They don't, so in most of the world a check can be dated tomorrow for much of the day. It then stays the trap's latest, and today's real check can't flag the site. A time zone would refuse it.
 - **May a late check be entered once its trap is retired?** No, so the check after it keeps too many nights in searches. Flags aren't affected. The alternative is to accept any that's dated before the trap's last.
 - **Should retired traps count toward a site's 2,000?** They do, so a site that hangs 200 new traps each season is full after ten, and has to be added again. The alternative is to count only those in use.
@@ -23,6 +22,7 @@
 6. A technician sees, and records checks at, only the sites that they're assigned to.
 7. An account has at most one token that works. One that has been replaced does nothing more, even in a request that was still arriving. A transaction that had already begun may finish.
 8. Recording a check that doesn't list a species never clears that species' alarm.
+9. Withdrawing a check leaves every catch and flag as if it had never been entered, and all of that is saved together or not at all.
 
 ## Other rules
 - A species that a check leaves out wasn't counted. For each species, a trap is judged by its latest check, by date, that lists it, even with a count of 0. That count is divided by that check's own nights, which run from the trap's previous check, whatever that one listed.
@@ -30,6 +30,8 @@
 - A check may count nothing at all. A search by species finds the checks that list it, even with a count of 0.
 - A species has one threshold for all sites. Changing it updates every flag at once, and `is_over_threshold` on an old check is by today's threshold.
 - Other writes may wait up to 15 s for a new threshold, which takes about 2 ms for each site that it affects. One that takes longer than that can get 503 while checks keep coming, and then changes nothing.
+- A withdrawn check is deleted. Its date is free again, other checks keep their ids, and its own is never used again. A retry of the request that recorded it, under the same `idempotency-key`, gets 409 with `already_done`.
+- Withdrawing gets 403 for a technician, then 404 unless the check is of that trap and site, and then 409 with `trap_retired` if the trap is retired.
 - Replacing a lure is recorded, and doesn't affect the nights.
 - A check or a trap can't have a future date. Sites have no time zones, so a date is accepted once it has begun at UTC+14.
 - A retired trap keeps its checks, takes no new ones, and can't be brought back. A trap that's hung again, as in a new season, is added as a new one.

@@ -230,6 +230,11 @@ pub AtSite is verbs.Caller<Login> {
   }
 }
 
+// A manager may see any site. If there's no such site, it has no rows.
+pub fn Manager.at_site(self, site_id: Int) -> AtSite {
+  AtSite { site_id, account_id: @staff.id.account_id }
+}
+
 fn site_exists(_: Staff<Login>, edit tx: Tx, site_id: Int) -> Bool {
   tx.one<Int>("select id from {Sites.rows()} where id = {site_id}") is not none
 }
@@ -257,10 +262,15 @@ pub fn all_traps(_: Manager) -> sql.Rows<Traps> { Traps.rows().read_only() }
 
 pub type Checks {}
 
-// Only a check's nights can change, when an earlier one is entered late.
+// Only a check's nights can change, when an earlier one is entered late or withdrawn.
 Checks is tables.Shared {
   name = "trap_check"
   fixed = ["site_id", "trap_id", "checked_on", "lure_replaced", "recorded_by"]
+}
+
+pub Checks is row_ids.Table {
+  Key = Int
+  fn column() -> row_ids.Column { Checks.whole().ids_in("id") }
 }
 
 // A check's count of one species.

@@ -4,11 +4,12 @@ import json { Json }
 import sql { Row }
 import time { Date }
 import server/db { Tx }
-import ./access { Counts }
+import server/row_ids { Id }
+import ./access { Checks, Counts }
 import ./catch_rate { Count, Nights, Rate }
 
 pub data Check is Json, Row {
-  id: Int,
+  id: Id<Checks>,  // so that a retry isn't told of a check that has since been withdrawn
   site_id: Int,
   trap_id: Int,
   checked_on: Date,
@@ -51,7 +52,7 @@ fn StoredCount.over_nights(self, nights: Nights) -> Catch {
 // Whether `shown` has all of this check's counts and no other's, each judged by this check's
 // nights.
 spec fn shows(shown: CheckWithCatches, check: Check, stored: [StoredCount]) -> Bool {
-  own = stored.filter(count => count.check_id == check.id)
+  own = stored.filter(count => count.check_id == check.id.value)
   shown.check.value == check
     and shown.catches.size == own.size
     and every i, found in shown.catches {
@@ -64,7 +65,7 @@ spec fn shows(shown: CheckWithCatches, check: Check, stored: [StoredCount]) -> B
 fn Check.with_catches(self, stored: [StoredCount]) -> CheckWithCatches {
   claim shows(result, self, stored)
 
-  own = stored.filter(count => count.check_id == @id)
+  own = stored.filter(count => count.check_id == @id.value)
   CheckWithCatches {
     check: format.Flat(self),
     catches: own.map(count => count.over_nights(@nights)),
@@ -75,7 +76,7 @@ fn read_counts(edit tx: Tx, checks: [Check], counts: sql.Rows<Counts>) -> List<S
   tx.all<StoredCount>("""
     select check_id, species_id, count, threshold
     from {counts} join {access.species()} on species.id = species_id
-    where check_id = any({checks.map(check => check.id)}) order by species_id
+    where check_id = any({checks.map(check => check.id.value)}) order by species_id
     """)
 }
 

@@ -1,4 +1,4 @@
-// Recording a check.
+// Recording a check, and withdrawing one.
 import error
 import format
 import json { Json }
@@ -8,7 +8,7 @@ import server/db { Tx }
 import server/http { Created }
 import server/row
 import server/verbs { Verbs }
-import ./access { AtSite, Login }
+import ./access { AtSite, Login, Manager }
 import ./calendar
 import ./catch_rate { Count, Nights }
 import ./catches { Check, CheckWithCatches }
@@ -17,6 +17,7 @@ import ./intervals
 
 pub fn add_routes(edit router: http.Router<Login>) {
   router.change("POST /sites/:site_id/traps/:trap_id/checks", record_check)
+  router.change("DELETE /sites/:site_id/traps/:trap_id/checks/:check_id", withdraw_check)
 }
 
 data SpeciesCount is Json, Row { species_id: Int, count: Count }
@@ -73,10 +74,9 @@ fn refuse_bad_species(edit tx: Tx, counts: [SpeciesCount]) {
   }
 }
 
-// Returns the nights that a check on this date has, and takes them from the check after it, if any.
-fn make_room(edit tx: Tx, at: AtSite, trap: StoredTrap, day: Date) -> Nights {
+fn neighbors(edit tx: Tx, at: AtSite, trap: StoredTrap, day: Date) -> intervals.Neighbors {
   checks = at.checks().where("trap_id = {trap.id}")
-  around = intervals.Neighbors {
+  intervals.Neighbors {
     set_on: trap.set_on,
     previous: tx.one<Date>(
       "select checked_on from {checks} where checked_on <= {day} order by checked_on desc limit 1"
@@ -85,12 +85,19 @@ fn make_room(edit tx: Tx, at: AtSite, trap: StoredTrap, day: Date) -> Nights {
       "select checked_on from {checks} where checked_on > {day} order by checked_on limit 1"
     ),
   }
+}
 
+fn set_nights(edit tx: Tx, at: AtSite, trap: StoredTrap, day: Date?, nights: Nights) {
+  tx.must_change(
+    "update {at.checks()} set nights = {nights} where trap_id = {trap.id} and checked_on = {day}"
+  )
+}
+
+// Returns the nights that a check on this date has, and takes them from the check after it, if any.
+fn make_room(edit tx: Tx, at: AtSite, trap: StoredTrap, day: Date) -> Nights {
+  around = neighbors(edit tx, at, trap, day)
   split = intervals.split(around, day) catch refusal { fail conflict_for(refusal) }
-  if split.next_nights is some(nights) {
-    tx.must_change("update {checks} set nights = {nights} where checked_on = {around.next}")
-  }
-
+  if split.next_nights is some(nights) { set_nights(edit tx, at, trap, around.next, nights) }
   split.nights
 }
 
@@ -109,6 +116,50 @@ fn insert_check(edit tx: Tx, at: AtSite, trap_id: Int, new: NewCheck, nights: Ni
     values ({at.site_id}, {trap_id}, {new.checked_on}, {nights}, {new.lure_replaced}, {at.account_id})
     returning *
     """))
-  _ = tx.insert_all(at.counts().under_parent(check.id), new.counts)
+  _ = tx.insert_all(at.counts().under_parent(check.id.value), new.counts)
   check
+}
+
+// ## Withdrawing
+
+// `is_site_flagged` is as the withdrawal left it.
+data Withdrawn is Json { is_site_flagged: Bool }
+
+fn withdraw_check(
+  manager: Manager,
+  edit tx: Tx,
+  site_id: Int,
+  trap_id: Int,
+  check_id: Int,
+) -> Withdrawn {
+  // The reply shows the flag as it was saved once the check had gone, and its nights had moved.
+  claim before close_gap { delete_check returned _ }
+  claim before flags.reassess_trap { close_gap returned _ }
+  claim if succeeds {
+    last flags.reassess_trap returned saved and result.is_site_flagged == saved.is_flagged
+  }
+
+  at = manager.at_site(site_id)
+  check = error.found(tx.find<Check>(at.checks().where("trap_id = {trap_id}"), check_id))
+  trap = find_trap_in_use(edit tx, at, trap_id)
+
+  species_ids = delete_check(edit tx, at, check_id)
+  close_gap(edit tx, at, trap, check.checked_on)
+  site = flags.reassess_trap(at, edit tx, trap_id, species_ids)
+  Withdrawn { is_site_flagged: site.is_flagged }
+}
+
+// Returns the species that it listed.
+fn delete_check(edit tx: Tx, at: AtSite, check_id: Int) -> List<Int> {
+  listed = tx.execute_all<Int>(
+    "delete from {at.counts()} where check_id = {check_id} returning species_id"
+  )
+  tx.must_change("delete from {at.checks()} where id = {check_id}")
+  listed
+}
+
+// Gives the nights of the check that was on this date to the one after it, if any.
+fn close_gap(edit tx: Tx, at: AtSite, trap: StoredTrap, day: Date) {
+  around = neighbors(edit tx, at, trap, day)
+  if intervals.join(around) is some(nights) { set_nights(edit tx, at, trap, around.next, nights) }
 }

@@ -167,7 +167,7 @@ fn reassess(edit tx: Tx, site_id: Int, trap_ids: [Int]) -> Site {
   save_change(edit tx, site_id, group => group.assess(trap_ids, latest)).site
 }
 
-// Reassesses a trap that has just been given a check, which lists these species.
+// Reassesses a trap once a check that lists these species has been recorded or withdrawn.
 pub fn reassess_trap(at: AtSite, edit tx: Tx, trap_id: Int, species_ids: [Int]) -> Site {
   // A technician's check can only change the site that they were let into.
   claim before save_change(_, site_id, _) { site_id == at.site_id }

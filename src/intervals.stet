@@ -1,9 +1,9 @@
 // Where a new check falls among its trap's others. One that's entered late goes between two, and
-// splits the nights that the later of them had.
+// splits the nights that the later of them had. Withdrawing it joins them again.
 import time { Date }
 import ./catch_rate { Nights }
 
-// The dates on either side of a new check's.
+// The dates on either side of a check that's being entered, or has been withdrawn.
 pub data Neighbors {
   set_on: Date,
   previous: Date?,  // of the trap's last check on that date or before
@@ -37,4 +37,19 @@ pub fn split(around: Neighbors, day: Date) -> Split {
   next_nights =
     around.next.map(next => catch_rate.nights_between(day, next) else panic("next is later"))
   Split { nights, next_nights }
+}
+
+// Returns the nights that the next check has, if any, now that there's none between these two.
+pub fn join(around: Neighbors) -> Nights? {
+  require if around.next is some(next) {
+    (around.previous else around.set_on).day_number() < next.day_number()
+  }
+
+  claim (result is none) == (around.next is none)
+  claim if around.next is some(next) {
+    result is some(nights) and nights == next.day_number() - start_of(around)
+  }
+
+  next = try around.next
+  catch_rate.nights_between(around.previous else around.set_on, next) else panic("next is later")
 }

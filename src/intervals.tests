@@ -8,3 +8,7 @@ expect split(first, feb(2)) fails Refusal.not_yet_set
 expect split(first, feb(1)) fails Refusal.not_yet_set
 expect split(between, feb(11)) == Split { nights: 6, next_nights: 1 }
 expect split(between, feb(5)) fails Refusal.already_checked
+
+expect join(first) is none
+expect join(between) == 7
+expect join(Neighbors { ..between, previous: none }) == 10

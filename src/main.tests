@@ -301,6 +301,7 @@ fn set_up_crew(name: Str) -> Customer {
       "/sites/:site_id/technicians/*",
       "POST /sites/:site_id/traps",
       "POST /sites/:site_id/traps/:trap_id/retire",
+      "DELETE /sites/:site_id/traps/:trap_id/checks/:check_id",
     ],
     leavers: [
       (

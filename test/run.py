@@ -136,6 +136,10 @@ def fill_largest_site(species):
     page = call("GET", f"/checks?species_id={species[-1]}")["items"]
     assert [len(check["catches"]) for check in page] == [MAX_SPECIES] * 100
 
+    assert call("DELETE", f"{checks}/{recorded['id']}") == {"is_site_flagged": False}
+    assert standing(site) == (MAX_TRAPS - 1, False)
+    assert call("POST", checks, check_body(2, species, 1))["is_site_flagged"]
+
 
 def check_after_long_history(species):
     """A trap has years of checks that each count all that they can, and an alarm from its first."""
@@ -154,7 +158,9 @@ def check_after_long_history(species):
         """)
 
     assert call("POST", checks, check_body(1, species[1:], 0))["is_site_flagged"]
-    assert not call("POST", checks, check_body(2, species, 0))["is_site_flagged"]
+    cleared = call("POST", checks, check_body(2, species, 0))
+    assert not cleared["is_site_flagged"]
+    assert call("DELETE", f"{checks}/{cleared['id']}")["is_site_flagged"]
 
 
 def change_threshold_while_busy():
