@@ -162,8 +162,14 @@ fn SiteWithTraps.assess(edit self, trap_ids: [Int], latest: [LatestCount]) {
 // Brings these traps, and so their site's flag, up to date with their latest counts and the
 // thresholds. Call it in the transaction that changed either of those.
 fn reassess(edit tx: Tx, site_id: Int, trap_ids: [Int]) -> Site {
-  latest =
-    tx.all<LatestCount>("select * from {access.latest_counts()} where trap_id = any({trap_ids})")
+  // A request is stopped if it goes 250 ms without a wait, as it could in reading a whole site's.
+  var latest = List<LatestCount>()
+  for ids in trap_ids.chunks(100) {
+    latest.append(
+      tx.all<LatestCount>("select * from {access.latest_counts()} where trap_id = any({ids})")
+    )
+  }
+
   save_change(edit tx, site_id, group => group.assess(trap_ids, latest)).site
 }
 

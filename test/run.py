@@ -74,6 +74,7 @@ def add_counts(rows):
     """Returns SQL that saves these counts, and copies the latest as the server would. Checking the
     rules about that copy for each row would make this script take twice as long."""
     return f"""
+        analyze site, trap, trap_check;
         alter table species_count disable trigger user;
         alter table latest_count disable trigger user;
         with added as (insert into species_count {rows} returning *)
@@ -82,7 +83,7 @@ def add_counts(rows):
         from trap_check join added on check_id = id order by trap_id, species_id, checked_on desc;
         alter table species_count enable trigger user;
         alter table latest_count enable trigger user;
-        analyze site, trap, trap_check, species_count, latest_count"""
+        analyze species_count, latest_count"""
 
 
 def race_two_copies(moth):
