@@ -323,3 +323,23 @@ test "no generated request breaks a rule, or gets a 500" (seed: request_search.S
   set_time_limit(5m)
   request_search.run(with_moth, seed, set_up_crew, requests: 250)
 }
+
+// ## Query keys
+
+fn expect_refused(path: Str, key: Str) {
+  reply = manager().get(path)
+  expect (path, reply.status()) == (path, 400)
+  expect reply.text_at("field") == key and reply.text_at("error").contains(key)
+}
+
+test "a misspelt filter is refused, by name" {
+  with_june_trap(_ => {
+    expect_refused("/checks?site=1", "site")
+    expect_refused("/checks?site_id=1&form=2026-06-01", "form")
+    expect_refused("/sites?flagged=true", "flagged")
+    expect_refused("/sites/1/traps?is_retired=false", "is_retired")
+
+    listed = manager().get("/sites?is_flagged=false&limit=1")
+    expect listed.status() == 200 and listed.int_at("items.0.id") == 1
+  })
+}
