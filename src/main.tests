@@ -343,3 +343,62 @@ test "a misspelt filter is refused, by name" {
     expect listed.status() == 200 and listed.int_at("items.0.id") == 1
   })
 }
+
+// Each key that some list takes, with a value that suits it.
+const list_keys: List<(Text, Text)> = [
+  ("limit", "1"),
+  ("after", ""),
+  ("is_flagged", "false"),
+  ("site_id", "1"),
+  ("trap_id", "1"),
+  ("species_id", "1"),
+  ("from", "2026-06-01"),
+  ("to", "2026-06-30"),
+]
+
+fn takes(list: Str, key: Str) -> Bool {
+  match key {
+    "limit" | "after" => true
+    "is_flagged" => list == "/sites"
+    else => list == "/checks"
+  }
+}
+
+// This finds each list by itself, including any that's added later. Each id in a path is 1.
+test "every list takes its own keys however they're escaped, and refuses any other by name" {
+  set_time_limit(5m)
+  with_june_trap(_ => {
+    lists = served_routes()
+      .filter(((method, _)) => method == "GET")
+      .map(((_, pattern)) => fill_in_path(pattern, ["1"])[0])
+      .filter(path => manager().get(path).contains(`"items"`))
+    expect lists.size >= 6
+
+    for list in lists {
+      for (key, value) in list_keys {
+        for sent in [key, "%{Int(key[0]).hex(2)}{key[1..]}"] {
+          if takes(list, key) {
+            expect manager().get("{list}?&{sent}={value}&").status() == 200
+          } else {
+            expect_refused("{list}?{sent}={value}", key)
+          }
+        }
+
+        for near in [key.upper_ascii(), "{key}s", key[1..], "{key}[]", "?{key}"] {
+          expect_refused("{list}?{near}={value}", near)
+        }
+      }
+
+      // It's named even if it has no value, or another key's value is wrong.
+      for query in ["typo", "typo=", "limit=1&typo=1&after=", "limit=0&typo=1"] {
+        expect_refused("{list}?{query}", "typo")
+      }
+
+      for query in ["=1", "%ff=1", "%zz=1", "%00=1", "limit+=1"] {
+        expect manager().get("{list}?{query}").status() == 400
+      }
+    }
+
+    expect_refused("/checks?from=soon&typo=1", "typo")
+  })
+}
