@@ -8,7 +8,6 @@
 - **Should sites have time zones?** They don't, so in most of the world a check can be dated tomorrow for much of the day. It then stays the trap's latest, and today's real check can't flag the site. A time zone would refuse it.
 - **May a late check be entered once its trap is retired?** No, so the check after it keeps too many nights in searches. Flags aren't affected. The alternative is to accept any that's dated before the trap's last.
 - **Should retired traps count toward a site's 2,000?** They do, so a site that hangs 200 new traps each season is full after ten, and has to be added again. The alternative is to count only those in use.
-- **Should a search refuse a filter that it doesn't know?** It ignores one, so `?site=9` for `?site_id=9` finds the checks of every site that the caller may see.
 - **How is someone's access ended, and may a manager act as someone else?** An account can't be closed or demoted, so a manager replaces its token and throws the new one away. Any manager can get a token for any account but the admin's, and record checks in that name. So when a manager leaves, replace every token that they may have handed out. The alternative is accounts that can be closed, and tokens that only the admin gives.
 - **Do managers have sites of their own?** No. The service is for one organization, and each manager sees every site.
 - **May a technician know how many sites, traps and checks there are elsewhere?** Yes. Ids are numbered in order across all sites, so the gaps in those that they see count the rest. Hiding that would take random ids.
@@ -23,6 +22,7 @@
 7. An account has at most one token that works. One that has been replaced does nothing more, even in a request that was still arriving. A transaction that had already begun may finish.
 8. Recording a check that doesn't list a species never clears that species' alarm.
 9. Withdrawing a check leaves every catch and flag as if it had never been entered, and all of that is saved together or not at all.
+10. No list answers while ignoring a query key.
 
 ## Other rules
 - A species that a check leaves out wasn't counted. For each species, a trap is judged by its latest check, by date, that lists it, even with a count of 0. That count is divided by that check's own nights, which run from the trap's previous check, whatever that one listed.
@@ -36,6 +36,7 @@
 - A check or a trap can't have a future date. Sites have no time zones, so a date is accepted once it has begun at UTC+14.
 - A retired trap keeps its checks, takes no new ones, and can't be brought back. A trap that's hung again, as in a new season, is added as a new one.
 - Species' names are unique, and so are the labels of a site's traps in use, ignoring case and spaces at either end. Sites and accounts may share a name.
+- A list refuses a key that it doesn't take even if its value is empty, and names the first such key. An empty value for a filter that it does take, as in `?site_id=`, filters nothing.
 - A search includes both of its dates, and is refused if `to` is before `from`.
 - A site that a technician isn't assigned to gets 404, and a search of it finds nothing.
 - A name has up to 100 characters. A count or a threshold is 0 to 1,000,000, and a threshold has up to three decimal places. A check counts up to 100 species. A site has up to 2,000 traps, including retired ones, and its trigger level is 1 to 2,000, even if it has fewer traps than that.

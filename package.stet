@@ -15,3 +15,6 @@ limits src/main.stet
 
   // A group's key can name any site, and one file makes those.
   only src/flags may use db.unchecked
+
+  // A list has to refuse a query key that it doesn't take before it can read a page.
+  only src/lists may use owned.Wanted.page

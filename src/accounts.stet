@@ -5,10 +5,10 @@ import sql { Row }
 import server/auth
 import server/db { Page, Tx }
 import server/http { Created }
-import server/owned
 import server/row
 import server/verbs { Verbs }
 import ./access { Login, Manager, Role }
+import ./lists { KnownKeys, NoFilter, Paging }
 import ./names { Name }
 
 pub fn add_routes(edit router: http.Router<Login>) {
@@ -21,8 +21,13 @@ pub fn add_routes(edit router: http.Router<Login>) {
 
 pub data Account is Json, Row { id: Int, name: Text, role: Role }
 
-fn list_accounts(manager: Manager, edit tx: Tx, paging: owned.Wanted<100>) -> Page<Account> {
-  tx.page<Account>(access.accounts(manager), "id", paging.page())
+fn list_accounts(
+  manager: Manager,
+  edit tx: Tx,
+  keys: KnownKeys<NoFilter>,
+  paging: Paging,
+) -> Page<Account> {
+  tx.page<Account>(access.accounts(manager), "id", keys.page(paging))
 }
 
 data NewAccount is Json { name: Name, role: Role }

@@ -5,10 +5,10 @@ import time { Date }
 import server/db { Page, Tx }
 import server/db_query
 import server/http
-import server/owned
 import server/verbs { Verbs }
 import ./access { Login, User }
 import ./catches { Check, CheckWithCatches }
+import ./lists { KnownKeys, Paging }
 
 pub fn add_routes(edit router: http.Router<Login>) { router.query("GET /checks", search_checks) }
 
@@ -79,8 +79,9 @@ const newest_first: List<filters.Sort> = [
 fn search_checks(
   user: User,
   edit tx: Tx,
+  keys: KnownKeys<Search>,
   search: Search,
-  paging: owned.Wanted<100>,
+  paging: Paging,
 ) -> Page<CheckWithCatches> {
   claim if succeeds {
     every found in result.items { access.may_see(user, found.check.value.site_id) }
@@ -91,7 +92,7 @@ fn search_checks(
   }
 
   query = db_query.build("checks", search.filter(), newest_first, name => table_for(user, name))
-  page = query.page_in<Check>(edit tx, paging.page())
+  page = query.page_in<Check>(edit tx, keys.page(paging))
   access.confirm_visible(user, edit tx, page.items.map(check => check.site_id))
   Page { items: catches.add_to(edit tx, page.items, access.visible_counts(user)), next: page.next }
 }

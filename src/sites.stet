@@ -4,13 +4,13 @@ import json { Json }
 import sql { Row }
 import server/db { Page, Tx }
 import server/http { Created }
-import server/owned
 import server/row
 import server/row_ids { Id }
 import server/verbs { Verbs }
 import ./access { AtSite, Login, Manager, Role, Sites, User }
 import ./accounts { Account }
 import ./flags { TriggerLevel }
+import ./lists { KnownKeys, NoFilter, Paging }
 import ./names { Name }
 
 pub fn add_routes(edit router: http.Router<Login>) {
@@ -36,8 +36,9 @@ data SiteFilter is http.Query { is_flagged: Bool? = none }
 fn list_sites(
   user: User,
   edit tx: Tx,
+  keys: KnownKeys<SiteFilter>,
   filter: SiteFilter,
-  paging: owned.Wanted<100>,
+  paging: Paging,
 ) -> Page<Site> {
   claim if succeeds {
     every site in result.items { access.may_see(user, site.id.value) }
@@ -45,7 +46,7 @@ fn list_sites(
 
   var sites = access.visible_sites(user)
   if filter.is_flagged is some(is_flagged) { sites = sites.where("is_flagged = {is_flagged}") }
-  page = tx.page<Site>(sites, "id", paging.page())
+  page = tx.page<Site>(sites, "id", keys.page(paging))
   access.confirm_visible(user, edit tx, page.items.map(site => site.id.value))
   page
 }
@@ -80,7 +81,8 @@ fn list_technicians(
   manager: Manager,
   edit tx: Tx,
   site_id: Int,
-  paging: owned.Wanted<100>,
+  keys: KnownKeys<NoFilter>,
+  paging: Paging,
 ) -> Page<Account> {
   _ = error.found(tx.find<Site>(access.editable_sites(manager), site_id))
   assigned = access.accounts(manager).where("""
@@ -88,7 +90,7 @@ fn list_technicians(
       select assignment.account_id from {access.assignments(manager)}
       where assignment.site_id = {site_id})
     """)
-  tx.page<Account>(assigned, "id", paging.page())
+  tx.page<Account>(assigned, "id", keys.page(paging))
 }
 
 fn assign(manager: Manager, edit tx: Tx, site_id: Int, account_id: Int) {

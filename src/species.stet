@@ -5,12 +5,12 @@ import sql { Row }
 import unicode
 import server/db { Page, Tx }
 import server/http { Created }
-import server/owned
 import server/row_ids { Id }
 import server/verbs { Verbs }
 import ./access { AllSpecies, Login, Manager, User }
 import ./catch_rate { Rate }
 import ./flags
+import ./lists { KnownKeys, NoFilter, Paging }
 import ./names { Name }
 
 pub fn add_routes(edit router: http.Router<Login>) {
@@ -25,8 +25,8 @@ pub fn add_routes(edit router: http.Router<Login>) {
 
 data Species is Json, Row { id: Id<AllSpecies>, name: Text, threshold: Rate }
 
-fn list_species(_: User, edit tx: Tx, paging: owned.Wanted<100>) -> Page<Species> {
-  tx.page<Species>(access.species(), "id", paging.page())
+fn list_species(_: User, edit tx: Tx, keys: KnownKeys<NoFilter>, paging: Paging) -> Page<Species> {
+  tx.page<Species>(access.species(), "id", keys.page(paging))
 }
 
 data NewSpecies is Json { name: Name, threshold: Rate }

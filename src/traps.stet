@@ -6,13 +6,13 @@ import sql { Row }
 import time { Date }
 import server/db { Page, Tx }
 import server/http { Created }
-import server/owned
 import server/row
 import server/row_ids { Id }
 import server/verbs { Verbs }
 import ./access { AtSite, Login, Manager, Traps }
 import ./calendar
 import ./flags
+import ./lists { KnownKeys, NoFilter, Paging }
 import ./names { Name }
 
 pub fn add_routes(edit router: http.Router<Login>) {
@@ -29,8 +29,13 @@ data ShownTrap is Json, Row {
   is_retired: Bool,
 }
 
-fn list_traps(at: AtSite, edit tx: Tx, paging: owned.Wanted<100>) -> Page<ShownTrap> {
-  tx.page<ShownTrap>(at.traps(), "id", paging.page())
+fn list_traps(
+  at: AtSite,
+  edit tx: Tx,
+  keys: KnownKeys<NoFilter>,
+  paging: Paging,
+) -> Page<ShownTrap> {
+  tx.page<ShownTrap>(at.traps(), "id", keys.page(paging))
 }
 
 data NewTrap is Json { label: Name, set_on: Date }
