@@ -1,16 +1,7 @@
 # Notes
 
 ## Open questions about the spec
-- **Is there one flag for a site, or one for each species?** One. A trap is over threshold when any species is, so two traps that are over for different species count as two.
-- **What does a trap's first check count its nights from?** From the date that the trap was set, which is given when it's added.
-- **May a check be entered late, after a later one?** Yes. It takes its place by date, and the check after it then counts its nights from it. Refusing it would leave that later catch spread over too many nights, which could hide an outbreak.
-- **Does a flag expire, or clear once the site is treated?** Neither. A trap's latest count of a species stands until its next one, or until a manager retires the trap.
-- **Should sites have time zones?** They don't, so in most of the world a check can be dated tomorrow for much of the day. It then stays the trap's latest, and today's real check can't flag the site. A time zone would refuse it.
-- **May a late check be entered once its trap is retired?** No, so the check after it keeps too many nights in searches. Flags aren't affected. The alternative is to accept any that's dated before the trap's last.
-- **Should retired traps count toward a site's 2,000?** They do, so a site that hangs 200 new traps each season is full after ten, and has to be added again. The alternative is to count only those in use.
-- **How is someone's access ended, and may a manager act as someone else?** An account can't be closed or demoted, so a manager replaces its token and throws the new one away. Any manager can get a token for any account but the admin's, and record checks in that name. So when a manager leaves, replace every token that they may have handed out. The alternative is accounts that can be closed, and tokens that only the admin gives.
-- **Do managers have sites of their own?** No. The service is for one organization, and each manager sees every site.
-- **May a technician know how many sites, traps and checks there are elsewhere?** Yes. Ids are numbered in order across all sites, so the gaps in those that they see count the rest. Hiding that would take random ids.
+- **Should a filter with an empty value be refused?** `?site_id=` filters nothing, since the keys that a list takes are to work as before. So a script whose variable is unset gets every site's checks. The alternative is 400, which would break a form that sends its blank fields.
 
 ## What must always hold
 1. A catch per trap-night is the count divided by the nights since that trap's previous check.
@@ -25,7 +16,11 @@
 10. No list answers while ignoring a query key.
 
 ## Other rules
+- A site has one flag. A trap is over threshold when any species is, and counts once, so two traps that are over for different species count as two.
+- A flag doesn't expire, or clear once the site is treated. A trap's latest count of a species stands until a later check lists that species, or a manager withdraws its check or retires the trap.
 - A species that a check leaves out wasn't counted. For each species, a trap is judged by its latest check, by date, that lists it, even with a count of 0. That count is divided by that check's own nights, which run from the trap's previous check, whatever that one listed.
+- A trap's first check counts its nights from the date that the trap was set, which is given when it's added and can't be changed.
+- A check may be entered late, except at a retired trap. It takes its place by date, and the check after it then counts its nights from it.
 - A catch that equals the threshold isn't over it. The exact catch is compared, and not the rounded one that's shown.
 - A check may count nothing at all. A search by species finds the checks that list it, even with a count of 0.
 - A species has one threshold for all sites. Changing it updates every flag at once, and `is_over_threshold` on an old check is by today's threshold.
@@ -36,7 +31,9 @@
 - A check or a trap can't have a future date. Sites have no time zones, so a date is accepted once it has begun at UTC+14.
 - A retired trap keeps its checks, takes no new ones, and can't be brought back. A trap that's hung again, as in a new season, is added as a new one.
 - Species' names are unique, and so are the labels of a site's traps in use, ignoring case and spaces at either end. Sites and accounts may share a name.
-- A list refuses a key that it doesn't take even if its value is empty, and names the first such key. An empty value for a filter that it does take, as in `?site_id=`, filters nothing.
+- A list refuses a key that it doesn't take even if its value is empty, and names the first such key.
 - A search includes both of its dates, and is refused if `to` is before `from`.
+- Managers are trusted. Each sees every site, and may get a token for any account but the admin's. An account can't be closed or demoted, so access is ended by replacing its token.
+- Ids are numbered in order across all sites, so the gaps in those that a technician sees tell them how many rows there are elsewhere.
 - A site that a technician isn't assigned to gets 404, and a search of it finds nothing.
 - A name has up to 100 characters. A count or a threshold is 0 to 1,000,000, and a threshold has up to three decimal places. A check counts up to 100 species. A site has up to 2,000 traps, including retired ones, and its trigger level is 1 to 2,000, even if it has fewer traps than that.

@@ -47,6 +47,16 @@ A manager may use every route. A technician may use those marked *, and only for
 
 A list has up to 100 `items`, or `?limit=`. Pass its `next` as `?after=` for the following page. A query key that a list doesn't take gets 400, with that key as the error's `field`. To retry a write safely, send it with an `idempotency-key` header. `GET /healthz` needs no token.
 
+## Limits
+
+- A site has one flag for all species, and it doesn't expire. To clear a species' alarm, record a check that lists it, even with a count of 0.
+- The date that a trap was set can't be changed, and its first check counts from it. If it's wrong, retire the trap and add it again.
+- A retired trap takes no checks, even late ones, and its checks can't be withdrawn.
+- Sites have no time zones, so a check can often be dated tomorrow. Its counts then stand in place of today's, until a manager withdraws it.
+- A site can have 2,000 traps, including retired ones.
+- Managers are trusted. Each sees every site, and can get a token for any account but the admin's. To end someone's access, replace their token and throw the new one away. When a manager leaves, replace every token that they may have handed out.
+- Ids are in order across all sites, so their gaps tell a technician how many sites, traps and checks there are elsewhere.
+
 ## What's proved, and what isn't
 
 A proof can't see what a SQL statement does. So each one starts from what the database returned, and stops at the values that are saved, or written as JSON.
