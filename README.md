@@ -62,7 +62,7 @@ A list has up to 100 `items`, or `?limit=`. Pass its `next` as `?after=` for the
 A proof can't see what a SQL statement does. So each one starts from what the database returned, and stops at the values that are saved, or written as JSON.
 
 **Proved**
-- Given the dates on either side of a check, it's accepted exactly when it's at least one night after the previous check, or after the trap was set, and it gets exactly those nights. A late entry neither loses a night nor counts one twice. When a check is withdrawn, the next one gets exactly the nights since the one before, or since the trap was set. Finding those dates isn't proved.
+- Given the dates on either side of a check, it's accepted exactly when it's at least one night after the previous check, or after the trap was set, and it gets exactly those nights. A late entry neither loses a night nor counts one twice. When a check is withdrawn, the next one gets exactly the nights since the one before, or since the trap was set. Finding those dates, and saving the nights, aren't proved.
 - Each catch in a reply is the count beside it over that check's nights, to the nearest thousandth. Of the counts that were read, a check shows all of its own and no other's, each marked as over threshold exactly when it is. Saving the counts that were sent, and reading them, are only tested.
 - Given its latest count of each species, a trap is over threshold exactly when one of those divided by its own check's nights is more than that species' threshold. A count of zero never is. Judging some traps changes nothing else at the site. Finding those counts, and the traps that a new threshold affects, isn't proved.
 - After a change to a site's traps or trigger level, it's flagged exactly when the number of its traps that are in use and over threshold reaches that level. Setting the flag leaves the traps, the level and the name as the change left them. No such change loses a trap, moves the date that it was set, or brings back a retired one. That it's the change which was asked for is only tested.
@@ -83,7 +83,7 @@ A proof can't see what a SQL statement does. So each one starts from what the da
 
 **Only tested**
 - What a manager and two technicians can record, withdraw, list and search at two sites agrees with a plain model, as assignments and settings change.
-- No list, cursor or refusal tells a technician anything about another site. Gaps in ids do tell how many rows there are elsewhere (NOTES.md), and timing isn't tested.
+- No list, cursor or refusal tells a technician anything about another site. Gaps in ids do tell how many rows there are elsewhere, and timing isn't tested.
 - Every list refuses a query key that it doesn't take.
 - Only managers set things up, bad input is refused, and only an account's newest token works.
 - A trap whose checks were withdrawn shows what it would if they had never been entered.
