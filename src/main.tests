@@ -247,9 +247,15 @@ test "whatever fails, a withdrawal, the next check's nights and the flag are sav
     (client, path) = (manager().with_header("idempotency-key", "k"), "{trap.path()}/checks/1")
 
     reply = simulate(() => client.delete(path))
-    is_kept = manager().get("/checks").int_at("items.size") == 2
-    expect nights_and_catch("2026-06-09").0 == if is_kept { 2 } else { 8 }
-    expect standing(1).1 == is_kept
+
+    // This is one statement, since a request whose client has gone may commit between two.
+    stored = test_db.rows("""
+      select (select count(*) from trap_check), (select nights from trap_check where id = 2),
+        traps_over, is_flagged
+      from site
+      """)
+    is_kept = stored[0][0] == "2"
+    expect stored[0] == if is_kept { ["2", "2", "1", "t"] } else { ["1", "8", "0", "f"] }
     if reply.end is :status(200) { expect not is_kept }
 
     expect client.delete(path).json_at("is_site_flagged") == "false"
