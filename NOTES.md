@@ -1,7 +1,7 @@
 # Notes
 
 ## Open questions about the spec
-- **Should a filter with an empty value be refused?** `?site_id=` filters nothing, since the keys that a list takes are to work as before. So a script whose variable is unset gets every site's checks. The alternative is 400, which would break a form that sends its blank fields.
+None.
 
 ## What must always hold
 1. A catch per trap-night is the count divided by the nights since that trap's previous check.
@@ -9,11 +9,14 @@
 3. No trap has two checks on one date.
 4. A site is flagged exactly when the number of its traps over threshold reaches its trigger level.
 5. A check and the flag that it changes are saved together, or neither is.
-6. A technician sees, and records checks at, only the sites that they're assigned to.
+6. A technician sees, and records checks and treatments at, only the sites that they're assigned to.
 7. An account has at most one token that works. One that has been replaced does nothing more, even in a request that was still arriving. A transaction that had already begun may finish.
 8. Recording a check that doesn't list a species never clears that species' alarm.
 9. Withdrawing a check leaves every catch and flag as if it had never been entered, and all of that is saved together or not at all.
 10. No list answers while ignoring a query key.
+11. A site needs treatment exactly when the number of its traps with an untreated alarm reaches its trigger level. That is saved together with whatever changes it, even when requests arrive at once.
+12. Recording or withdrawing a treatment never changes a check, a catch, `traps_over` or a flag.
+13. Withdrawing a treatment leaves everything as if it had never been entered.
 
 ## Other rules
 - A site has one flag. A trap is over threshold when any species is, and counts once, so two traps that are over for different species count as two.
@@ -27,13 +30,18 @@
 - Other writes may wait up to 15 s for a new threshold, which takes about 2 ms for each site that it affects. One that takes longer than that can get 503 while checks keep coming, and then changes nothing.
 - A withdrawn check is deleted. Its date is free again, other checks keep their ids, and its own is never used again. A retry of the request that recorded it, under the same `idempotency-key`, gets 409 with `already_done`.
 - Withdrawing gets 403 for a technician, then 404 unless the check is of that trap and site, and then 409 with `trap_retired` if the trap is retired.
+- A trap in use has an alarm for each species that it's over threshold for, with the date of the check that it rests on. It's treated when some treatment of that site lists its species, and has a `protected_until` on or after that date. Today's date plays no part.
+- A trap with several untreated alarms counts once. Traps that are untreated for different species add up, so a site can need treatment though no one pest reaches its trigger level.
+- A treatment may be entered late, or at a site that isn't flagged, and a site may have several on one date.
+- A withdrawn treatment is deleted, and a retry of the request that recorded it gets 409, as for a check. Withdrawing one gets 403 for a technician, and then 404 unless it's of that site.
+- A site with years of treatments takes checks about as fast as one with none.
 - Replacing a lure is recorded, and doesn't affect the nights.
-- A check or a trap can't have a future date. Sites have no time zones, so a date is accepted once it has begun at UTC+14.
+- A check, a treatment or a trap can't have a future date. Sites have no time zones, so a date is accepted once it has begun at UTC+14.
 - A retired trap keeps its checks, takes no new ones, and can't be brought back. A trap that's hung again, as in a new season, is added as a new one.
 - Species' names are unique, and so are the labels of a site's traps in use, ignoring case and spaces at either end. Sites and accounts may share a name.
-- A list refuses a key that it doesn't take even if its value is empty, and names the first such key.
+- A list refuses a key that it doesn't take even if its value is empty, and names the first such key. If it takes them all, it refuses and names a filter whose value is empty or missing. An empty `after` means the first page.
 - A search includes both of its dates, and is refused if `to` is before `from`.
 - Managers are trusted. Each sees every site, and may get a token for any account but the admin's. An account can't be closed or demoted, so access is ended by replacing its token.
 - Ids are numbered in order across all sites, so the gaps in those that a technician sees tell them how many rows there are elsewhere.
 - A site that a technician isn't assigned to gets 404, and a search of it finds nothing.
-- A name has up to 100 characters. A count or a threshold is 0 to 1,000,000, and a threshold has up to three decimal places. A check counts up to 100 species. A site has up to 2,000 traps, including retired ones, and its trigger level is 1 to 2,000, even if it has fewer traps than that.
+- A name has up to 100 characters. A count or a threshold is 0 to 1,000,000, and a threshold has up to three decimal places. A check counts up to 100 species. A treatment lists 1 to 100, none twice, and protects for 0 to 365 days. A site has up to 2,000 traps, including retired ones, and its trigger level is 1 to 2,000, even if it has fewer traps than that.
