@@ -45,7 +45,7 @@ A manager may use every route. A technician may use those marked *, and only for
 | `DELETE /sites/:id/traps/:trap_id/checks/:check_id` | Withdraws a check, as if it had never been entered. Shows `is_site_flagged` |
 | `GET /checks`* | Any of `site_id`, `trap_id`, `species_id`, `from` and `to`. The newest come first |
 
-A list has up to 100 `items`, or `?limit=`. Pass its `next` as `?after=` for the following page. A query key that a list doesn't take gets 400, with that key as the error's `field`. To retry a write safely, send it with an `idempotency-key` header. `GET /healthz` needs no token.
+A list has up to 100 `items`, or `?limit=`. Pass its `next` as `?after=` for the following page. A query key that a list doesn't take, or a filter with no value, gets 400, with that key as the error's `field`. To retry a write safely, send it with an `idempotency-key` header. `GET /healthz` needs no token.
 
 ## Limits
 
@@ -84,7 +84,7 @@ A proof can't see what a SQL statement does. So each one starts from what the da
 **Only tested**
 - What a manager and two technicians can record, withdraw, list and search at two sites agrees with a plain model, as assignments and settings change.
 - No list, cursor or refusal tells a technician anything about another site. Gaps in ids do tell how many rows there are elsewhere, and timing isn't tested.
-- Every list refuses a query key that it doesn't take.
+- Every list refuses a query key that it doesn't take, and a filter with no value.
 - Only managers set things up, bad input is refused, and only an account's newest token works.
 - A trap whose checks were withdrawn shows what it would if they had never been entered.
 - Checks and withdrawals that arrive at once, crashes and retries, an upgrade's repair of stored flags, the largest allowed site, a trap with 1,000 checks, and a new threshold for 2,000 sites while checks keep coming.

@@ -350,6 +350,19 @@ test "a misspelt filter is refused, by name" {
   })
 }
 
+test "a filter with no value is refused by name, but an empty `after` is the first page" {
+  with_june_trap(trap => {
+    _ = [trap.check("2026-06-05", []), trap.check("2026-06-06", [])]
+    expect_refused("/checks?site_id=", "site_id")
+    expect_refused("/sites?is_flagged", "is_flagged")
+    expect_refused("/checks?site_id=1&to=&after=", "to")
+    expect_refused("/checks?site_id=&typo=1", "typo")
+    for query in ["after=", "after"] {
+      expect manager().get("/checks?{query}").int_at("items.size") == 2
+    }
+  })
+}
+
 // Each key that some list takes, with a value that suits it.
 const list_keys: List<(Text, Text)> = [
   ("limit", "1"),
@@ -385,6 +398,9 @@ test "every list takes its own keys however they're escaped, and refuses any oth
         for sent in [key, "%{Int(key[0]).hex(2)}{key[1..]}"] {
           if takes(list, key) {
             expect manager().get("{list}?&{sent}={value}&").status() == 200
+            if key != "after" {
+              for empty in [sent, "{sent}="] { expect_refused("{list}?{empty}", key) }
+            }
           } else {
             expect_refused("{list}?{sent}={value}", key)
           }
