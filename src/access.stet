@@ -300,6 +300,30 @@ pub fn AtSite.counts(self) -> sql.Writable<Counts, sql.Children> {
   Counts.under(@checks().as_parents()).writable()
 }
 
+// ## Treatments
+
+pub type Treatments {}
+Treatments is tables.Shared { name = "treatment" }
+
+pub Treatments is row_ids.Table {
+  Key = Int
+  fn column() -> row_ids.Column { Treatments.whole().ids_in("id") }
+}
+
+// A species that a treatment lists.
+pub type TreatedSpecies {}
+TreatedSpecies is tables.Shared { name = "treated_species" }
+
+pub fn AtSite.treatments(self) -> sql.Writable<Treatments, sql.Everyone> {
+  Treatments.rows().restrict_to("site_id = {@site_id}")
+}
+
+pub fn AtSite.treated_species(self) -> sql.Writable<TreatedSpecies, sql.Everyone> {
+  TreatedSpecies.rows().restrict_to("site_id = {@site_id}")
+}
+
+// ## Latest counts
+
 pub data LatestCount is Row {
   site_id: Int,
   trap_id: Int,

@@ -14,6 +14,7 @@ import ./catch_rate { Count, Nights }
 import ./catches { Check, CheckWithCatches }
 import ./flags
 import ./intervals
+import ./species
 
 pub fn add_routes(edit router: http.Router<Login>) {
   router.change("POST /sites/:site_id/traps/:trap_id/checks", record_check)
@@ -68,10 +69,7 @@ fn refuse_bad_species(edit tx: Tx, counts: [SpeciesCount]) {
     fail error.bad_request("A species is counted twice.", code: "repeated_species")
   }
 
-  known = tx.all<Int>("select id from {access.species()} where id = any({ids})")
-  if known.size < ids.size {
-    fail error.bad_request("There's no such species.", code: "unknown_species")
-  }
+  species.refuse_unknown(edit tx, ids)
 }
 
 fn neighbors(edit tx: Tx, at: AtSite, trap: StoredTrap, day: Date) -> intervals.Neighbors {

@@ -295,5 +295,32 @@ pub Migrations is db.Schema {
     ),
     db_rules.drop("checks_wait_for_upgrade"),
     db_rules.drop("thresholds_wait_for_upgrade"),
+    // Each species has a copy of its treatment's site and last day, which the foreign key keeps
+    // right. So one step of an index finds how long it's protected, however many treatments there
+    // have been.
+    db.step(
+      "create_treatment",
+      """
+        create table treatment (
+          id bigserial primary key,
+          site_id bigint not null references site,
+          treated_on date not null,
+          product text not null,
+          days_protected integer not null check (days_protected between 0 and 365),
+          protected_until date not null check (protected_until = treated_on + days_protected),
+          recorded_by bigint not null references account,
+          unique (id, site_id, protected_until));
+        create index treatment_by_site on treatment (site_id, treated_on, id);
+        create table treated_species (
+          treatment_id bigint not null,
+          species_id bigint not null references species,
+          site_id bigint not null,
+          protected_until date not null,
+          primary key (treatment_id, species_id),
+          foreign key (treatment_id, site_id, protected_until)
+            references treatment (id, site_id, protected_until) on delete cascade);
+        create index protection_by_site on treated_species (site_id, species_id, protected_until)
+        """,
+    ),
   ]
 }

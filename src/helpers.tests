@@ -106,3 +106,30 @@ pub fn nights_and_catch(day: Str) -> (Int, Text) {
   found = manager().get("/checks?from={day}&to={day}")
   (found.int_at("items.0.nights"), found.json_at("items.0.catches.0.per_trap_night"))
 }
+
+// Moths have a threshold of 2, and flies 0.5. The one site has a trigger level of 2, and the scene
+// is given its two traps, which were set on 2026-06-01. On the 5th, the first was over for both
+// species, and the second for moths.
+pub fn with_june_catches(scene: fn(TestTrap, TestTrap)) {
+  with_june_trap(a => {
+    expect manager().patch("/sites/1", `{"trigger_level":2}`).status() == 200
+    added = manager().post("/sites/1/traps", trap_body("B", "2026-06-01"))
+    b = TestTrap { site_id: 1, id: added.int_at("id") }
+    expect a.check("2026-06-05", [(moths, 12), (flies, 4)]).status() == 201
+    expect b.check("2026-06-05", [(moths, 10), (flies, 2)]).status() == 201
+    scene(a, b)
+  })
+}
+
+pub fn treatment_body(day: Str, species_ids: List<Int>, days_protected: Int) -> Text {
+  json.object()
+    .text("treated_on", day)
+    .text("product", "Spinosad")
+    .put("species_ids", species_ids)
+    .int("days_protected", days_protected)
+    .finish()
+}
+
+pub fn treat(site_id: Int, day: Str, species_ids: List<Int>, days_protected: Int) -> Reply {
+  manager().post("/sites/{site_id}/treatments", treatment_body(day, species_ids, days_protected))
+}

@@ -17,6 +17,7 @@ import ./search
 import ./sites
 import ./species
 import ./traps
+import ./treatments
 
 // Only these read rows from several sites for a technician. Each claims that `access.may_see` is
 // true of all that it returns, so give a new one that claim before you add it here.
@@ -28,6 +29,7 @@ fn add_routes(edit router: http.Router<Login>) {
   sites.add_routes(edit router)
   traps.add_routes(edit router)
   checks.add_routes(edit router)
+  treatments.add_routes(edit router)
   search.add_routes(edit router)
   router.health("/healthz", () => true)
 }

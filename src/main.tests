@@ -5,7 +5,7 @@ import server/scenarios { Reply, TestClient, anonymous, fill_in_path, served_rou
 import server/test_db
 import ./helpers {
   Account, add_account, assign_to, check_body, manager, new_site, new_species, new_trap, standing,
-  test_keys, with_server, with_token, with_june_trap, moths, nights_and_catch,
+  test_keys, with_server, with_token, with_june_trap, moths, nights_and_catch, treatment_body,
 }
 
 with scenarios, Keys, KeyChecks = test_keys()
@@ -111,7 +111,7 @@ test "whichever comes first, a manager who races their token's replacement is sh
 test "no route reads or writes for a token that was replaced while its request was arriving" {
   set_time_limit(5m)
   role = each("manager", "technician")
-  with_moth(() => {
+  with_two_species(() => {
     _ = new_trap(new_site("North"), "A")
     routes = served_routes().filter(((_, pattern)) => pattern != "/healthz")
     expect not routes.is_empty()
@@ -279,9 +279,9 @@ test "a technician who's been unassigned can't get a check's reply again" {
   })
 }
 
-fn with_moth(scene: fn()) {
+fn with_two_species(scene: fn()) {
   with_server(() => {
-    _ = new_species("Moth", "1")
+    _ = [new_species("Moth", "1"), new_species("Fly", "1")]
     scene()
   })
 }
@@ -293,6 +293,10 @@ fn set_up_crew(name: Str) -> Customer {
   for label in ["{name} A", "{name} B"] {
     path = "{new_trap(site_id, label).path()}/checks"
     _ = technician.client.post(path, check_body("2027-02-05", [(1, 9)]))
+    _ = technician.client.post(
+      "/sites/{site_id}/treatments",
+      treatment_body("2027-02-03", [1, 2], 1),
+    )
   }
 
   Customer {
@@ -321,13 +325,13 @@ fn set_up_crew(name: Str) -> Customer {
 // This finds each route by itself, including any that's added later.
 test "no route lets a technician reach another crew's site" {
   set_time_limit(5m)
-  access_test.run(with_moth, set_up_crew, [:shared("GET /species")])
+  access_test.run(with_two_species, set_up_crew, [:shared("GET /species")])
 }
 
 // The database's rules refuse a commit with 500, so this finds a route that would break one.
 test "no generated request breaks a rule, or gets a 500" (seed: request_search.Seed) {
   set_time_limit(5m)
-  request_search.run(with_moth, seed, set_up_crew, requests: 250)
+  request_search.run(with_two_species, seed, set_up_crew, requests: 250)
 }
 
 // ## Query keys
@@ -391,7 +395,7 @@ test "every list takes its own keys however they're escaped, and refuses any oth
       .filter(((method, _)) => method == "GET")
       .map(((_, pattern)) => fill_in_path(pattern, ["1"])[0])
       .filter(path => manager().get(path).contains(`"items"`))
-    expect lists.size >= 6
+    expect lists.size >= 7
 
     for list in lists {
       for (key, value) in list_keys {

@@ -29,6 +29,14 @@ fn list_species(_: User, edit tx: Tx, keys: KnownKeys<NoFilter>, paging: Paging)
   tx.page<Species>(access.species(), "id", keys.page(paging))
 }
 
+// Fails with 400 unless each of these ids, which are all different, is a species'.
+pub fn refuse_unknown(edit tx: Tx, ids: [Int]) {
+  known = tx.all<Int>("select id from {access.species()} where id = any({ids})")
+  if known.size < ids.size {
+    fail error.bad_request("There's no such species.", code: "unknown_species")
+  }
+}
+
 data NewSpecies is Json { name: Name, threshold: Rate }
 
 fn add_species(manager: Manager, edit tx: Tx, new: NewSpecies) -> Created<Species> {

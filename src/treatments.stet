@@ -1,0 +1,92 @@
+// A site's spray book: recording a treatment, and listing them.
+import error
+import json { Json }
+import sql { Row }
+import time { Date }
+import server/db { Page, Tx }
+import server/http { Created }
+import server/row
+import server/row_ids { Id }
+import server/verbs { Verbs }
+import ./access { AtSite, Login, Treatments }
+import ./calendar
+import ./lists { KnownKeys, NoFilter, Paging }
+import ./names { Name }
+import ./species
+
+pub fn add_routes(edit router: http.Router<Login>) {
+  router.query("GET /sites/:site_id/treatments", list_treatments)
+  router.change("POST /sites/:site_id/treatments", record_treatment)
+}
+
+data Treatment is Json, Row {
+  id: Id<Treatments>,
+  site_id: Int,
+  treated_on: Date,
+  product: Text,
+  species_ids: List<Int>,
+  days_protected: Int,
+  protected_until: Date,
+  recorded_by: Int,
+}
+
+fn treatments_at(at: AtSite) -> sql.Rows<Treatment> {
+  """
+    select treatment.*, array(
+      select species_id from {at.treated_species()}
+      where treatment_id = treatment.id order by species_id) as species_ids
+    from {at.treatments()}
+    """
+}
+
+fn list_treatments(
+  at: AtSite,
+  edit tx: Tx,
+  keys: KnownKeys<NoFilter>,
+  paging: Paging,
+) -> Page<Treatment> {
+  tx.page<Treatment>(treatments_at(at), "treated_on desc, id desc", keys.page(paging))
+}
+
+// ## Recording
+
+type SpeciesIds = List<Int> where 1 <= it.size <= 100
+type DaysProtected = Int where 0 <= it <= 365
+
+data NewTreatment is Json {
+  treated_on: Date,
+  product: Name,
+  species_ids: SpeciesIds,
+  days_protected: DaysProtected,
+}
+
+fn record_treatment(at: AtSite, edit tx: Tx, new: NewTreatment) -> Created<Treatment> {
+  calendar.refuse_future("treated_on", new.treated_on)
+  if Set.of(new.species_ids).size < new.species_ids.size {
+    fail error.bad_request("A species is listed twice.", code: "repeated_species")
+  }
+
+  species.refuse_unknown(edit tx, new.species_ids)
+
+  id = insert_treatment(edit tx, at, new)
+  Created(row.required(tx.find<Treatment>(treatments_at(at), id)))
+}
+
+// Returns its id.
+fn insert_treatment(edit tx: Tx, at: AtSite, new: NewTreatment) -> Int {
+  protected_until =
+    new.treated_on.plus_days(new.days_protected) else panic("it isn't in the future")
+  id = row.required(tx.execute_one<Int>("""
+    insert into {at.treatments()}
+      (site_id, treated_on, product, days_protected, protected_until, recorded_by)
+    values ({at.site_id}, {new.treated_on}, {new.product}, {new.days_protected}, {protected_until},
+      {at.account_id})
+    returning id
+    """))
+
+  tx.execute("""
+    insert into {at.treated_species()} (treatment_id, species_id, site_id, protected_until)
+    select {id}, unnest({new.species_ids}::bigint[]), {at.site_id}, {protected_until}::date
+    """)
+  id
+}

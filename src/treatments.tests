@@ -1,0 +1,78 @@
+import keys
+import server/scenarios { Reply }
+import ./helpers {
+  add_account, assign_to, flies, manager, moths, new_site, test_keys, treat, treatment_body,
+  with_june_catches,
+}
+
+with scenarios, Keys, keys.KeyChecks = test_keys()
+
+fn ids(page: Reply) -> List<Int> {
+  List.filled_by(Size(page.int_at("items.size")), i => page.int_at("items.{i}.id"))
+}
+
+test "an assigned technician records a treatment in their own name, and can list it" {
+  with_june_catches((_, _) => {
+    ann = add_account("ann")
+    assign_to(ann, 1)
+    recorded =
+      ann.client.post("/sites/1/treatments", treatment_body("2026-06-06", [flies, moths], 365))
+    fields = `"id":1,"site_id":1,"treated_on":"2026-06-06","product":"Spinosad",`
+      + `"species_ids":[1,2],"days_protected":365,"protected_until":"2027-06-06","recorded_by":2`
+    expect recorded.status() == 201 and recorded.body == "\{{fields}}"
+    expect ann.client.get("/sites/1/treatments").json_at("items") == "[\{{fields}}]"
+  })
+}
+
+test "a treatment needs a product, known species, up to a year and a date that has begun" {
+  with_june_catches((_, _) => {
+    good = treatment_body("2026-06-06", [moths], 14)
+    changes: List<(Text, List<Text>)> = [
+      ("[1]", ["[]", "[1,1]", "[1,99]", "[1,9223372036854775807]", "null"]),
+      ("14", ["-1", "366", "1.5", "null"]),
+      ("Spinosad", ["", " ", "x".repeat(101)]),
+      ("2026-06-06", ["9999-12-31", "2027-03-02", "2026-02-30", "0000-01-01"]),
+      (`"product"`, [`"protected_until":"2030-01-01","product"`]),
+      (`,"days_protected":14`, [""]),
+    ]
+    for (part, wrong) in changes {
+      for sent in wrong {
+        reply = manager().post("/sites/1/treatments", good.replace(part, sent))
+        expect (sent, reply.status()) == (sent, 400)
+      }
+    }
+
+    expect manager().get("/sites/1/treatments").json_at("items") == "[]"
+    expect treat(1, "2027-03-01", [moths], 365).text_at("protected_until") == "2028-02-29"
+    expect treat(1, "0001-01-01", [moths], 0).text_at("protected_until") == "0001-01-01"
+  })
+}
+
+test "treatments are listed by newest date and then highest id, across pages too" {
+  with_june_catches((_, _) => {
+    for day in [2, 2, 3, 1] { _ = treat(1, "2026-06-0{day}", [moths], 9 - day) }
+    _ = treat(new_site("South"), "2026-06-02", [moths], 0)
+    expect ids(manager().get("/sites/1/treatments")) == [3, 2, 1, 4]
+
+    var after = ""
+    for id in [3, 2, 1, 4] {
+      page = manager().get("/sites/1/treatments?limit=1&after={after}")
+      expect ids(page) == [id]
+      if id != 4 { after = page.text_at("next") }
+    }
+  })
+}
+
+test "treatments get 404 at a site that doesn't exist, or isn't the technician's" {
+  with_june_catches((_, _) => {
+    (ann, south) = (add_account("ann"), new_site("South"))
+    assign_to(ann, 1)
+    for (client, site_id) in [(ann.client, south), (ann.client, 9), (manager(), 9)] {
+      path = "/sites/{site_id}/treatments"
+      expect client.post(path, treatment_body("2026-06-06", [moths], 14)).status() == 404
+      expect client.get(path).status() == 404
+    }
+
+    expect manager().get("/sites/{south}/treatments").json_at("items") == "[]"
+  })
+}
