@@ -35,15 +35,15 @@ A manager may use every route. A technician may use those marked *, and only for
 | `POST /accounts/:id/token` | Gives the account a bearer token, and ends its last one. Account 1 gets 409 |
 | `GET`*, `POST /species` | `name`, and a `threshold` in insects per trap-night |
 | `PATCH /species/:id` | `threshold` |
-| `GET`*, `POST /sites` | `name` and `trigger_level`. The list takes `?is_flagged=` |
-| `GET`*, `PATCH /sites/:id` | Shows `traps_over` and `is_flagged`. Changes `name` or `trigger_level` |
+| `GET`*, `POST /sites` | `name` and `trigger_level`. The list takes `is_flagged` and `needs_treatment`, as `true` or `false` |
+| `GET`*, `PATCH /sites/:id` | Shows `traps_over`, `is_flagged`, `traps_untreated` and `needs_treatment`. Changes `name` or `trigger_level` |
 | `GET /sites/:id/technicians` | Lists who is assigned |
 | `PUT`, `DELETE /sites/:id/technicians/:account_id` | Assigns or unassigns a technician |
 | `GET`*, `POST /sites/:id/traps` | `label` and `set_on` |
 | `POST /sites/:id/traps/:trap_id/retire` | Takes a trap out of use |
-| `POST /sites/:id/traps/:trap_id/checks`* | `checked_on`, `counts` and `lure_replaced` |
-| `DELETE /sites/:id/traps/:trap_id/checks/:check_id` | Withdraws a check, as if it had never been entered. Shows `is_site_flagged` |
-| `GET`*, `POST /sites/:id/treatments`* | `treated_on`, `product`, `species_ids` and `days_protected`. Shows `protected_until`. The newest come first |
+| `POST /sites/:id/traps/:trap_id/checks`* | `checked_on`, `counts` and `lure_replaced`. Shows `is_site_flagged` and `site_needs_treatment` |
+| `DELETE /sites/:id/traps/:trap_id/checks/:check_id` | Withdraws a check, as if it had never been entered. Shows `is_site_flagged` and `site_needs_treatment` |
+| `GET`*, `POST /sites/:id/treatments`* | `treated_on`, `product`, `species_ids` and `days_protected`. Shows `protected_until`, and once recorded, `site_needs_treatment`. The newest come first |
 | `GET /checks`* | Any of `site_id`, `trap_id`, `species_id`, `from` and `to`. The newest come first |
 
 A list has up to 100 `items`, or `?limit=`. Pass its `next` as `?after=` for the following page. A query key that a list doesn't take, or a filter with no value, gets 400, with that key as the error's `field`. To retry a write safely, send it with an `idempotency-key` header. `GET /healthz` needs no token.

@@ -5,6 +5,7 @@ import error
 import json { Json }
 import keys
 import sql { Row }
+import time { Date }
 import server/auth
 import server/db { Tx }
 import server/http { MaybeStaff, SignedIn, Staff }
@@ -128,7 +129,7 @@ pub type Sites {}
 // No statement may update these columns. Only flags.stet does.
 Sites is tables.Shared {
   name = "site"
-  fixed = ["trigger_level", "traps_over", "is_flagged"]
+  fixed = ["trigger_level", "traps_over", "is_flagged", "traps_untreated", "needs_treatment"]
 }
 
 pub Sites is row_ids.Table {
@@ -331,6 +332,8 @@ pub data LatestCount is Row {
   count: Count,
   nights: Nights,
   threshold: Rate,
+  checked_on: Date,
+  protected_until: Date?,  // the latest among the site's treatments that list the species
 }
 
 // A copy of each trap's latest count of each species.
@@ -342,7 +345,10 @@ pub fn latest_counts() -> sql.Rows<LatestCount> {
   // The limit has Postgres look up each check. With a plain join, it may scan them all for one
   // site.
   """
-    select site_id, trap_id, species_id, count, nights, threshold
+    select site_id, trap_id, species_id, count, nights, threshold, checked_on, (
+      select max(protected_until) from {TreatedSpecies.rows()}
+      where treated_species.site_id = own.site_id
+        and treated_species.species_id = latest_count.species_id) as protected_until
     from {Latest.rows()}
     cross join lateral (
       select site_id, nights from {Checks.rows()}

@@ -26,18 +26,24 @@ type SpeciesCounts = List<SpeciesCount> where it.size <= 100
 
 data NewCheck is Json { checked_on: Date, counts: SpeciesCounts, lure_replaced: Bool }
 
-// `is_site_flagged` is as this check left it.
-data Recorded is Json { check: format.Flat<CheckWithCatches>, is_site_flagged: Bool }
+// The site's flags are as this check left them.
+data Recorded is Json {
+  check: format.Flat<CheckWithCatches>,
+  is_site_flagged: Bool,
+  site_needs_treatment: Bool,
+}
 
 fn record_check(at: AtSite, edit tx: Tx, trap_id: Int, new: NewCheck) -> Created<Recorded> {
-  // The reply shows the check as it was saved, and the flag as it was saved after that.
+  // The reply shows the check as it was saved, and the flags as they were saved after that.
   claim if succeeds {
     last insert_check returned saved and result.value.check.value.check.value == saved
   }
 
   claim before flags.reassess_trap { insert_check returned _ }
   claim if succeeds {
-    last flags.reassess_trap returned saved and result.value.is_site_flagged == saved.is_flagged
+    last flags.reassess_trap returned saved
+      and result.value.is_site_flagged == saved.is_flagged
+      and result.value.site_needs_treatment == saved.needs_treatment
   }
 
   trap = find_trap_in_use(edit tx, at, trap_id)
@@ -49,7 +55,11 @@ fn record_check(at: AtSite, edit tx: Tx, trap_id: Int, new: NewCheck) -> Created
   site = flags.reassess_trap(at, edit tx, trap_id, new.counts.map(count => count.species_id))
 
   shown = catches.add_to(edit tx, [check], at.counts().read_only())[0]
-  Created(Recorded { check: format.Flat(shown), is_site_flagged: site.is_flagged })
+  Created(Recorded {
+    check: format.Flat(shown),
+    is_site_flagged: site.is_flagged,
+    site_needs_treatment: site.needs_treatment,
+  })
 }
 
 data StoredTrap is Row { id: Int, set_on: Date, is_retired: Bool }
@@ -120,8 +130,8 @@ fn insert_check(edit tx: Tx, at: AtSite, trap_id: Int, new: NewCheck, nights: Ni
 
 // ## Withdrawing
 
-// `is_site_flagged` is as the withdrawal left it.
-data Withdrawn is Json { is_site_flagged: Bool }
+// The site's flags are as the withdrawal left them.
+data Withdrawn is Json { is_site_flagged: Bool, site_needs_treatment: Bool }
 
 fn withdraw_check(
   manager: Manager,
@@ -130,11 +140,13 @@ fn withdraw_check(
   trap_id: Int,
   check_id: Int,
 ) -> Withdrawn {
-  // The reply shows the flag as it was saved once the check had gone, and its nights had moved.
+  // The reply shows the flags as they were saved once the check had gone, and its nights had moved.
   claim before close_gap { delete_check returned _ }
   claim before flags.reassess_trap { close_gap returned _ }
   claim if succeeds {
-    last flags.reassess_trap returned saved and result.is_site_flagged == saved.is_flagged
+    last flags.reassess_trap returned saved
+      and result.is_site_flagged == saved.is_flagged
+      and result.site_needs_treatment == saved.needs_treatment
   }
 
   at = manager.at_site(site_id)
@@ -144,7 +156,7 @@ fn withdraw_check(
   species_ids = delete_check(edit tx, at, check_id)
   close_gap(edit tx, at, trap, check.checked_on)
   site = flags.reassess_trap(at, edit tx, trap_id, species_ids)
-  Withdrawn { is_site_flagged: site.is_flagged }
+  Withdrawn { is_site_flagged: site.is_flagged, site_needs_treatment: site.needs_treatment }
 }
 
 // Returns the species that it listed.

@@ -192,7 +192,8 @@ test "a withdrawn check frees its date, but not its id" {
     expect standing(1) == (1, true)
 
     withdrawn = trap.withdraw(mistyped)
-    expect withdrawn.status() == 200 and withdrawn.body == `{"is_site_flagged":false}`
+    expect withdrawn.status() == 200
+      and withdrawn.body == `{"is_site_flagged":false,"site_needs_treatment":false}`
     expect manager().get("/checks?site_id=1").int_at("items.size") == 0
     expect trap.withdraw(mistyped).status() == 404
 

@@ -68,6 +68,7 @@ pub Migrations is db.Schema {
           add constraint flagged_at_trigger check (is_flagged = (traps_over >= trigger_level))
         """,
     ),
+    // site_counts_over_and_untreated has taken this one's place.
     db_rules.always(
       "site_counts_its_traps",
       "site",
@@ -226,7 +227,7 @@ pub Migrations is db.Schema {
         where counted.site_id = site.id and counted.traps <> traps_over
         """,
     ),
-    // With site_counts_its_traps, this refuses a check that's saved without the flag it changes.
+    // trap_follows_counts_and_treatments has taken this one's place.
     db_rules.always(
       "trap_follows_its_latest_counts",
       "trap",
@@ -320,6 +321,68 @@ pub Migrations is db.Schema {
           foreign key (treatment_id, site_id, protected_until)
             references treatment (id, site_id, protected_until) on delete cascade);
         create index protection_by_site on treated_species (site_id, species_id, protected_until)
+        """,
+    ),
+    // Nothing has been treated yet, so every alarm is untreated. The two constraints keep it that
+    // way until the rules are in place, even if an older build is still serving.
+    db.step(
+      "count_untreated_traps",
+      """
+        alter table trap
+          add has_untreated_alarm boolean not null default false,
+          add constraint traps_wait_for_upgrade
+            check (has_untreated_alarm = is_over_threshold) not valid;
+        update trap set has_untreated_alarm = true where is_over_threshold;
+        alter table site
+          add traps_untreated integer not null default 0,
+          add needs_treatment boolean not null default false;
+        update site set traps_untreated = traps_over, needs_treatment = is_flagged
+        where traps_over > 0;
+        alter table site
+          add constraint needs_treatment_at_trigger
+            check (needs_treatment = (traps_untreated >= trigger_level)),
+          add constraint sites_wait_for_upgrade check (traps_untreated = traps_over)
+        """,
+    ).block_rollback(),
+    // Together, these two refuse a change that's saved without the flags that it moves. Each takes
+    // the place of an earlier rule, and says all that it did, since checking four is slower.
+    db_rules.always(
+      "site_counts_over_and_untreated",
+      "site",
+      """
+        (traps_over, traps_untreated) = (
+          select count(*) filter (where trap.is_over_threshold),
+            count(*) filter (where trap.has_untreated_alarm)
+          from trap where trap.site_id = site.id and not trap.is_retired)
+        """,
+    ),
+    // If `=` tied the two species, a treatment would check the site's traps again for each that it
+    // lists. With `in`, it checks them once, and Postgres uses the same index.
+    db_rules.always(
+      "trap_follows_counts_and_treatments",
+      "trap",
+      """
+        (is_over_threshold, has_untreated_alarm) = (
+          select count(*) > 0, count(*) filter (where latest_count.checked_on > coalesce(
+            (select max(treated.protected_until) from treated_species treated
+              where treated.site_id = trap.site_id
+                and treated.species_id in (latest_count.species_id)),
+            '-infinity')) > 0
+          from trap_check
+          join latest_count
+            on latest_count.trap_id = trap.id and latest_count.checked_on = trap_check.checked_on
+          join species on species.id = latest_count.species_id
+          where trap_check.trap_id = trap.id
+            and latest_count.count > species.threshold * trap_check.nights)
+        """,
+    ),
+    db_rules.drop("site_counts_its_traps"),
+    db_rules.drop("trap_follows_its_latest_counts"),
+    db.step(
+      "stop_waiting_for_upgrade",
+      """
+        alter table trap drop constraint traps_wait_for_upgrade;
+        alter table site drop constraint sites_wait_for_upgrade
         """,
     ),
   ]

@@ -8,7 +8,7 @@ import server/scenarios
 import server/test_db
 import ./helpers {
   check_body, manager, new_site, new_species, new_trap, standing, test_keys, trap_body, with_server,
-  with_token, with_june_trap, moths,
+  with_token, with_june_trap, moths, treat, untreated,
 }
 import ./main
 
@@ -53,6 +53,14 @@ fn insert_check(day: Int, nights: Int) -> sql.Statement {
     """
 }
 
+// For a site that has one trap, and a trigger level of 1.
+fn set_untreated(traps: Int) -> List<sql.Statement> {
+  [
+    "update trap set has_untreated_alarm = {traps == 1}",
+    "update site set traps_untreated = {traps}, needs_treatment = {traps == 1}",
+  ]
+}
+
 test "a check can't be saved on a date that has one, or with the wrong nights" {
   with_one_check(() => {
     expect not commits([insert_check(11, 10)])
@@ -72,21 +80,23 @@ test "a check can't be saved without the flag that it changes, nor a flag withou
     latest: sql.Statement = "update latest_count set checked_on = '2027-02-12', count = 3"
     trap: sql.Statement = "update trap set is_over_threshold = true"
     site: sql.Statement = "update site set traps_over = 1, is_flagged = true"
+    saved = [insert_check(12, 1), count, latest] + set_untreated(1)
     expect not commits([insert_check(12, 1), count])
-    expect not commits([insert_check(12, 1), count, latest])
-    expect not commits([insert_check(12, 1), count, latest, trap])
-    expect not commits([insert_check(12, 1), count, latest, trap, "update site set traps_over = 1"])
+    expect not commits(saved)
+    expect not commits(saved + [trap])
+    expect not commits(saved + [trap, "update site set traps_over = 1"])
     expect not commits([site])
     expect not commits([trap, site])
-    expect not commits(["update species set threshold = 0.5"])
-    expect commits([insert_check(12, 1), count, latest, trap, site])
+    expect not commits(set_untreated(1) + ["update species set threshold = 0.5"])
+    expect not commits([insert_check(12, 1), count, latest, trap, site])
+    expect commits(saved + [trap, site])
   })
 }
 
 test "an alarm can't be cleared by a check that doesn't list its species" {
   with_june_trap(trap => {
     _ = [trap.check("2026-06-05", [(moths, 100)]), trap.check("2026-06-06", [])]
-    clear: List<sql.Statement> = [
+    clear = set_untreated(0) + [
       "update trap set is_over_threshold = false",
       "update site set traps_over = 0, is_flagged = false",
     ]
@@ -134,13 +144,15 @@ test "a check can't be deleted unless the next one takes its nights, and the fla
     delete: sql.Statement = "delete from trap_check where id = 1"
     lengthen: sql.Statement = "update trap_check set nights = 8 where id = 2"
     expect not commits([delete])
-    expect not commits([delete, lengthen])
-    expect commits([
-      delete,
-      lengthen,
-      "update trap set is_over_threshold = false",
-      "update site set traps_over = 0, is_flagged = false",
-    ])
+    expect not commits(set_untreated(0) + [delete, lengthen])
+    expect commits(
+      set_untreated(0) + [
+        delete,
+        lengthen,
+        "update trap set is_over_threshold = false",
+        "update site set traps_over = 0, is_flagged = false",
+      ]
+    )
   })
 }
 
@@ -151,6 +163,29 @@ test "the date that a trap was set can't move unless its first check's nights do
     expect not commits(["update trap set set_on = '2027-02-03'"])
     expect not commits(["update trap set set_on = '2027-01-20'"])
     expect commits(["update trap set set_on = '2027-02-03'", "update trap_check set nights = 8"])
+  })
+}
+
+test "a treatment can't be saved or deleted without what it changes, nor that without its cause" {
+  with_june_trap(trap => {
+    _ = trap.check("2026-06-05", [(moths, 100)])
+    spray: List<sql.Statement> = [
+      "insert into treatment values (1, 1, '2026-06-02', 'Spinosad', 3, '2026-06-05', 1)",
+      "insert into treated_species values (1, 1, 1, '2026-06-05')",
+    ]
+    cleared = set_untreated(0)
+    expect not commits(spray)
+    expect not commits(cleared)
+    expect not commits(spray + [cleared[0]])
+    expect not commits(spray + [cleared[0], "update site set traps_untreated = 0"])
+    expect commits(spray + cleared)
+
+    delete: sql.Statement = "delete from treatment"
+    expect not commits([delete])
+    expect not commits(["update treated_species set species_id = 2"])
+    expect not commits(["update treated_species set protected_until = '2026-07-01'"])
+    expect not commits(["update treatment set days_protected = 2"])
+    expect commits([delete] + set_untreated(1))
   })
 }
 
@@ -199,6 +234,32 @@ test "an upgrade restores each alarm that was cleared by a check that left its s
     expect checks.int_at("items.1.nights") == 4
       and checks.json_at("items.1.catches")
         == `[{"species_id":1,"count":100,"per_trap_night":25.000,"is_over_threshold":true}]`
+  })
+}
+
+test "after an upgrade, every stored alarm is untreated" {
+  // North has the catches of `with_june_catches`. At South, C is over threshold but retired, D is
+  // over, and E isn't.
+  stored: Sql = """
+    do $$ begin
+    insert into species (name, name_key, threshold) values ('Moth', 'moth', 2), ('Fly', 'fly', 0.5);
+    insert into site (name, trigger_level, traps_over, is_flagged)
+    values ('North', 2, 2, true), ('South', 2, 1, false);
+    insert into trap (site_id, label, set_on, is_over_threshold, is_retired)
+    values (1, 'A', '2026-06-01', true, false), (1, 'B', '2026-06-01', true, false),
+      (2, 'C', '2026-06-01', true, true), (2, 'D', '2026-06-01', true, false),
+      (2, 'E', '2026-06-01', false, false);
+    insert into trap_check (site_id, trap_id, checked_on, nights, lure_replaced, recorded_by)
+    select site_id, id, '2026-06-05', 4, false, 1 from trap order by id;
+    insert into species_count
+    values (1, 1, 12), (1, 2, 4), (2, 1, 10), (2, 2, 2), (3, 1, 9), (4, 1, 9), (5, 1, 8);
+    insert into latest_count select check_id, species_id, '2026-06-05', count from species_count;
+    end $$
+    """
+  test_db.run(main.main, Migrations.steps[..30], inserts: [stored], () => {
+    expect standing(1) == (2, true) and untreated(1) == (2, true)
+    expect standing(2) == (1, false) and untreated(2) == (1, false)
+    expect treat(1, "2026-06-06", [moths], 14).status() == 201 and untreated(1) == (1, false)
   })
 }
 

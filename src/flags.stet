@@ -1,5 +1,5 @@
-// A site's flag. Every change to a site or its traps goes through `save_change`, which locks them,
-// and saves the flag along with the change.
+// A site's flag, and whether it needs treatment. Every change to a site or its traps goes through
+// `save_change`, which locks them, and saves both along with the change.
 import error
 import maps
 import sql { Row }
@@ -15,16 +15,26 @@ pub const max_traps = 2_000
 // With a level of 0, a site would be flagged before it had caught anything.
 pub type TriggerLevel = Int where 1 <= it <= max_traps
 
-pub data Site is Row { name: Text, trigger_level: TriggerLevel, traps_over: Int, is_flagged: Bool }
+pub data Site is Row {
+  name: Text,
+  trigger_level: TriggerLevel,
+  traps_over: Int,
+  is_flagged: Bool,
+  traps_untreated: Int,
+  needs_treatment: Bool,
+}
 
 pub data Trap is Row {
   label: Text,
   set_on: Date,
-  is_over_threshold: Bool = false,  // for any species, at the latest check that lists it
+  is_over_threshold: Bool = false,    // for any species, at the latest check that lists it
+  has_untreated_alarm: Bool = false,  // for one of those species
   is_retired: Bool = false,
 }
 
 fn Trap.counts_toward_flag(self) -> Bool { @is_over_threshold and not @is_retired }
+
+fn Trap.counts_toward_treatment(self) -> Bool { @has_untreated_alarm and not @is_retired }
 
 pub data SiteWithTraps { site: Site, traps: Map<Int, Trap> }
 
@@ -35,19 +45,38 @@ fn SiteWithTraps.tables(edit self, edit tables: db_group.Tables) {
 
 // db_group loads the stored rows over this.
 fn unloaded() -> SiteWithTraps {
-  site = Site { name: "", trigger_level: 1, traps_over: 0, is_flagged: false }
+  site = Site {
+    name: "",
+    trigger_level: 1,
+    traps_over: 0,
+    is_flagged: false,
+    traps_untreated: 0,
+    needs_treatment: false,
+  }
+
   SiteWithTraps { site, traps: Map() }
 }
 
-// The rule. It's written apart from the code that sets the flag, so that a slip there is noticed.
-fn SiteWithTraps.has_right_flag(self) -> Bool {
+// The rules. They're written apart from the code that sets the flags, so that a slip there is
+// noticed.
+fn SiteWithTraps.has_right_flags(self) -> Bool {
   over = maps.count(@traps, trap => trap.is_over_threshold and not trap.is_retired)
-  @site.traps_over == over and @site.is_flagged == (over >= @site.trigger_level)
+  untreated = maps.count(@traps, trap => trap.has_untreated_alarm and not trap.is_retired)
+  @site.traps_over == over
+    and @site.is_flagged == (over >= @site.trigger_level)
+    and @site.traps_untreated == untreated
+    and @site.needs_treatment == (untreated >= @site.trigger_level)
 }
 
-spec fn SiteWithTraps.is_same_but_for_flag(self, other: SiteWithTraps) -> Bool {
+spec fn SiteWithTraps.is_same_but_for_flags(self, other: SiteWithTraps) -> Bool {
   identical(@traps, other.traps)
-    and @site == Site { ..other.site, traps_over: @site.traps_over, is_flagged: @site.is_flagged }
+    and @site == Site {
+      ..other.site,
+      traps_over: @site.traps_over,
+      is_flagged: @site.is_flagged,
+      traps_untreated: @site.traps_untreated,
+      needs_treatment: @site.needs_treatment,
+    }
 }
 
 // A claim can't name a closure's call, but it can name this one, and see the group as it left it.
@@ -61,18 +90,18 @@ fn apply(
 
 fn keep_rules(edit group: SiteWithTraps, change: pure fn(edit SiteWithTraps) fails error.Error) {
   // A site is flagged exactly when the number of its traps over threshold reaches its trigger
-  // level.
-  claim if succeeds { group.has_right_flag() }
+  // level, and needs treatment exactly when the number with an untreated alarm does.
+  claim if succeeds { group.has_right_flags() }
 
   // Nobody is sent to treat a site where no trap in use is over threshold.
   claim if succeeds and group.site.is_flagged {
     any _, trap in group.traps { trap.is_over_threshold and not trap.is_retired }
   }
 
-  // Only the count and the flag differ from what the change left. So the flag is made to fit the
-  // traps and the trigger level, and never the other way round.
+  // Only the counts and the flags differ from what the change left. So the flags are made to fit
+  // the traps and the trigger level, and never the other way round.
   claim if succeeds {
-    last apply(_, _) returned changed and group.is_same_but_for_flag(changed)
+    last apply(_, _) returned changed and group.is_same_but_for_flags(changed)
   }
 
   // It's the caller's change, made once, and it's refused only if the caller refuses it.
@@ -91,6 +120,8 @@ fn keep_rules(edit group: SiteWithTraps, change: pure fn(edit SiteWithTraps) fai
   _ = apply(edit group, change)
   group.site.traps_over = Int(maps.count(group.traps, trap => trap.counts_toward_flag()))
   group.site.is_flagged = group.site.traps_over >= group.site.trigger_level
+  group.site.traps_untreated = Int(maps.count(group.traps, trap => trap.counts_toward_treatment()))
+  group.site.needs_treatment = group.site.traps_untreated >= group.site.trigger_level
 }
 
 // Returns the site and its traps as they're now stored. Fails with 404 if there's no such site.
@@ -106,7 +137,7 @@ fn save_change(
     key,
     unloaded(),
     SiteWithTraps.tables,
-    SiteWithTraps.has_right_flag,
+    SiteWithTraps.has_right_flags,
     group => keep_rules(edit group, change),
   )
   saved
@@ -122,14 +153,27 @@ pub fn update(
   save_change(edit tx, site_id, change)
 }
 
+fn is_alarm(found: LatestCount) -> Bool {
+  catch_rate.is_over(found.count, found.nights, found.threshold)
+}
+
+// A spray answers the catches before it, and those made while it protects.
+fn is_treated(found: LatestCount) -> Bool {
+  found.protected_until is some(last_day) and last_day >= found.checked_on
+}
+
 fn Trap.assess(edit self, latest: [LatestCount]) {
   // A trap is over threshold exactly when its catch of some species is.
   claim @is_over_threshold
     == any found in latest { found.count * 1000 > found.threshold.units * found.nights }
-  claim self == Trap { ..old self, is_over_threshold: @is_over_threshold }
+  claim self == Trap {
+    ..old self,
+    is_over_threshold: @is_over_threshold,
+    has_untreated_alarm: @has_untreated_alarm,
+  }
 
-  @is_over_threshold =
-    latest.any(found => catch_rate.is_over(found.count, found.nights, found.threshold))
+  @is_over_threshold = latest.any(found => is_alarm(found))
+  @has_untreated_alarm = latest.any(found => is_alarm(found) and not is_treated(found))
 }
 
 // `latest` has these traps' latest count of each species, in any order.
@@ -148,7 +192,11 @@ fn SiteWithTraps.assess(edit self, trap_ids: [Int], latest: [LatestCount]) {
   claim every id: Int {
     if (old @traps).get(id) is some(was) {
       @traps.get(id) is some(now)
-        and now == Trap { ..was, is_over_threshold: now.is_over_threshold }
+        and now == Trap {
+          ..was,
+          is_over_threshold: now.is_over_threshold,
+          has_untreated_alarm: now.has_untreated_alarm,
+        }
     }
   }
 
@@ -159,8 +207,8 @@ fn SiteWithTraps.assess(edit self, trap_ids: [Int], latest: [LatestCount]) {
   }
 }
 
-// Brings these traps, and so their site's flag, up to date with their latest counts and the
-// thresholds. Call it in the transaction that changed either of those.
+// Brings these traps, and so their site's flags, up to date with their latest counts, the
+// thresholds and the treatments. Call it in the transaction that changed any of those.
 fn reassess(edit tx: Tx, site_id: Int, trap_ids: [Int]) -> Site {
   // A request is stopped if it goes 250 ms without a wait, as it could in reading a whole site's.
   var latest = List<LatestCount>()
@@ -180,6 +228,20 @@ pub fn reassess_trap(at: AtSite, edit tx: Tx, trap_id: Int, species_ids: [Int]) 
 
   access.update_latest_counts(edit tx, trap_id, species_ids)
   reassess(edit tx, at.site_id, [trap_id])
+}
+
+// Reassesses the traps that are over threshold for any of these species, once a treatment that
+// lists them has been recorded.
+pub fn reassess_treated(at: AtSite, edit tx: Tx, species_ids: [Int]) -> Site {
+  // A technician's treatment can only change the site that they were let into.
+  claim before save_change(_, site_id, _) { site_id == at.site_id }
+
+  trap_ids = tx.all<Int>("""
+    select distinct trap_id from {access.latest_counts()}
+    where trap_id in (select trap.id from {at.traps()} where trap.is_over_threshold)
+      and species_id = any({species_ids}) and count > threshold * nights
+    """)
+  reassess(edit tx, at.site_id, trap_ids)
 }
 
 data TrapsOfSite is Row { site_id: Int, trap_ids: List<Int> }

@@ -87,6 +87,12 @@ pub fn standing(site_id: Int) -> (Int, Bool) {
   (site.int_at("traps_over"), site.json_at("is_flagged") == "true")
 }
 
+// Returns how many of the site's traps have an untreated alarm, and whether it needs treatment.
+pub fn untreated(site_id: Int) -> (Int, Bool) {
+  site = manager().get("/sites/{site_id}")
+  (site.int_at("traps_untreated"), site.json_at("needs_treatment") == "true")
+}
+
 // Moths have a threshold of 2, and flies 0.5. The one site has a trigger level of 1, and the scene
 // is given its one trap, which was set on 2026-06-01.
 pub fn with_june_trap(scene: fn(TestTrap)) {
@@ -115,8 +121,8 @@ pub fn with_june_catches(scene: fn(TestTrap, TestTrap)) {
     expect manager().patch("/sites/1", `{"trigger_level":2}`).status() == 200
     added = manager().post("/sites/1/traps", trap_body("B", "2026-06-01"))
     b = TestTrap { site_id: 1, id: added.int_at("id") }
-    expect a.check("2026-06-05", [(moths, 12), (flies, 4)]).status() == 201
-    expect b.check("2026-06-05", [(moths, 10), (flies, 2)]).status() == 201
+    expect not needs_treatment(a.check("2026-06-05", [(moths, 12), (flies, 4)]))
+    expect needs_treatment(b.check("2026-06-05", [(moths, 10), (flies, 2)]))
     scene(a, b)
   })
 }
@@ -133,3 +139,6 @@ pub fn treatment_body(day: Str, species_ids: List<Int>, days_protected: Int) -> 
 pub fn treat(site_id: Int, day: Str, species_ids: List<Int>, days_protected: Int) -> Reply {
   manager().post("/sites/{site_id}/treatments", treatment_body(day, species_ids, days_protected))
 }
+
+// What the reply to a change says of its site.
+pub fn needs_treatment(reply: Reply) -> Bool { reply.json_at("site_needs_treatment") == "true" }

@@ -359,6 +359,7 @@ test "a filter with no value is refused by name, but an empty `after` is the fir
     _ = [trap.check("2026-06-05", []), trap.check("2026-06-06", [])]
     expect_refused("/checks?site_id=", "site_id")
     expect_refused("/sites?is_flagged", "is_flagged")
+    expect_refused("/sites?needs_treatment=", "needs_treatment")
     expect_refused("/checks?site_id=1&to=&after=", "to")
     expect_refused("/checks?site_id=&typo=1", "typo")
     for query in ["after=", "after"] {
@@ -372,6 +373,7 @@ const list_keys: List<(Text, Text)> = [
   ("limit", "1"),
   ("after", ""),
   ("is_flagged", "false"),
+  ("needs_treatment", "false"),
   ("site_id", "1"),
   ("trap_id", "1"),
   ("species_id", "1"),
@@ -382,7 +384,7 @@ const list_keys: List<(Text, Text)> = [
 fn takes(list: Str, key: Str) -> Bool {
   match key {
     "limit" | "after" => true
-    "is_flagged" => list == "/sites"
+    "is_flagged" | "needs_treatment" => list == "/sites"
     else => list == "/checks"
   }
 }

@@ -29,9 +29,11 @@ data Site is Json, Row {
   trigger_level: Int,
   traps_over: Int,
   is_flagged: Bool,
+  traps_untreated: Int,
+  needs_treatment: Bool,
 }
 
-data SiteFilter is http.Query { is_flagged: Bool? = none }
+data SiteFilter is http.Query { is_flagged: Bool? = none, needs_treatment: Bool? = none }
 
 fn list_sites(
   user: User,
@@ -46,6 +48,7 @@ fn list_sites(
 
   var sites = access.visible_sites(user)
   if filter.is_flagged is some(is_flagged) { sites = sites.where("is_flagged = {is_flagged}") }
+  if filter.needs_treatment is some(needs) { sites = sites.where("needs_treatment = {needs}") }
   page = tx.page<Site>(sites, "id", keys.page(paging))
   access.confirm_visible(user, edit tx, page.items.map(site => site.id.value))
   page

@@ -74,12 +74,13 @@ test "a new trigger level applies at once, and sites can be listed by their flag
     assign_to(ann, north)
     _ = new_trap(north, "A").check("2027-02-02", [(moth, 2)])
     expect ann.client.patch("/sites/{north}", `{"trigger_level":1}`).status() == 403
-    for body in [`{"trigger_level":0}`, `{"is_flagged":true}`] {
+    for body in [`{"trigger_level":0}`, `{"is_flagged":true}`, `{"needs_treatment":false}`] {
       expect manager().patch("/sites/{north}", body).status() == 400
     }
 
     expect manager().patch("/sites/{north}", `{"trigger_level":1}`).body
-      == `{"id":1,"name":"North","trigger_level":1,"traps_over":1,"is_flagged":true}`
+      == `{"id":1,"name":"North","trigger_level":1,"traps_over":1,"is_flagged":true,`
+        + `"traps_untreated":1,"needs_treatment":true}`
     for (is_flagged, id) in [(true, north), (false, south)] {
       listed = manager().get("/sites?is_flagged={is_flagged}")
       expect listed.int_at("items.size") == 1 and listed.int_at("items.0.id") == id

@@ -1,5 +1,6 @@
 // A site's spray book: recording a treatment, and listing them.
 import error
+import format
 import json { Json }
 import sql { Row }
 import time { Date }
@@ -10,6 +11,7 @@ import server/row_ids { Id }
 import server/verbs { Verbs }
 import ./access { AtSite, Login, Treatments }
 import ./calendar
+import ./flags
 import ./lists { KnownKeys, NoFilter, Paging }
 import ./names { Name }
 import ./species
@@ -60,7 +62,10 @@ data NewTreatment is Json {
   days_protected: DaysProtected,
 }
 
-fn record_treatment(at: AtSite, edit tx: Tx, new: NewTreatment) -> Created<Treatment> {
+// `site_needs_treatment` is as this treatment left it.
+data Recorded is Json { treatment: format.Flat<Treatment>, site_needs_treatment: Bool }
+
+fn record_treatment(at: AtSite, edit tx: Tx, new: NewTreatment) -> Created<Recorded> {
   calendar.refuse_future("treated_on", new.treated_on)
   if Set.of(new.species_ids).size < new.species_ids.size {
     fail error.bad_request("A species is listed twice.", code: "repeated_species")
@@ -69,7 +74,10 @@ fn record_treatment(at: AtSite, edit tx: Tx, new: NewTreatment) -> Created<Treat
   species.refuse_unknown(edit tx, new.species_ids)
 
   id = insert_treatment(edit tx, at, new)
-  Created(row.required(tx.find<Treatment>(treatments_at(at), id)))
+  site = flags.reassess_treated(at, edit tx, new.species_ids)
+
+  shown = row.required(tx.find<Treatment>(treatments_at(at), id))
+  Created(Recorded { treatment: format.Flat(shown), site_needs_treatment: site.needs_treatment })
 }
 
 // Returns its id.

@@ -2,7 +2,7 @@ import keys
 import server/scenarios { Reply }
 import ./helpers {
   add_account, assign_to, flies, manager, moths, new_site, test_keys, treat, treatment_body,
-  with_june_catches,
+  with_june_catches, needs_treatment, standing, untreated,
 }
 
 with scenarios, Keys, keys.KeyChecks = test_keys()
@@ -19,7 +19,8 @@ test "an assigned technician records a treatment in their own name, and can list
       ann.client.post("/sites/1/treatments", treatment_body("2026-06-06", [flies, moths], 365))
     fields = `"id":1,"site_id":1,"treated_on":"2026-06-06","product":"Spinosad",`
       + `"species_ids":[1,2],"days_protected":365,"protected_until":"2027-06-06","recorded_by":2`
-    expect recorded.status() == 201 and recorded.body == "\{{fields}}"
+    expect recorded.status() == 201
+      and recorded.body == "\{{fields},\"site_needs_treatment\":false}"
     expect ann.client.get("/sites/1/treatments").json_at("items") == "[\{{fields}}]"
   })
 }
@@ -74,5 +75,69 @@ test "treatments get 404 at a site that doesn't exist, or isn't the technician's
     }
 
     expect manager().get("/sites/{south}/treatments").json_at("items") == "[]"
+  })
+}
+
+// ## What's still untreated
+
+test "a treatment answers only the species that it lists, and settings apply at once" {
+  with_june_catches((_, _) => {
+    ann = add_account("ann")
+    assign_to(ann, 1)
+    expect standing(1) == (2, true) and untreated(1) == (2, true)
+    expect ids(manager().get("/sites?needs_treatment=true")) == [1]
+
+    recorded = ann.client.post("/sites/1/treatments", treatment_body("2026-06-06", [moths], 14))
+    expect recorded.text_at("protected_until") == "2026-06-20" and not needs_treatment(recorded)
+    expect standing(1) == (2, true) and untreated(1) == (1, false)
+    expect ids(manager().get("/sites?is_flagged=true&needs_treatment=false")) == [1]
+    for query in ["needs_treatment=true", "is_flagged=false&needs_treatment=false"] {
+      expect ids(manager().get("/sites?{query}")).is_empty()
+    }
+
+    expect manager().patch("/species/{flies}", `{"threshold":0.4}`).status() == 200
+    expect untreated(1) == (2, true)
+    expect manager().patch("/species/{flies}", `{"threshold":0.5}`).status() == 200
+    expect untreated(1) == (1, false)
+    expect manager().patch("/sites/1", `{"trigger_level":1}`).json_at("needs_treatment") == "true"
+  })
+}
+
+test "a catch is treated up to the last day of protection, and a later one calls for another" {
+  with_june_catches((a, b) => {
+    _ = treat(1, "2026-06-06", [moths, flies], 14)
+    _ = a.check("2026-06-20", [(moths, 45)])
+    expect untreated(1) == (0, false)
+    _ = b.check("2026-06-21", [(moths, 48)])
+    expect untreated(1) == (1, false)
+    last = a.check("2026-06-21", [(moths, 3)])
+    expect needs_treatment(last)
+
+    expect a.withdraw(last.int_at("id")).body
+      == `{"is_site_flagged":true,"site_needs_treatment":false}`
+  })
+}
+
+test "an alarm has the date of the check that it rests on, and goes with its trap" {
+  with_june_catches((a, b) => {
+    _ = treat(1, "2026-06-05", [moths, flies], 0)
+    expect untreated(1) == (0, false)
+    _ = a.check("2026-06-09", [])
+    expect untreated(1) == (0, false)
+    _ = [a.check("2026-06-13", [(moths, 6)]), b.check("2026-06-13", [(moths, 24)])]
+    expect untreated(1) == (1, false)
+    expect needs_treatment(a.check("2026-06-11", []))
+
+    expect manager().post("{b.path()}/retire", "").status() == 204
+    expect standing(1) == (1, false) and untreated(1) == (1, false)
+    expect treat(1, "2026-06-14", [moths], 0).status() == 201 and untreated(1) == (0, false)
+  })
+}
+
+test "a treatment does nothing for another site" {
+  with_june_catches((_, _) => {
+    recorded = treat(new_site("South"), "2026-06-06", [moths, flies], 14)
+    expect recorded.status() == 201 and not needs_treatment(recorded)
+    expect untreated(1) == (2, true)
   })
 }

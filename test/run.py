@@ -137,7 +137,8 @@ def fill_largest_site(species):
     page = call("GET", f"/checks?species_id={species[-1]}")["items"]
     assert [len(check["catches"]) for check in page] == [MAX_SPECIES] * 100
 
-    assert call("DELETE", f"{checks}/{recorded['id']}") == {"is_site_flagged": False}
+    assert call("DELETE", f"{checks}/{recorded['id']}") == {
+        "is_site_flagged": False, "site_needs_treatment": False}
     assert standing(site) == (MAX_TRAPS - 1, False)
     assert call("POST", checks, check_body(2, species, 1))["is_site_flagged"]
 
