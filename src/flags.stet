@@ -231,7 +231,7 @@ pub fn reassess_trap(at: AtSite, edit tx: Tx, trap_id: Int, species_ids: [Int]) 
 }
 
 // Reassesses the traps that are over threshold for any of these species, once a treatment that
-// lists them has been recorded.
+// lists them has been recorded or withdrawn.
 pub fn reassess_treated(at: AtSite, edit tx: Tx, species_ids: [Int]) -> Site {
   // A technician's treatment can only change the site that they were let into.
   claim before save_change(_, site_id, _) { site_id == at.site_id }

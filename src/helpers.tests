@@ -140,5 +140,9 @@ pub fn treat(site_id: Int, day: Str, species_ids: List<Int>, days_protected: Int
   manager().post("/sites/{site_id}/treatments", treatment_body(day, species_ids, days_protected))
 }
 
+pub fn withdraw_at(site_id: Int, id: Int) -> Reply {
+  manager().delete("/sites/{site_id}/treatments/{id}")
+}
+
 // What the reply to a change says of its site.
 pub fn needs_treatment(reply: Reply) -> Bool { reply.json_at("site_needs_treatment") == "true" }

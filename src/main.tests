@@ -312,6 +312,7 @@ fn set_up_crew(name: Str) -> Customer {
       "POST /sites/:site_id/traps",
       "POST /sites/:site_id/traps/:trap_id/retire",
       "DELETE /sites/:site_id/traps/:trap_id/checks/:check_id",
+      "DELETE /sites/:site_id/treatments/:treatment_id",
     ],
     leavers: [
       (

@@ -1,4 +1,4 @@
-// A site's spray book: recording a treatment, and listing them.
+// A site's spray book: listing its treatments, recording one and withdrawing one.
 import error
 import format
 import json { Json }
@@ -9,7 +9,7 @@ import server/http { Created }
 import server/row
 import server/row_ids { Id }
 import server/verbs { Verbs }
-import ./access { AtSite, Login, Treatments }
+import ./access { AtSite, Login, Manager, Treatments }
 import ./calendar
 import ./flags
 import ./lists { KnownKeys, NoFilter, Paging }
@@ -19,6 +19,7 @@ import ./species
 pub fn add_routes(edit router: http.Router<Login>) {
   router.query("GET /sites/:site_id/treatments", list_treatments)
   router.change("POST /sites/:site_id/treatments", record_treatment)
+  router.change("DELETE /sites/:site_id/treatments/:treatment_id", withdraw_treatment)
 }
 
 data Treatment is Json, Row {
@@ -97,4 +98,23 @@ fn insert_treatment(edit tx: Tx, at: AtSite, new: NewTreatment) -> Int {
     select {id}, unnest({new.species_ids}::bigint[]), {at.site_id}, {protected_until}::date
     """)
   id
+}
+
+// ## Withdrawing
+
+// `site_needs_treatment` is as the withdrawal left it.
+data Withdrawn is Json { site_needs_treatment: Bool }
+
+fn withdraw_treatment(manager: Manager, edit tx: Tx, site_id: Int, treatment_id: Int) -> Withdrawn {
+  at = manager.at_site(site_id)
+  species_ids = delete_treatment(edit tx, at, treatment_id)
+  site = flags.reassess_treated(at, edit tx, species_ids)
+  Withdrawn { site_needs_treatment: site.needs_treatment }
+}
+
+// Returns the species that it listed, whose rows the database deletes with it.
+fn delete_treatment(edit tx: Tx, at: AtSite, id: Int) -> List<Int> {
+  treatment = error.found(tx.find<Treatment>(treatments_at(at), id))
+  tx.must_change("delete from {at.treatments()} where id = {id}")
+  treatment.species_ids
 }

@@ -2,7 +2,7 @@ import keys
 import server/scenarios { Reply }
 import ./helpers {
   add_account, assign_to, flies, manager, moths, new_site, test_keys, treat, treatment_body,
-  with_june_catches, needs_treatment, standing, untreated,
+  with_june_catches, needs_treatment, standing, untreated, withdraw_at,
 }
 
 with scenarios, Keys, keys.KeyChecks = test_keys()
@@ -139,5 +139,55 @@ test "a treatment does nothing for another site" {
     recorded = treat(new_site("South"), "2026-06-06", [moths, flies], 14)
     expect recorded.status() == 201 and not needs_treatment(recorded)
     expect untreated(1) == (2, true)
+  })
+}
+
+// ## Withdrawing
+
+test "the longest protection counts, until its treatment is withdrawn" {
+  with_june_catches((_, _) => {
+    _ = treat(1, "2026-06-02", [moths, flies], 2)
+    expect untreated(1) == (2, true)
+    _ = treat(1, "2026-06-02", [moths, flies], 3)
+    expect untreated(1) == (0, false)
+    _ = treat(1, "2026-06-03", [moths], 0)
+    expect untreated(1) == (0, false)
+    expect ids(manager().get("/sites/1/treatments")) == [3, 2, 1]
+
+    withdrawn = withdraw_at(1, 2)
+    expect withdrawn.status() == 200 and withdrawn.body == `{"site_needs_treatment":true}`
+    expect untreated(1) == (2, true) and ids(manager().get("/sites/1/treatments")) == [3, 1]
+    expect withdraw_at(1, 2).status() == 404
+  })
+}
+
+test "only a manager withdraws a treatment, and by its own site's path" {
+  with_june_catches((_, _) => {
+    (ann, south) = (add_account("ann"), new_site("South"))
+    assign_to(ann, 1)
+    _ = [treat(1, "2026-06-06", [moths], 14), treat(south, "2026-06-06", [moths, flies], 14)]
+
+    for path in ["1/treatments/1", "1/treatments/9", "2/treatments/2"] {
+      expect ann.client.delete("/sites/{path}").status() == 403
+    }
+
+    for (site_id, id) in [(1, 2), (south, 1), (9, 1), (1, 9)] {
+      expect withdraw_at(site_id, id).status() == 404
+    }
+
+    expect withdraw_at(south, 2).status() == 200
+    expect untreated(1) == (1, false) and ids(manager().get("/sites/1/treatments")) == [1]
+  })
+}
+
+test "a retry neither brings back a withdrawn treatment nor says that it's recorded" {
+  with_june_catches((_, _) => {
+    (path, body) = ("/sites/1/treatments", treatment_body("2026-06-06", [moths], 14))
+    client = manager().with_header("idempotency-key", "k")
+    expect withdraw_at(1, client.post(path, body).int_at("id")).status() == 200
+
+    repeat = client.post(path, body)
+    expect repeat.status() == 409 and repeat.text_at("code") == "already_done"
+    expect untreated(1) == (2, true) and ids(manager().get(path)).is_empty()
   })
 }
