@@ -45,6 +45,7 @@ A manager may use every route. A technician may use those marked *, and only for
 | `DELETE /sites/:id/traps/:trap_id/checks/:check_id` | Withdraws a check, as if it had never been entered. Shows `is_site_flagged` and `site_needs_treatment` |
 | `GET`*, `POST /sites/:id/treatments`* | `treated_on`, `product`, `species_ids` and `days_protected`. Shows `protected_until`, and once recorded, `site_needs_treatment`. The newest come first |
 | `DELETE /sites/:id/treatments/:treatment_id` | Withdraws a treatment, as if it had never been entered. Shows `site_needs_treatment` |
+| `GET /sites/:id/pests`* | Each species that has an alarm, with its `traps_over`, `traps_untreated`, `latest_alarm_on` and `protected_until` |
 | `GET /checks`* | Any of `site_id`, `trap_id`, `species_id`, `from` and `to`. The newest come first |
 
 A list has up to 100 `items`, or `?limit=`. Pass its `next` as `?after=` for the following page. A query key that a list doesn't take, or a filter with no value, gets 400, with that key as the error's `field`. To retry a write safely, send it with an `idempotency-key` header. `GET /healthz` needs no token.

@@ -372,3 +372,12 @@ pub fn update_latest_counts(edit tx: Tx, trap_id: Int, species_ids: [Int]) {
     do update set checked_on = excluded.checked_on, count = excluded.count
     """)
 }
+
+// Those of this site's latest counts that are over threshold, even at a retired trap.
+pub fn AtSite.counts_over_threshold(self) -> sql.Rows<LatestCount> {
+  """
+    select * from {latest_counts()}
+    where trap_id in (select trap.id from {@traps()} where trap.is_over_threshold)
+      and count > threshold * nights
+    """
+}

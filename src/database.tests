@@ -8,7 +8,7 @@ import server/scenarios
 import server/test_db
 import ./helpers {
   check_body, manager, new_site, new_species, new_trap, standing, test_keys, trap_body, with_server,
-  with_token, with_june_trap, moths, treat, untreated,
+  with_token, with_june_trap, moths, pests_at, treat, untreated,
 }
 import ./main
 
@@ -259,6 +259,10 @@ test "after an upgrade, every stored alarm is untreated" {
   test_db.run(main.main, Migrations.steps[..30], inserts: [stored], () => {
     expect standing(1) == (2, true) and untreated(1) == (2, true)
     expect standing(2) == (1, false) and untreated(2) == (1, false)
+    expect pests_at(1) == [
+      `1: 2 over, 2 untreated, latest "2026-06-05", until null`,
+      `2: 1 over, 1 untreated, latest "2026-06-05", until null`,
+    ]
     expect treat(1, "2026-06-06", [moths], 14).status() == 201 and untreated(1) == (1, false)
   })
 }

@@ -237,9 +237,7 @@ pub fn reassess_treated(at: AtSite, edit tx: Tx, species_ids: [Int]) -> Site {
   claim before save_change(_, site_id, _) { site_id == at.site_id }
 
   trap_ids = tx.all<Int>("""
-    select distinct trap_id from {access.latest_counts()}
-    where trap_id in (select trap.id from {at.traps()} where trap.is_over_threshold)
-      and species_id = any({species_ids}) and count > threshold * nights
+    select distinct trap_id from {at.counts_over_threshold()} where species_id = any({species_ids})
     """)
   reassess(edit tx, at.site_id, trap_ids)
 }

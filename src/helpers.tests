@@ -146,3 +146,14 @@ pub fn withdraw_at(site_id: Int, id: Int) -> Reply {
 
 // What the reply to a change says of its site.
 pub fn needs_treatment(reply: Reply) -> Bool { reply.json_at("site_needs_treatment") == "true" }
+
+// Describes each of the site's pests, beginning with its id.
+pub fn pests_at(site_id: Int) -> List<Text> {
+  page = manager().get("/sites/{site_id}/pests")
+  List.filled_by(Size(page.int_at("items.size")), i => {
+    "{page.int_at("items.{i}.species_id")}: {page.int_at("items.{i}.traps_over")} over, "
+      + "{page.int_at("items.{i}.traps_untreated")} untreated, "
+      + "latest {page.json_at("items.{i}.latest_alarm_on")}, "
+      + "until {page.json_at("items.{i}.protected_until")}"
+  })
+}

@@ -13,6 +13,7 @@ import ./access { Login, Role }
 import ./accounts
 import ./checks
 import ./database
+import ./pests
 import ./search
 import ./sites
 import ./species
@@ -30,6 +31,7 @@ fn add_routes(edit router: http.Router<Login>) {
   traps.add_routes(edit router)
   checks.add_routes(edit router)
   treatments.add_routes(edit router)
+  pests.add_routes(edit router)
   search.add_routes(edit router)
   router.health("/healthz", () => true)
 }

@@ -349,6 +349,7 @@ test "a misspelt filter is refused, by name" {
     expect_refused("/checks?site_id=1&form=2026-06-01", "form")
     expect_refused("/sites?flagged=true", "flagged")
     expect_refused("/sites/1/traps?is_retired=false", "is_retired")
+    expect_refused("/sites/1/pests?species_id=1", "species_id")
 
     listed = manager().get("/sites?is_flagged=false&limit=1")
     expect listed.status() == 200 and listed.int_at("items.0.id") == 1
@@ -398,7 +399,7 @@ test "every list takes its own keys however they're escaped, and refuses any oth
       .filter(((method, _)) => method == "GET")
       .map(((_, pattern)) => fill_in_path(pattern, ["1"])[0])
       .filter(path => manager().get(path).contains(`"items"`))
-    expect lists.size >= 7
+    expect lists.size >= 8
 
     for list in lists {
       for (key, value) in list_keys {
