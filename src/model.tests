@@ -1,10 +1,11 @@
 // Compares the server with a plain model, which keeps only what was entered and works everything
 // else out again from the spec's words.
+import json
 import keys
 import server/scenarios { Reply }
 import ./helpers {
   Account, TestTrap, add_account, assign_to, check_body, manager, new_site, new_species, new_trap,
-  test_keys, with_server,
+  test_keys, with_server, needs_treatment, treatment_body, withdraw_at,
 }
 
 with scenarios, Keys, keys.KeyChecks = test_keys()
@@ -26,7 +27,7 @@ fn site_of(trap: TrapId) -> SiteId {
   if trap <= 3 { 1 } else { 2 }
 }
 
-fn date_of(day: Day) -> Text { "2027-02-0{day}" }
+fn date_of(day: Int) -> Text { "2027-02-0{day}" }
 
 data Entry { sender: AccountId, trap: TrapId, day: Day, counts: [Few?; 2], lure_replaced: Bool }
 
@@ -34,6 +35,22 @@ data Entry { sender: AccountId, trap: TrapId, day: Day, counts: [Few?; 2], lure_
 fn Entry.counted(self) -> List<(Int, Int)> {
   [1, 2].filter_map(species => @counts[species - 1].map(count => (species, Int(count))))
 }
+
+type Pests = moths | flies | both
+type DaysProtected = Int where 0 <= it <= 2
+
+data Spray { sender: AccountId, site: SiteId, day: Day, pests: Pests, days: DaysProtected }
+
+table listed(pests: Pests) -> List<Int> {
+  :moths => [1]
+  :flies => [2]
+  :both  => [2, 1]
+}
+
+fn Spray.last_day(self) -> Int { @day + @days }
+
+// A withdrawal is of the treatment that was accepted so many before the last.
+type Treating = record(Spray) | withdraw(Few)
 
 type Setting =
   | threshold_in_halves(SpeciesId, Few)
@@ -43,8 +60,8 @@ type Setting =
   | unassign(TechnicianId, SiteId)
 
 // Most steps should be checks, so each has one. It may then withdraw the check that was accepted so
-// many before the last, and change a setting.
-data Step { entry: Entry, withdrawal: Few?, setting: Setting? }
+// many before the last, record or withdraw a treatment, and change a setting.
+data Step { entry: Entry, withdrawal: Few?, treating: Treating?, setting: Setting? }
 
 // A generated list is usually too short to put several traps over at once.
 type Steps = [Step; 16]
@@ -62,9 +79,11 @@ type Searches = List<Search> where it.size <= 3
 // ## The model
 
 data Accepted { id: Int, entry: Entry, is_withdrawn: Bool = false }
+data Sprayed { id: Int, spray: Spray, is_withdrawn: Bool = false }
 
 type Model {
   accepted: List<Accepted> = [],
+  sprayed: List<Sprayed> = [],
   halves: [Int; 2] = [2, 1],
   trigger_levels: [Int; 2] = [2, 1],
   retired: List<Int> = [],
@@ -99,13 +118,15 @@ fn Model.is_over(self, entry: Entry, species: Int, count: Int) -> Bool {
 }
 
 // Each species is judged by the trap's latest check that lists it.
+// Returns that check's day, if the trap is over threshold for the species.
+fn Model.over_on(self, trap: Int, species: Int) -> Day? {
+  listing = @entries().filter(entry => entry.trap == trap and entry.counts[species - 1] is not none)
+  latest = try listing.max_by(entry => entry.day)
+  if @is_over(latest, species, try latest.counts[species - 1]) { latest.day } else { none }
+}
+
 fn Model.is_trap_over(self, trap: Int) -> Bool {
-  [1, 2].any(species => {
-    listing =
-      @entries().filter(entry => entry.trap == trap and entry.counts[species - 1] is not none)
-    latest = listing.max_by(entry => entry.day) else return false
-    latest.counts[species - 1] is some(count) and @is_over(latest, species, count)
-  })
+  [1, 2].any(species => @over_on(trap, species) is not none)
 }
 
 fn traps_at(site: Int) -> List<TrapId> {
@@ -118,6 +139,40 @@ fn Model.traps_over(self, site: Int) -> Int {
 }
 
 fn Model.is_flagged(self, site: Int) -> Bool { @traps_over(site) >= @trigger_levels[site - 1] }
+
+// A treatment that's withdrawn was never entered.
+fn Model.treatments_at(self, site: Int) -> List<Sprayed> {
+  @sprayed.filter(treatment => not treatment.is_withdrawn and treatment.spray.site == site)
+}
+
+fn Model.sprays_for(self, site: Int, species: Int) -> List<Spray> {
+  @treatments_at(site)
+    .map(treatment => treatment.spray)
+    .filter(spray => listed(spray.pests).has(species))
+}
+
+data Alarm { trap: TrapId, species: Int, day: Day, is_treated: Bool }
+
+fn Model.alarms_at(self, site: Int) -> List<Alarm> {
+  var alarms = List<Alarm>()
+  for trap in traps_at(site).filter(trap => not @retired.has(trap)) {
+    for species in [1, 2] {
+      day = @over_on(trap, species) else continue
+      is_treated = @sprays_for(site, species).any(spray => spray.last_day() >= day)
+      alarms.push(Alarm { trap, species, day, is_treated })
+    }
+  }
+
+  alarms
+}
+
+fn Model.traps_untreated(self, site: Int) -> Int {
+  Set.of(@alarms_at(site).filter(alarm => not alarm.is_treated).map(alarm => alarm.trap)).size
+}
+
+fn Model.needs_treatment(self, site: Int) -> Bool {
+  @traps_untreated(site) >= @trigger_levels[site - 1]
+}
 
 fn Search.finds(self, entry: Entry) -> Bool {
   (@site is none or @site == site_of(entry.trap))
@@ -150,6 +205,49 @@ fn Model.expect_site(self, reply: Reply, at: Str, site: Int) {
   expect reply.int_at("{at}id") == site and reply.int_at("{at}traps_over") == @traps_over(site)
   expect reply.int_at("{at}trigger_level") == @trigger_levels[site - 1]
   expect reply.json_at("{at}is_flagged") == "{@is_flagged(site)}"
+  expect reply.int_at("{at}traps_untreated") == @traps_untreated(site)
+  expect reply.json_at("{at}needs_treatment") == "{@needs_treatment(site)}"
+}
+
+fn expect_treatment(reply: Reply, at: Str, treatment: Sprayed) {
+  spray = treatment.spray
+  expect reply.int_at("{at}id") == treatment.id and reply.int_at("{at}site_id") == spray.site
+  expect reply.text_at("{at}treated_on") == date_of(spray.day)
+  expect reply.json_at("{at}species_ids") == json.encode(listed(spray.pests).sorted())
+  expect reply.int_at("{at}days_protected") == spray.days
+  expect reply.text_at("{at}protected_until") == date_of(spray.last_day())
+  expect reply.int_at("{at}recorded_by") == spray.sender
+}
+
+fn Model.expect_treatments(self, viewer: Account, site: Int) {
+  reply = viewer.client.get("/sites/{site}/treatments")
+  expect reply.status() == if @sees(viewer.id, site) { 200 } else { 404 }
+  if reply.status() != 200 { return }
+
+  found = @treatments_at(site).sorted_by(treatment => (treatment.spray.day, treatment.id))
+  expect reply.int_at("items.size") == found.size
+  for i, treatment in found.reversed() { expect_treatment(reply, "items.{i}.", treatment) }
+}
+
+fn date_json(day: Int?) -> Text { day.map(known => json.quote(date_of(known))) else "null" }
+
+fn Model.expect_pests(self, viewer: Account, site: Int) {
+  reply = viewer.client.get("/sites/{site}/pests")
+  expect reply.status() == if @sees(viewer.id, site) { 200 } else { 404 }
+  if reply.status() != 200 { return }
+
+  pests = [1, 2].filter(species => @alarms_at(site).any(alarm => alarm.species == species))
+  expect reply.int_at("items.size") == pests.size
+  for i, species in pests {
+    (at, alarms) = ("items.{i}.", @alarms_at(site).filter(alarm => alarm.species == species))
+    expect reply.int_at("{at}species_id") == species
+      and reply.int_at("{at}traps_over") == alarms.size
+    expect reply.int_at("{at}traps_untreated") == alarms.count(alarm => not alarm.is_treated)
+    expect reply.json_at("{at}latest_alarm_on")
+      == date_json(alarms.map(alarm => Int(alarm.day)).max())
+    expect reply.json_at("{at}protected_until")
+      == date_json(@sprays_for(site, species).map(spray => spray.last_day()).max())
+  }
 }
 
 fn Model.expect_sites(self, viewer: Account) {
@@ -220,6 +318,7 @@ fn Model.enter(edit self, sender: Account, entry: Entry) {
   @accepted.push(Accepted { id, entry })
   @expect_check(reply, "", entry)
   expect reply.json_at("is_site_flagged") == "{@is_flagged(site_of(entry.trap))}"
+  expect needs_treatment(reply) == @needs_treatment(site_of(entry.trap))
 }
 
 fn Model.withdraw(edit self, before_last: Few) {
@@ -233,6 +332,32 @@ fn Model.withdraw(edit self, before_last: Few) {
 
   @accepted[at].is_withdrawn = true
   expect reply.json_at("is_site_flagged") == "{@is_flagged(site_of(trap))}"
+  expect needs_treatment(reply) == @needs_treatment(site_of(trap))
+}
+
+fn Model.treat(edit self, sender: Account, spray: Spray) {
+  body = treatment_body(date_of(spray.day), listed(spray.pests), spray.days)
+  reply = sender.client.post("/sites/{spray.site}/treatments", body)
+  expect reply.status() == if @sees(spray.sender, spray.site) { 201 } else { 404 }
+  if reply.status() != 201 { return }
+
+  treatment = Sprayed { id: reply.int_at("id"), spray }
+  expect @sprayed.all(earlier => earlier.id < treatment.id)
+  @sprayed.push(treatment)
+  expect_treatment(reply, "", treatment)
+  expect needs_treatment(reply) == @needs_treatment(spray.site)
+}
+
+fn Model.withdraw_treatment(edit self, before_last: Few) {
+  if before_last >= @sprayed.size { return }
+  at = @sprayed.size - 1 - before_last
+  site = @sprayed[at].spray.site
+  reply = withdraw_at(site, @sprayed[at].id)
+  expect reply.status() == if @sprayed[at].is_withdrawn { 404 } else { 200 }
+  if reply.status() != 200 { return }
+
+  @sprayed[at].is_withdrawn = true
+  expect needs_treatment(reply) == @needs_treatment(site)
 }
 
 fn Model.change(edit self, setting: Setting) {
@@ -294,12 +419,27 @@ test "what each account can record, withdraw and see agrees with a plain model" 
         model.expect_search(accounts[0], Search {})
       }
 
+      if step.treating is some(treating) {
+        match treating {
+          :record(spray) => model.treat(accounts[spray.sender - 1], spray)
+          :withdraw(before_last) => model.withdraw_treatment(before_last)
+        }
+
+        model.expect_sites(accounts[0])
+        model.expect_pests(accounts[0], 1)
+      }
+
       model.change(step.setting else continue)
       for viewer in accounts { model.expect_sites(viewer) }
     }
 
     for viewer in accounts {
-      for site in [1, 2] { model.expect_site_and_traps(viewer, site) }
+      for site in [1, 2] {
+        model.expect_site_and_traps(viewer, site)
+        model.expect_treatments(viewer, site)
+        model.expect_pests(viewer, site)
+      }
+
       for search in [Search {}] + searches { model.expect_search(viewer, search) }
     }
   })

@@ -161,6 +161,25 @@ test "the longest protection counts, until its treatment is withdrawn" {
   })
 }
 
+// All that a manager is shown of the checks, the traps and the flag.
+fn catches_and_flag() -> List<Text> {
+  [manager().get("/checks").body, manager().get("/sites/1/traps").body, "{standing(1)}"]
+}
+
+test "no treatment changes a check or a flag, and withdrawing it leaves no trace" {
+  species_ids: List<Int> = each([moths], [flies], [moths, flies])
+  (day, days) = each(("2020-01-01", 0), ("2026-06-04", 1), ("2027-03-01", 365))
+  with_june_catches((_, _) => {
+    paths = ["/sites", "/sites/1/pests", "/sites/1/treatments"]
+    (caught, shown) = (catches_and_flag(), paths.map(path => manager().get(path).body))
+
+    id = treat(1, day, species_ids, days).int_at("id")
+    expect catches_and_flag() == caught
+    expect withdraw_at(1, id).status() == 200
+    expect catches_and_flag() == caught and paths.map(path => manager().get(path).body) == shown
+  })
+}
+
 test "only a manager withdraws a treatment, and by its own site's path" {
   with_june_catches((_, _) => {
     (ann, south) = (add_account("ann"), new_site("South"))
