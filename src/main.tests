@@ -6,6 +6,7 @@ import server/test_db
 import ./helpers {
   Account, add_account, assign_to, check_body, manager, new_site, new_species, new_trap, standing,
   test_keys, with_server, with_token, with_june_trap, moths, nights_and_catch, treatment_body,
+  with_june_catches, flies, treat, untreated, needs_treatment, withdraw_at,
 }
 
 with scenarios, Keys, KeyChecks = test_keys()
@@ -221,6 +222,46 @@ test "a withdrawal that races its trap's retirement is made in full, or refused"
   })
 }
 
+test "treatments that arrive at once are all counted" {
+  with_june_catches((_, _) => {
+    replies = simulate(only: [], () => tasks.map_index(2, i => treat(1, "2026-06-06", [i + 1], 14)))
+    expect replies.all(reply => reply.status() == 201) and untreated(1) == (0, false)
+  })
+}
+
+test "when two treatments that answer the same alarms are withdrawn at once, those come back" {
+  with_june_catches((_, _) => {
+    for day in [6, 7] { _ = treat(1, "2026-06-0{day}", [moths, flies], 0) }
+    replies = simulate(only: [], () => tasks.map_index(2, i => withdraw_at(1, i + 1)))
+    expect replies.count(reply => needs_treatment(reply)) == 1 and untreated(1) == (2, true)
+  })
+}
+
+test "an alarm that's raised while its treatment is recorded or withdrawn ends up judged by that" {
+  (is_withdrawal, is_by_threshold) = (each(false, true), each(false, true))
+  with_june_trap(trap => {
+    _ = trap.check("2026-06-05", [(moths, 8)])
+    if is_withdrawal { _ = treat(1, "2026-06-06", [moths], 14) }
+
+    statuses = simulate(only: [], () => tasks.map_index(2, i => {
+      reply = if i == 0 {
+        if is_withdrawal { withdraw_at(1, 1) } else { treat(1, "2026-06-06", [moths], 14) }
+      } else if is_by_threshold {
+        manager().patch("/species/{moths}", `{"threshold":1}`)
+      } else {
+        trap.check("2026-06-09", [(moths, 40)])
+      }
+
+      reply.status()
+    }))
+
+    expect statuses
+      == [if is_withdrawal { 200 } else { 201 }, if is_by_threshold { 200 } else { 201 }]
+    expect standing(1) == (1, true)
+    expect untreated(1) == if is_withdrawal { (1, true) } else { (0, false) }
+  })
+}
+
 // ## Failures
 
 test "whatever fails, a check and its flag are saved together, and a retry saves them once" {
@@ -261,6 +302,40 @@ test "whatever fails, a withdrawal, the next check's nights and the flag are sav
     expect client.delete(path).json_at("is_site_flagged") == "false"
     expect nights_and_catch("2026-06-09") == (8, "0.750") and standing(1) == (0, false)
   })
+}
+
+test "whatever fails, a treatment or its withdrawal is saved with what it changes, and only once" {
+  set_time_limit(5m)
+  is_withdrawal = each(false, true)
+  with_june_catches((_, _) => {
+    if is_withdrawal { _ = treat(1, "2026-06-06", [moths, flies], 14) }
+    treated: List<Text?> = ["1", "2", "0", "f"]
+    unanswered: List<Text?> = ["0", "0", "2", "t"]
+    (before, after) = if is_withdrawal { (treated, unanswered) } else { (unanswered, treated) }
+
+    reply = simulate(() => change_treatment(is_withdrawal))
+    stored = stored_treatments()
+    expect stored == after or (stored == before and reply.end is not :status(200 | 201))
+
+    expect needs_treatment(change_treatment(is_withdrawal)) == is_withdrawal
+    expect stored_treatments() == after
+  })
+}
+
+// Each call is a retry of the first.
+fn change_treatment(is_withdrawal: Bool) -> Reply {
+  client = manager().with_header("idempotency-key", "k")
+  if is_withdrawal { return client.delete("/sites/1/treatments/1") }
+  client.post("/sites/1/treatments", treatment_body("2026-06-06", [moths, flies], 14))
+}
+
+// This is one statement, since a request whose client has gone may commit between two.
+fn stored_treatments() -> List<Text?> {
+  test_db.rows("""
+    select (select count(*) from treatment), (select count(*) from treated_species),
+      traps_untreated, needs_treatment
+    from site
+    """)[0]
 }
 
 // ## Who may reach what

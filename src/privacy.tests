@@ -6,7 +6,7 @@ import server/scenarios { TestClient, anonymous }
 import server/two_worlds
 import ./helpers {
   TestTrap, add_account, assign_to, check_body, manager, new_site, new_species, new_trap, test_keys,
-  trap_body, with_server,
+  trap_body, with_server, treat,
 }
 
 with scenarios, Keys, keys.KeyChecks = test_keys()
@@ -32,6 +32,8 @@ fn set_up(edit worlds: two_worlds.Worlds) -> Crews {
     "/sites?limit=1",
     "/sites?is_flagged=true",
     "/sites?is_flagged=false",
+    "/sites?needs_treatment=true",
+    "/sites?needs_treatment=false",
     "/checks?limit=1",
     "/checks?limit=2",
     "/checks?species_id=2",
@@ -62,6 +64,20 @@ test "a technician can't tell what was caught at another site, or when" {
 
     body = check_body("2027-02-05", [(2, 1)])
     expect crews.ann.post("{crews.own.path()}/checks", body).status() == 201
+  })
+}
+
+test "a technician can't tell what was treated at another site, or when" {
+  set_time_limit(5m)
+  two_worlds.run(with_server, worlds => {
+    crews = set_up(edit worlds)
+    for trap in [crews.own, crews.hidden] { _ = trap.check("2027-02-12", [(1, 50)]) }
+    _ = worlds.secretly_either(
+      owner: crews.bo,
+      outsiders: [crews.ann, anonymous()],
+      () => treat(crews.hidden.site_id, "2027-02-12", [1, 2], 14),
+      () => treat(crews.hidden.site_id, "2027-02-03", [2], 0),
+    )
   })
 }
 
