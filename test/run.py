@@ -2,10 +2,12 @@
 # Runs two copies of the built server on one database. It's given the program's path in PROGRAM, free
 # ports from PORT on, and an empty database in DATABASE_URL.
 import collections
+import datetime
 import http.client
 import json
 import os
 import socket
+import statistics
 import subprocess
 import threading
 import time
@@ -14,7 +16,7 @@ from concurrent.futures import ThreadPoolExecutor
 PORTS = [int(os.environ["PORT"]), int(os.environ["PORT"]) + 1]
 TOKEN = "the-admins-token-for-tests"
 MAX_TRAPS, MAX_SPECIES, MAX_COUNT = 2000, 100, 1_000_000
-MANY_SITES, MANY_CHECKS = 2000, 1000
+MANY_SITES, MANY_CHECKS, MANY_TREATMENTS = 2000, 1000, 3650
 
 servers = []
 
@@ -59,6 +61,16 @@ def call(method, path, body=None):
 def check_body(day, species, count):
     counts = [{"species_id": each, "count": count} for each in species]
     return {"checked_on": f"2026-06-{day:02}", "counts": counts, "lure_replaced": False}
+
+
+def treatment_body(day, species, days_protected):
+    return {"treated_on": f"2026-06-{day:02}", "product": "é" * 100, "species_ids": species,
+            "days_protected": days_protected}
+
+
+def untreated(site):
+    shown = call("GET", f"/sites/{site}")
+    return shown["traps_untreated"], shown["needs_treatment"]
 
 
 def standing(site):
@@ -141,6 +153,29 @@ def fill_largest_site(species):
         "is_site_flagged": False, "site_needs_treatment": False}
     assert standing(site) == (MAX_TRAPS - 1, False)
     assert call("POST", checks, check_body(2, species, 1))["is_site_flagged"]
+    return site
+
+
+def treat_largest_site(site, species):
+    """Every trap has an alarm for every species, and one treatment answers them all."""
+    # This moves no flag, since each trap with a catch is over threshold already.
+    run_sql("""
+        alter table species disable trigger user;
+        update species set threshold = 0.999;
+        alter table species enable trigger user""")
+
+    def pests():
+        page = call("GET", f"/sites/{site}/pests")["items"]
+        return [(pest["traps_over"], pest["traps_untreated"]) for pest in page]
+
+    treatments = f"/sites/{site}/treatments"
+    assert send("POST", treatments, treatment_body(2, species + [species[-1] + 1], 0))[0] == 400
+    recorded = call("POST", treatments, treatment_body(2, species[::-1], 365))
+    assert recorded["species_ids"] == species and untreated(site) == (0, False)
+    assert pests() == [(MAX_TRAPS, 0)] * MAX_SPECIES
+
+    assert call("DELETE", f"{treatments}/{recorded['id']}") == {"site_needs_treatment": True}
+    assert untreated(site) == standing(site) == (MAX_TRAPS, True)
 
 
 def check_after_long_history(species):
@@ -163,6 +198,38 @@ def check_after_long_history(species):
     cleared = call("POST", checks, check_body(2, species, 0))
     assert not cleared["is_site_flagged"]
     assert call("DELETE", f"{checks}/{cleared['id']}")["is_site_flagged"]
+
+
+def check_after_years_of_treatments(species):
+    """A site that was treated daily for ten years takes checks about as fast as one that never was."""
+    sites = [call("POST", "/sites", {"name": name, "trigger_level": 1})["id"] for name in "AB"]
+    traps = [
+        call("POST", f"/sites/{site}/traps", {"label": "A", "set_on": "2020-01-01"})["id"]
+        for site in sites
+    ]
+    run_sql(f"""
+        with added as (
+          insert into treatment (site_id, treated_on, product, days_protected, protected_until, recorded_by)
+          select {sites[0]}, date '2026-01-01' - n, 'Spinosad', 0, date '2026-01-01' - n, 1
+          from generate_series(1, {MANY_TREATMENTS}) n returning *)
+        insert into treated_species
+        select id, unnest(array{species[1:]}), site_id, protected_until from added;
+        analyze treatment, treated_species""")
+
+    # The first species was never treated, and the others' alarms have years of treatments on each side.
+    seconds = [[], []]
+    for n in range(1, 31):
+        day = str(datetime.date(2020, 1, 1) + datetime.timedelta(n))
+        body = {**check_body(1, species, 5), "checked_on": day}
+        for site, trap, taken in zip(sites, traps, seconds):
+            began = time.monotonic()
+            assert call("POST", f"/sites/{site}/traps/{trap}/checks", body)["site_needs_treatment"]
+            taken.append(time.monotonic() - began)
+
+    treated, never = map(statistics.median, seconds)
+    assert treated < 2 * never, (treated, never)
+    assert not call("POST", f"/sites/{sites[0]}/treatments", treatment_body(1, species, 0))["site_needs_treatment"]
+    assert len(call("GET", f"/sites/{sites[0]}/treatments")["items"]) == 100
 
 
 def change_threshold_while_busy():
@@ -208,8 +275,9 @@ try:
         start(port)
     all_species = [add_species(f"Species {n}") for n in range(MAX_SPECIES)]
     race_two_copies(all_species[0])
-    fill_largest_site(all_species)
+    treat_largest_site(fill_largest_site(all_species), all_species)
     change_threshold_while_busy()
     check_after_long_history(all_species)
+    check_after_years_of_treatments(all_species[:10])
 finally:
     kill_all()
