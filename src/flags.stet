@@ -98,6 +98,11 @@ fn keep_rules(edit group: SiteWithTraps, change: pure fn(edit SiteWithTraps) fai
     any _, trap in group.traps { trap.is_over_threshold and not trap.is_retired }
   }
 
+  // Nor is a site said to need treatment when every alarm at its traps in use has been treated.
+  claim if succeeds and group.site.needs_treatment {
+    any _, trap in group.traps { trap.has_untreated_alarm and not trap.is_retired }
+  }
+
   // Only the counts and the flags differ from what the change left. So the flags are made to fit
   // the traps and the trigger level, and never the other way round.
   claim if succeeds {
@@ -162,10 +167,27 @@ fn is_treated(found: LatestCount) -> Bool {
   found.protected_until is some(last_day) and last_day >= found.checked_on
 }
 
+// An alarm is untreated if its species has no protection at the site, or that ended before its
+// date.
+spec fn is_untreated_alarm(found: LatestCount) -> Bool {
+  found.count * 1000 > found.threshold.units * found.nights
+    and (found.protected_until is not some(last_day)
+      or last_day.day_number() < found.checked_on.day_number())
+}
+
 fn Trap.assess(edit self, latest: [LatestCount]) {
   // A trap is over threshold exactly when its catch of some species is.
   claim @is_over_threshold
     == any found in latest { found.count * 1000 > found.threshold.units * found.nights }
+  claim @has_untreated_alarm == any found in latest { is_untreated_alarm(found) }
+
+  // Nobody is sent to spray for a trap that isn't over threshold, and a spray for one pest never
+  // hides another that has had none.
+  claim if @has_untreated_alarm { @is_over_threshold }
+  claim every found in latest {
+    if is_alarm(found) and found.protected_until is none { @has_untreated_alarm }
+  }
+
   claim self == Trap {
     ..old self,
     is_over_threshold: @is_over_threshold,
@@ -184,6 +206,12 @@ fn SiteWithTraps.assess(edit self, trap_ids: [Int], latest: [LatestCount]) {
       and trap.is_over_threshold == any found in latest {
         found.trap_id == id and found.count * 1000 > found.threshold.units * found.nights
       }
+  }
+
+  claim every id in trap_ids {
+    @traps.get(id) is some(trap)
+      and trap.has_untreated_alarm
+        == any found in latest { found.trap_id == id and is_untreated_alarm(found) }
   }
 
   // Nothing else changes.

@@ -17,6 +17,11 @@ import ./names { Name }
 import ./species
 
 pub fn add_routes(edit router: http.Router<Login>) {
+  // None of these routes can write a check or a count.
+  claim never uses access.AtSite.checks
+  claim never uses access.AtSite.counts
+  claim never uses access.update_latest_counts
+
   router.query("GET /sites/:site_id/treatments", list_treatments)
   router.change("POST /sites/:site_id/treatments", record_treatment)
   router.change("DELETE /sites/:site_id/treatments/:treatment_id", withdraw_treatment)
@@ -67,6 +72,13 @@ data NewTreatment is Json {
 data Recorded is Json { treatment: format.Flat<Treatment>, site_needs_treatment: Bool }
 
 fn record_treatment(at: AtSite, edit tx: Tx, new: NewTreatment) -> Created<Recorded> {
+  // The reply shows whether the site needs treatment as that was saved, after the treatment was.
+  claim before flags.reassess_treated { insert_treatment returned _ }
+  claim if succeeds {
+    last flags.reassess_treated returned saved
+      and result.value.site_needs_treatment == saved.needs_treatment
+  }
+
   calendar.refuse_future("treated_on", new.treated_on)
   if Set.of(new.species_ids).size < new.species_ids.size {
     fail error.bad_request("A species is listed twice.", code: "repeated_species")
@@ -106,6 +118,13 @@ fn insert_treatment(edit tx: Tx, at: AtSite, new: NewTreatment) -> Int {
 data Withdrawn is Json { site_needs_treatment: Bool }
 
 fn withdraw_treatment(manager: Manager, edit tx: Tx, site_id: Int, treatment_id: Int) -> Withdrawn {
+  // As for recording one, the reply shows what was saved once the treatment had gone.
+  claim before flags.reassess_treated { delete_treatment returned _ }
+  claim if succeeds {
+    last flags.reassess_treated returned saved
+      and result.site_needs_treatment == saved.needs_treatment
+  }
+
   at = manager.at_site(site_id)
   species_ids = delete_treatment(edit tx, at, treatment_id)
   site = flags.reassess_treated(at, edit tx, species_ids)
