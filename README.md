@@ -1,6 +1,6 @@
 # Pest trap monitoring
 
-An HTTP service on Postgres. Technicians record checks of pest traps, and it works out each catch per trap-night, and flags a site for treatment when enough of its traps are over threshold. NOTES.md has the rules that SPEC.md leaves open.
+An HTTP service on Postgres. Technicians record checks of pest traps, and it works out each catch per trap-night, and flags a site for treatment when enough of its traps are over threshold. They record treatments too, and it shows which sites still need one, and for which pest. NOTES.md has the rules that SPEC.md leaves open.
 
 ## Running it
 
@@ -22,8 +22,12 @@ Stop every older copy before you upgrade. The new one brings the stored flags up
       "counts": [{"species_id": 1, "count": 10}]}'
     call '/sites?is_flagged=true'
     call '/checks?site_id=1&species_id=1&from=2026-06-01&to=2026-06-30'
+    call '/sites?needs_treatment=true'
+    call /sites/1/pests
+    call /sites/1/treatments --json '{"treated_on": "2026-06-06", "product": "Spinosad",
+      "species_ids": [1], "days_protected": 14}'
 
-That check is of 10 moths in 4 nights, so its reply has a `per_trap_night` of 2.500, and `is_site_flagged` is true.
+That check is of 10 moths in 4 nights, so its reply has a `per_trap_night` of 2.500, and `is_site_flagged` is true. The treatment answers that catch, and any other of moths up to June 20. So the site is still flagged, but `site_needs_treatment` is false.
 
 ## Routes
 
@@ -53,12 +57,13 @@ A list has up to 100 `items`, or `?limit=`. Pass its `next` as `?after=` for the
 ## Limits
 
 - A site has one flag for all species, and it doesn't expire. To clear a species' alarm, record a check that lists it, even with a count of 0.
+- An alarm that's treated stays so when the protection ends. It takes a catch with a later date for the site to need treatment again.
 - The date that a trap was set can't be changed, and its first check counts from it. If it's wrong, retire the trap and add it again.
 - A retired trap takes no checks, even late ones, and its checks can't be withdrawn.
 - Sites have no time zones, so a check can often be dated tomorrow. Its counts then stand in place of today's, until a manager withdraws it.
 - A site can have 2,000 traps, including retired ones.
 - Managers are trusted. Each sees every site, and can get a token for any account but the admin's. To end someone's access, replace their token and throw the new one away. When a manager leaves, replace every token that they may have handed out.
-- Ids are in order across all sites, so their gaps tell a technician how many sites, traps and checks there are elsewhere.
+- Ids are in order across all sites, so their gaps tell a technician how many sites, traps, checks and treatments there are elsewhere.
 
 ## What's proved, and what isn't
 
@@ -68,8 +73,9 @@ A proof can't see what a SQL statement does. So each one starts from what the da
 - Given the dates on either side of a check, it's accepted exactly when it's at least one night after the previous check, or after the trap was set, and it gets exactly those nights. A late entry neither loses a night nor counts one twice. When a check is withdrawn, the next one gets exactly the nights since the one before, or since the trap was set. Finding those dates, and saving the nights, aren't proved.
 - Each catch in a reply is the count beside it over that check's nights, to the nearest thousandth. Of the counts that were read, a check shows all of its own and no other's, each marked as over threshold exactly when it is. Saving the counts that were sent, and reading them, are only tested.
 - Given its latest count of each species, a trap is over threshold exactly when one of those divided by its own check's nights is more than that species' threshold. A count of zero never is. Judging some traps changes nothing else at the site. Finding those counts, and the traps that a new threshold affects, isn't proved.
-- After a change to a site's traps or trigger level, it's flagged exactly when the number of its traps that are in use and over threshold reaches that level. Setting the flag leaves the traps, the level and the name as the change left them. No such change loses a trap, moves the date that it was set, or brings back a retired one. That it's the change which was asked for is only tested.
-- To see one site or its traps, or record a check there, a technician has to be let into that site. With a current token, they're let in exactly when looking up their assignments finds it, and as their own account. That lookup, signing in, and keeping to that site's rows afterward are only tested.
+- Given those counts, and the last day that the site is protected from each species, a trap has an untreated alarm exactly when it's over threshold for a species that has no such day, or whose day is before that count's check. Finding those days, and the traps that a treatment affects, isn't proved.
+- After a change to a site's traps or trigger level, it's flagged exactly when the number of its traps that are in use and over threshold reaches that level. It needs treatment exactly when the number that are in use and have an untreated alarm does. Setting those leaves the traps, the level and the name as the change left them. No such change loses a trap, moves the date that it was set, or brings back a retired one. That it's the change which was asked for is only tested.
+- To see one site or its traps, treatments or pests, or record a check or a treatment there, a technician has to be let into that site. With a current token, they're let in exactly when looking up their assignments finds it, and as their own account. That lookup, signing in, and keeping to that site's rows afterward are only tested.
 - Nobody is let in as a manager or a technician until a check that their token hasn't been replaced has passed. The check itself, and that it's in the request's own transaction, are only tested.
 
 **Checked on each call**
@@ -77,17 +83,20 @@ A proof can't see what a SQL statement does. So each one starts from what the da
 
 **Checked by the compiler**
 - Only those two routes use the SQL for all of a technician's sites.
-- Changing a site's traps or flag takes a manager, except to reassess a trap at the site that the caller was let into.
+- Changing a site's traps or flags takes a manager, except to reassess traps at the site that the caller was let into.
+- No route for treatments uses the functions that give write access to checks and counts.
 
 **Checked by the database at each commit,** whoever sends it
 - No trap has two checks on one date.
 - Each check has the nights since its trap's previous check, or since the trap was set, and at least one. That includes when a check is deleted, or that date is moved.
 - Each site's flag agrees with the thresholds and its traps' latest count of each species. So a check can't be saved without the flag that it changes, or clear the alarm of a species that it doesn't list.
+- Whether each site needs treatment agrees with those counts, the thresholds and its treatments. So nothing that changes it can be saved without it.
+- A treatment's `protected_until` is its date plus its days.
 
 **Only tested**
-- What a manager and two technicians can record, withdraw, list and search at two sites agrees with a plain model, as assignments and settings change.
+- What a manager and two technicians can record, withdraw, list and search at two sites agrees with a plain model, as assignments and settings change. That includes treatments, and the list of pests, which is worked out in SQL.
 - No list, cursor or refusal tells a technician anything about another site. Gaps in ids do tell how many rows there are elsewhere, and timing isn't tested.
 - Every list refuses a query key that it doesn't take, and a filter with no value.
 - Only managers set things up, bad input is refused, and only an account's newest token works.
-- A trap whose checks were withdrawn shows what it would if they had never been entered.
-- Checks and withdrawals that arrive at once, crashes and retries, an upgrade's repair of stored flags, the largest allowed site, a trap with 1,000 checks, and a new threshold for 2,000 sites while checks keep coming.
+- A trap whose checks were withdrawn shows what it would if they had never been entered. So does a site whose treatment was.
+- Checks, treatments and withdrawals that arrive at once, crashes and retries, an upgrade's repair of stored flags, the largest allowed site, a trap with 1,000 checks, a site with ten years of daily treatments, and a new threshold for 2,000 sites while checks keep coming.

@@ -1,6 +1,6 @@
-// A service that records checks of pest traps, and flags the sites that need treatment. Any number
-// of copies can share the database. database.stet has the tables, and access.stet says who may
-// reach which rows.
+// A service that records checks of pest traps and treatments, and shows which sites still need one.
+// Any number of copies can share the database. database.stet has the tables, and access.stet says
+// who may reach which rows.
 
 import cores
 import keys
