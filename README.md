@@ -72,8 +72,8 @@ A proof can't see what a SQL statement does. So each one starts from what the da
 **Proved**
 - Given the dates on either side of a check, it's accepted exactly when it's at least one night after the previous check, or after the trap was set, and it gets exactly those nights. A late entry neither loses a night nor counts one twice. When a check is withdrawn, the next one gets exactly the nights since the one before, or since the trap was set. Finding those dates, and saving the nights, aren't proved.
 - Each catch in a reply is the count beside it over that check's nights, to the nearest thousandth. Of the counts that were read, a check shows all of its own and no other's, each marked as over threshold exactly when it is. Saving the counts that were sent, and reading them, are only tested.
-- Given its latest count of each species, a trap is over threshold exactly when one of those divided by its own check's nights is more than that species' threshold. A count of zero never is. Judging some traps changes nothing else at the site. Finding those counts, and the traps that a new threshold affects, isn't proved.
-- Given those counts, and the last day that the site is protected from each species, a trap has an untreated alarm exactly when it's over threshold for a species that has no such day, or whose day is before that count's check. Finding those days, and the traps that a treatment affects, isn't proved.
+- Given its latest count of each species, a trap is over threshold exactly when one of those divided by its own check's nights is more than that species' threshold. A count of zero never is. Finding those counts, and the traps that a new threshold affects, isn't proved.
+- Given those counts, and the last day that the site is protected from each species, a trap has an untreated alarm exactly when it's over threshold for a species that has no such day, or whose day is before that count's check. Judging some traps for those two things changes nothing else at the site. Finding those days, and the traps that a treatment affects, isn't proved.
 - After a change to a site's traps or trigger level, it's flagged exactly when the number of its traps that are in use and over threshold reaches that level. It needs treatment exactly when the number that are in use and have an untreated alarm does. Setting those leaves the traps, the level and the name as the change left them. No such change loses a trap, moves the date that it was set, or brings back a retired one. That it's the change which was asked for is only tested.
 - To see one site or its traps, treatments or pests, or record a check or a treatment there, a technician has to be let into that site. With a current token, they're let in exactly when looking up their assignments finds it, and as their own account. That lookup, signing in, and keeping to that site's rows afterward are only tested.
 - Nobody is let in as a manager or a technician until a check that their token hasn't been replaced has passed. The check itself, and that it's in the request's own transaction, are only tested.
