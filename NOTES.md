@@ -1,7 +1,7 @@
 # Notes
 
 ## Open questions about the spec
-None.
+- What should happen when a trap's date is corrected to that of its first check, or later? The ticket for corrections doesn't say, and that check would be left with no nights, against rule 2. So it gets 409 with `not_yet_set`, and nothing changes. If the check is the mistake, a manager can withdraw it first.
 
 ## What must always hold
 1. A catch per trap-night is the count divided by the nights since that trap's previous check.
@@ -17,12 +17,16 @@ None.
 11. A site needs treatment exactly when the number of its traps with an untreated alarm reaches its trigger level. That is saved together with whatever changes it, even when requests arrive at once.
 12. Recording or withdrawing a treatment never changes a check, a catch, `traps_over` or a flag.
 13. Withdrawing a treatment leaves everything as if it had never been entered.
+14. A correction of a trap is saved whole or not at all, and changes no other trap.
+15. No two of a site's traps in use share a label, even when requests arrive at once.
 
 ## Other rules
 - A site has one flag. A trap is over threshold when any species is, and counts once, so two traps that are over for different species count as two.
 - A flag doesn't expire, or clear once the site is treated. A trap's latest count of a species stands until a later check lists that species, or a manager withdraws its check or retires the trap.
 - A species that a check leaves out wasn't counted. For each species, a trap is judged by its latest check, by date, that lists it, even with a count of 0. That count is divided by that check's own nights, which run from the trap's previous check, whatever that one listed.
-- A trap's first check counts its nights from the date that the trap was set, which is given when it's added and can't be changed.
+- A trap's first check counts its nights from the date that the trap was set, which is given when it's added. If a manager corrects that date, the check's nights and catches, the trap's alarms and the site's flags all follow at once, as if the date had been right from the start.
+- A correction gets 403 for a technician, then 404 unless the trap is of that site, 409 with `trap_retired`, 400 for a bad or unknown field, 409 with `label_taken`, and last 409 with `not_yet_set`.
+- A trap's own label is no obstacle to its correction, and its old label is free again at once.
 - A check may be entered late, except at a retired trap. It takes its place by date, and the check after it then counts its nights from it.
 - A catch that equals the threshold isn't over it. The exact catch is compared, and not the rounded one that's shown.
 - A check may count nothing at all. A search by species finds the checks that list it, even with a count of 0.
