@@ -62,9 +62,9 @@ fn record_check(at: AtSite, edit tx: Tx, trap_id: Int, new: NewCheck) -> Created
   })
 }
 
-data StoredTrap is Row { id: Int, set_on: Date, is_retired: Bool }
+pub data StoredTrap is Row { id: Int, set_on: Date, is_retired: Bool }
 
-fn find_trap_in_use(edit tx: Tx, at: AtSite, trap_id: Int) -> StoredTrap {
+pub fn find_trap_in_use(edit tx: Tx, at: AtSite, trap_id: Int) -> StoredTrap {
   trap = error.found(tx.find<StoredTrap>(at.traps(), trap_id))
   if trap.is_retired {
     fail error.conflict("The trap has been retired.", code: "trap_retired")

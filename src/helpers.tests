@@ -62,6 +62,8 @@ pub fn new_trap(site_id: Int, label: Str) -> TestTrap {
   TestTrap { site_id, id: manager().post("/sites/{site_id}/traps", trap_body(label)).int_at("id") }
 }
 
+pub fn TestTrap.correct(self, body: Str) -> Reply { manager().patch(@path(), body) }
+
 data SentCount is json.Json { species_id: Int, count: Int }
 
 // Each of `counts` is a species' id and its count.

@@ -385,6 +385,7 @@ fn set_up_crew(name: Str) -> Customer {
       "PATCH /sites/:site_id",
       "/sites/:site_id/technicians/*",
       "POST /sites/:site_id/traps",
+      "PATCH /sites/:site_id/traps/:trap_id",
       "POST /sites/:site_id/traps/:trap_id/retire",
       "DELETE /sites/:site_id/traps/:trap_id/checks/:check_id",
       "DELETE /sites/:site_id/treatments/:treatment_id",

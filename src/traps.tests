@@ -1,7 +1,9 @@
 import keys
-import server/scenarios { wait }
+import tasks
+import server/scenarios { Reply, wait }
 import ./helpers {
-  add_account, assign_to, manager, new_site, new_trap, test_keys, trap_body, with_server,
+  add_account, assign_to, manager, new_site, new_trap, test_keys, trap_body, with_server, TestTrap,
+  moths, new_species, standing,
 }
 
 with scenarios, Keys, keys.KeyChecks = test_keys()
@@ -41,5 +43,108 @@ test "a trap can't be set on a date that hasn't begun anywhere" {
     wait(1h)  // It's now past midnight at UTC+14.
     expect manager().post(path, trap_body("A", "2027-03-02")).status() == 201
     expect manager().post(path, trap_body("B", "2027-03-03")).status() == 400
+  })
+}
+
+// ## Corrections
+
+fn add_at(site_id: Int, label: Str, set_on: Str = "2026-06-01") -> TestTrap {
+  added = manager().post("/sites/{site_id}/traps", trap_body(label, set_on))
+  expect added.status() == 201
+  TestTrap { site_id, id: added.int_at("id") }
+}
+
+// Moths have a threshold of 2. The one site has a trigger level of 1, and the scene is given its
+// traps, "Row 4" and "Row 5", which were set on 2026-06-01.
+fn with_two_rows(scene: fn(TestTrap, TestTrap)) {
+  with_server(() => {
+    expect new_species("Moth", "2") == moths
+    site_id = new_site("North")
+    scene(add_at(site_id, "Row 4"), add_at(site_id, "Row 5"))
+  })
+}
+
+// The trap's JSON in the list of the first site's, whose ids count from 1.
+fn listed(trap: TestTrap) -> Text {
+  manager().get("/sites/1/traps").json_at("items.{trap.id - 1}")
+}
+
+fn refusal(reply: Reply) -> (Int, Text) { (reply.status(), reply.text_at("code")) }
+
+test "a corrected label keeps the trap's id, check and flag, and frees the old one" {
+  with_two_rows((four, _) => {
+    _ = four.check("2026-06-05", [(moths, 12)])
+    checks = manager().get("/checks").json_at("items")
+
+    reply = four.correct(`{"label":"Row 14"}`)
+    expect reply.status() == 200 and reply.body == listed(four)
+    expect listed(four)
+      == `{"id":1,"label":"Row 14","set_on":"2026-06-01","is_over_threshold":true,"is_retired":false}`
+    expect manager().get("/checks").json_at("items") == checks and standing(1) == (1, true)
+    expect add_at(1, "Row 4").id == 3
+  })
+}
+
+test "a trap can take any label but that of another in use, until it's retired" {
+  with_two_rows((four, five) => {
+    expect refusal(five.correct(`{"label":" row 4"}`)) == (409, "label_taken")
+    expect five.correct(`{"label":"ROW 5"}`).text_at("label") == "ROW 5"
+
+    expect manager().post("{four.path()}/retire", "").status() == 204
+    expect five.correct(`{"label":"Row 4"}`).text_at("label") == "Row 4"
+    for body in [`{"label":"Row 7"}`, `{"label":"Row 4"}`, `{"label":" "}`, `{}`] {
+      expect refusal(four.correct(body)) == (409, "trap_retired")
+    }
+  })
+}
+
+test "a bad correction is refused by its field's name, and changes nothing" {
+  with_two_rows((four, _) => {
+    before = listed(four)
+    for (body, field) in [
+      (`{"label":" "}`, "label"),
+      (`{"label":"` + "é".repeat(101) + `"}`, "label"),
+      (`{"label":null}`, "label"),
+      (`{"label":14}`, "label"),
+      (`{"is_retired":true}`, "is_retired"),
+      (`{"is_retired":null}`, "is_retired"),
+      (`{"label":"Row 8","id":2}`, "id"),
+    ] {
+      reply = four.correct(body)
+      expect (body, reply.status(), reply.text_at("field")) == (body, 400, field)
+    }
+
+    for body in ["", "null", "[]", `"Row 8"`] { expect four.correct(body).status() == 400 }
+    expect listed(four) == before
+  })
+}
+
+test "only a manager corrects a trap, by its own site's path, whatever another site's are called" {
+  with_two_rows((four, _) => {
+    (ann, south, body) = (add_account("ann"), new_site("South"), `{"label":"Row 9"}`)
+    assign_to(ann, 1)
+    _ = add_at(south, "Row 9")
+    expect ann.client.patch(four.path(), body).status() == 403
+    for (site_id, id) in [(1, 99), (south, four.id), (99, four.id)] {
+      expect (TestTrap { site_id, id }).correct(body).status() == 404
+    }
+
+    expect four.correct(body).status() == 200
+  })
+}
+
+test "when two traps are given one label at once, only one gets it" {
+  is_added = each(false, true)
+  with_two_rows((four, five) => {
+    replies = simulate(only: [], () => tasks.map_index(2, i => {
+      if i == 0 { return four.correct(`{"label":"Row 9"}`) }
+      if is_added { return manager().post("/sites/1/traps", trap_body("Row 9")) }
+      five.correct(`{"label":"Row 9"}`)
+    }))
+
+    winner = if replies[0].status() == 200 { 0 } else { 1 }
+    expect replies[winner].status() == if winner == 1 and is_added { 201 } else { 200 }
+    expect refusal(replies[1 - winner]) == (409, "label_taken")
+    expect manager().get("/sites/1/traps").body.count("Row 9") == 1
   })
 }
