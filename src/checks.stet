@@ -1,4 +1,4 @@
-// Recording a check, and withdrawing one.
+// Recording a check, withdrawing one, and keeping their nights right.
 import error
 import format
 import json { Json }
@@ -172,4 +172,21 @@ fn delete_check(edit tx: Tx, at: AtSite, check_id: Int) -> List<Int> {
 fn close_gap(edit tx: Tx, at: AtSite, trap: StoredTrap, day: Date) {
   around = neighbors(edit tx, at, trap, day)
   if intervals.join(around) is some(nights) { set_nights(edit tx, at, trap, around.next, nights) }
+}
+
+// ## Moving the date that a trap was set
+
+// Returns the date of the trap's first check, if it has one.
+pub fn lock_first(edit tx: Tx, at: AtSite, trap: StoredTrap) -> Date? {
+  tx.one<Date>("""
+    select checked_on from {at.checks()} where trap_id = {trap.id}
+    order by checked_on limit 1 for no key update
+    """)
+}
+
+// Has the trap's first check, which is on `day`, count its nights from `set_on`. Fails with 409 if
+// that would leave it none.
+pub fn recount_first(edit tx: Tx, at: AtSite, trap: StoredTrap, day: Date, set_on: Date) {
+  nights = catch_rate.nights_between(set_on, day) else fail conflict_for(:not_yet_set)
+  set_nights(edit tx, at, trap, day, nights)
 }

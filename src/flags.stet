@@ -249,7 +249,8 @@ fn reassess(edit tx: Tx, site_id: Int, trap_ids: [Int]) -> Site {
   save_change(edit tx, site_id, group => group.assess(trap_ids, latest)).site
 }
 
-// Reassesses a trap once a check that lists these species has been recorded or withdrawn.
+// Reassesses a trap once a check that lists these species has been recorded or withdrawn. If only
+// a check's nights have changed, there are no species to pass.
 pub fn reassess_trap(at: AtSite, edit tx: Tx, trap_id: Int, species_ids: [Int]) -> Site {
   // A technician's check can only change the site that they were let into.
   claim before save_change(_, site_id, _) { site_id == at.site_id }

@@ -67,27 +67,53 @@ fn refuse_taken(group: flags.SiteWithTraps, label: Str, own_id: Int?) {
   }
 }
 
-data Details is Json, Row { label: Name }
+// A field that's left out stays as it is.
+data Correction { label: Name?, set_on: Date? }
+Correction is Json { null_is_none = false }
+
+// Fails with 400 for a value that a new trap couldn't be given. Postgres has no NUL and no year 0,
+// and would refuse those without naming the field.
+fn Correction.refuse_bad_values(self) {
+  if @label is some(label) {
+    _ = error.check_field("label", if label.has(0) { none } else { some(()) }, "can't have a NUL")
+  }
+
+  if @set_on is some(day) {
+    _ = error.check_field("set_on", if day.year < 1 { none } else { some(()) }, "is before year 1")
+    calendar.refuse_future("set_on", day)
+  }
+}
 
 fn correct_trap(
   manager: Manager,
   edit tx: Tx,
   site_id: Int,
   trap_id: Int,
-  patch: http.Patch<Details>,
+  body: http.Later<Correction>,
 ) -> ShownTrap {
   at = manager.at_site(site_id)
-  _ = checks.find_trap_in_use(edit tx, at, trap_id)
-  details = patch.applied_to(
-    row.required(tx.one<Details>("select label from {at.traps()} where id = {trap_id}"))
-  )
-  _ = flags.update(manager, edit tx, site_id, group => {
-    refuse_taken(group, details.label, own_id: trap_id)
-    edit trap = group.traps.get(trap_id) else panic("it was just found at this site")
-    trap.label = details.label
-  })
+  stored = checks.find_trap_in_use(edit tx, at, trap_id)
+  correction = body.read()
+  correction.refuse_bad_values()
+
+  // Recording or withdrawing a check locks it before its site. The other order could deadlock.
+  first_check_on = checks.lock_first(edit tx, at, stored)
+  _ = flags.update(manager, edit tx, site_id, group => correction.apply(edit group, trap_id))
+
+  if correction.set_on is some(set_on) and first_check_on is some(day) {
+    checks.recount_first(edit tx, at, stored, day, set_on)
+    _ = flags.reassess_trap(at, edit tx, trap_id, [])
+  }
 
   row.required(tx.find<ShownTrap>(at.traps(), trap_id))
+}
+
+fn Correction.apply(self, edit group: flags.SiteWithTraps, trap_id: Int) {
+  if @label is some(label) { refuse_taken(group, label, own_id: trap_id) }
+
+  edit trap = group.traps.get(trap_id) else panic("the caller found the trap at this site")
+  if @label is some(label) { trap.label = label }
+  if @set_on is some(day) { trap.set_on = day }
 }
 
 // A trap that's been taken down keeps its checks, but no longer counts toward the flag.

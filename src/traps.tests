@@ -1,9 +1,10 @@
+import json
 import keys
 import tasks
 import server/scenarios { Reply, wait }
 import ./helpers {
   add_account, assign_to, manager, new_site, new_trap, test_keys, trap_body, with_server, TestTrap,
-  moths, new_species, standing,
+  moths, new_species, standing, nights_and_catch, treat, untreated, pests_at,
 }
 
 with scenarios, Keys, keys.KeyChecks = test_keys()
@@ -87,7 +88,9 @@ test "a corrected label keeps the trap's id, check and flag, and frees the old o
 
 test "a trap can take any label but that of another in use, until it's retired" {
   with_two_rows((four, five) => {
-    expect refusal(five.correct(`{"label":" row 4"}`)) == (409, "label_taken")
+    before = listed(five)
+    expect refusal(five.correct(trap_body(" row 4", "2026-05-28"))) == (409, "label_taken")
+    expect listed(five) == before
     expect five.correct(`{"label":"ROW 5"}`).text_at("label") == "ROW 5"
 
     expect manager().post("{four.path()}/retire", "").status() == 204
@@ -104,8 +107,16 @@ test "a bad correction is refused by its field's name, and changes nothing" {
     for (body, field) in [
       (`{"label":" "}`, "label"),
       (`{"label":"` + "é".repeat(101) + `"}`, "label"),
+      (`{"label":"a\u0000"}`, "label"),
+      (`{"label":"a\ud800"}`, "label"),
       (`{"label":null}`, "label"),
       (`{"label":14}`, "label"),
+      (`{"set_on":"9999-12-31"}`, "set_on"),
+      (`{"set_on":"2027-03-02"}`, "set_on"),
+      (`{"set_on":"2026-02-30"}`, "set_on"),
+      (`{"set_on":"0000-01-01"}`, "set_on"),
+      (`{"set_on":null}`, "set_on"),
+      (`{"label":"Row 8","set_on":"9999-12-31"}`, "set_on"),
       (`{"is_retired":true}`, "is_retired"),
       (`{"is_retired":null}`, "is_retired"),
       (`{"label":"Row 8","id":2}`, "id"),
@@ -146,5 +157,81 @@ test "when two traps are given one label at once, only one gets it" {
     expect replies[winner].status() == if winner == 1 and is_added { 201 } else { 200 }
     expect refusal(replies[1 - winner]) == (409, "label_taken")
     expect manager().get("/sites/1/traps").body.count("Row 9") == 1
+  })
+}
+
+// ## Correcting the date
+
+fn set_on(trap: TestTrap, day: Str) -> Reply {
+  trap.correct(json.object().text("set_on", day).finish())
+}
+
+test "a first check counts from the corrected date" {
+  with_two_rows((_, _) => {
+    six = add_at(1, "Row 6", "2025-06-01")
+    reply = set_on(six, "2026-06-01")
+    expect (reply.text_at("label"), reply.text_at("set_on")) == ("Row 6", "2026-06-01")
+
+    expect six.check("2026-06-05", [(moths, 10)]).json_at("is_site_flagged") == "true"
+    expect nights_and_catch("2026-06-05") == (4, "2.500")
+  })
+}
+
+test "a correction may have both fields or neither, and changes no other trap" {
+  with_two_rows((four, five) => {
+    other = listed(four)
+    reply = five.correct(trap_body("Row 15", "2026-05-28"))
+    expect (reply.text_at("label"), reply.text_at("set_on")) == ("Row 15", "2026-05-28")
+
+    again = five.correct(`{}`)
+    expect again.status() == 200 and again.body == reply.body and listed(five) == reply.body
+    expect listed(four) == other
+  })
+}
+
+test "a date that's corrected weeks later moves the first check's catch, and the flags with it" {
+  with_two_rows((four, _) => {
+    six = add_at(1, "Row 6", "2025-06-01")
+    _ = [six.check("2026-06-19", []), six.check("2026-06-05", [(moths, 10)])]
+    _ = four.check("2026-06-03", [(moths, 1)])
+    expect nights_and_catch("2026-06-05") == (369, "0.027") and standing(1) == (0, false)
+
+    reply = set_on(six, "2026-06-01")
+    expect reply.json_at("is_over_threshold") == "true" and reply.body == listed(six)
+    expect nights_and_catch("2026-06-05") == (4, "2.500")
+    expect standing(1) == (1, true) and untreated(1) == (1, true)
+    expect pests_at(1) == [`1: 1 over, 1 untreated, latest "2026-06-05", until null`]
+    expect manager().get("/checks?from=2026-06-19").int_at("items.0.nights") == 14
+    expect nights_and_catch("2026-06-03") == (2, "0.500")
+
+    expect set_on(six, "2026-05-31").json_at("is_over_threshold") == "false"
+    expect nights_and_catch("2026-06-05") == (5, "2.000")
+    expect standing(1) == (0, false) and untreated(1) == (0, false) and pests_at(1).is_empty()
+  })
+}
+
+test "an alarm that a correction raises may have been treated already" {
+  with_two_rows((four, _) => {
+    _ = [four.check("2026-06-05", [(moths, 8)]), treat(1, "2026-06-06", [moths], 0)]
+    expect set_on(four, "2026-06-02").status() == 200
+    expect standing(1) == (1, true) and untreated(1) == (0, false)
+  })
+}
+
+test "a trap can't be set on the date of its first check or later, unless that's withdrawn" {
+  with_two_rows((four, _) => {
+    _ = [four.check("2026-06-05", [(moths, 4)]), four.check("2026-06-09", [(moths, 4)])]
+    before = listed(four)
+    for day in ["2026-06-05", "2026-06-07", "2026-06-09", "2026-07-01"] {
+      expect refusal(four.correct(trap_body("Row 14", day))) == (409, "not_yet_set")
+    }
+
+    expect refusal(four.correct(trap_body("Row 5", "2026-06-05"))) == (409, "label_taken")
+    expect listed(four) == before and nights_and_catch("2026-06-05") == (4, "1.000")
+
+    expect set_on(four, "2026-06-04").status() == 200
+    expect nights_and_catch("2026-06-05") == (1, "4.000") and standing(1) == (0, false)
+    expect four.withdraw(1).status() == 200 and set_on(four, "2026-06-08").status() == 200
+    expect nights_and_catch("2026-06-09") == (1, "4.000") and standing(1) == (1, true)
   })
 }
