@@ -15,7 +15,7 @@ with scenarios, Keys, keys.KeyChecks = test_keys()
 type SiteId = Int where 1 <= it <= 2
 type TrapId = Int where 1 <= it <= 4
 type SpeciesId = Int where 1 <= it <= 2
-type Day = Int where 1 <= it <= 7  // of February. The traps were set on the 1st.
+type Day = Int where 1 <= it <= 7  // of February. The traps are added as set on the 1st.
 type Few = Int where 0 <= it <= 5
 type Level = Int where 1 <= it <= 3
 
@@ -27,7 +27,10 @@ fn site_of(trap: TrapId) -> SiteId {
   if trap <= 3 { 1 } else { 2 }
 }
 
-fn date_of(day: Int) -> Text { "2027-02-0{day}" }
+// Day 0 is the last of January.
+fn date_of(day: Int) -> Text {
+  if day < 1 { "2027-01-{31 + day}" } else { "2027-02-0{day}" }
+}
 
 data Entry { sender: AccountId, trap: TrapId, day: Day, counts: [Few?; 2], lure_replaced: Bool }
 
@@ -52,6 +55,17 @@ fn Spray.last_day(self) -> Int { @day + @days }
 // A withdrawal is of the treatment that was accepted so many before the last.
 type Treating = record(Spray) | withdraw(Few)
 
+// Trap n is added as "Trap n", so each site has a number to spare.
+type LabelNumber = Int where 1 <= it <= 4
+data Label { number: LabelNumber, is_in_capitals: Bool = false }
+
+fn Label.spelled(self) -> Text {
+  if @is_in_capitals { " TRAP {@number}" } else { "Trap {@number}" }
+}
+
+type SetOn = Int where -2 <= it <= 4
+data Correction { trap: TrapId, label: Label?, set_on: SetOn? }
+
 type Setting =
   | threshold_in_halves(SpeciesId, Few)
   | trigger_level(SiteId, Level)
@@ -60,8 +74,14 @@ type Setting =
   | unassign(TechnicianId, SiteId)
 
 // Most steps should be checks, so each has one. It may then withdraw the check that was accepted so
-// many before the last, record or withdraw a treatment, and change a setting.
-data Step { entry: Entry, withdrawal: Few?, treating: Treating?, setting: Setting? }
+// many before the last, record or withdraw a treatment, correct a trap, and change a setting.
+data Step {
+  entry: Entry,
+  withdrawal: Few?,
+  treating: Treating?,
+  correction: Correction?,
+  setting: Setting?,
+}
 
 // A generated list is usually too short to put several traps over at once.
 type Steps = [Step; 16]
@@ -86,6 +106,13 @@ type Model {
   sprayed: List<Sprayed> = [],
   halves: [Int; 2] = [2, 1],
   trigger_levels: [Int; 2] = [2, 1],
+  labels: List<Label> = [
+    Label { number: 1 },
+    Label { number: 2 },
+    Label { number: 3 },
+    Label { number: 4 },
+  ],
+  set_on: [Int; 4] = [1; 4],
   retired: List<Int> = [],
   assignments: List<(Int, Int)> = [(2, 1), (3, 1), (3, 2)],  // an account and a site
 }
@@ -105,12 +132,13 @@ fn Model.days_of(self, trap: Int) -> List<Int> {
 
 fn Model.status_of(self, entry: Entry) -> Int {
   if not @sees(entry.sender, site_of(entry.trap)) { return 404 }
-  is_free = entry.day > 1 and not @days_of(entry.trap).has(entry.day)
+  is_free = entry.day > @set_on[entry.trap - 1] and not @days_of(entry.trap).has(entry.day)
   if is_free and not @retired.has(entry.trap) { 201 } else { 409 }
 }
 
 fn Model.nights(self, entry: Entry) -> Int {
-  entry.day - (@days_of(entry.trap).filter(day => day < entry.day).max() else 1)
+  entry.day
+    - (@days_of(entry.trap).filter(day => day < entry.day).max() else @set_on[entry.trap - 1])
 }
 
 fn Model.is_over(self, entry: Entry, species: Int, count: Int) -> Bool {
@@ -172,6 +200,20 @@ fn Model.traps_untreated(self, site: Int) -> Int {
 
 fn Model.needs_treatment(self, site: Int) -> Bool {
   @traps_untreated(site) >= @trigger_levels[site - 1]
+}
+
+// Returns the code that the correction is refused with, if it is.
+fn Model.conflict_of(self, correction: Correction) -> Text? {
+  trap = correction.trap
+  if @retired.has(trap) { return "trap_retired" }
+
+  others = traps_at(site_of(trap)).filter(other => other != trap and not @retired.has(other))
+  if others.any(other => correction.label?.number == @labels[other - 1].number) {
+    return "label_taken"
+  }
+
+  set_on = try correction.set_on
+  if @days_of(trap).any(day => day <= set_on) { "not_yet_set" } else { none }
 }
 
 fn Search.finds(self, entry: Entry) -> Bool {
@@ -256,6 +298,14 @@ fn Model.expect_sites(self, viewer: Account) {
   for i, site in seen { @expect_site(listed, "items.{i}.", site) }
 }
 
+fn Model.expect_trap(self, reply: Reply, at: Str, trap: TrapId) {
+  expect reply.int_at("{at}id") == trap
+  expect reply.text_at("{at}label") == @labels[trap - 1].spelled()
+  expect reply.text_at("{at}set_on") == date_of(@set_on[trap - 1])
+  expect reply.json_at("{at}is_over_threshold") == "{@is_trap_over(trap)}"
+  expect reply.json_at("{at}is_retired") == "{@retired.has(trap)}"
+}
+
 fn Model.expect_site_and_traps(self, viewer: Account, site: Int) {
   (shown, traps) = (viewer.client.get("/sites/{site}"), viewer.client.get("/sites/{site}/traps"))
   if not @sees(viewer.id, site) {
@@ -265,11 +315,7 @@ fn Model.expect_site_and_traps(self, viewer: Account, site: Int) {
 
   @expect_site(shown, "", site)
   expect traps.int_at("items.size") == traps_at(site).size
-  for i, trap in traps_at(site) {
-    expect traps.int_at("items.{i}.id") == trap
-    expect traps.json_at("items.{i}.is_over_threshold") == "{@is_trap_over(trap)}"
-    expect traps.json_at("items.{i}.is_retired") == "{@retired.has(trap)}"
-  }
+  for i, trap in traps_at(site) { @expect_trap(traps, "items.{i}.", trap) }
 }
 
 fn Search.query(self) -> Text {
@@ -360,6 +406,22 @@ fn Model.withdraw_treatment(edit self, before_last: Few) {
   expect needs_treatment(reply) == @needs_treatment(site)
 }
 
+fn Model.correct(edit self, correction: Correction) {
+  var body = json.object()
+  if correction.label is some(label) { body = body.text("label", label.spelled()) }
+  if correction.set_on is some(day) { body = body.text("set_on", date_of(day)) }
+  reply = manager().patch(path_of(correction.trap), body.finish())
+  if @conflict_of(correction) is some(code) {
+    expect reply.status() == 409 and reply.text_at("code") == code
+    return
+  }
+
+  if correction.label is some(label) { @labels[correction.trap - 1] = label }
+  if correction.set_on is some(day) { @set_on[correction.trap - 1] = day }
+  expect reply.status() == 200
+  @expect_trap(reply, "", correction.trap)
+}
+
 fn Model.change(edit self, setting: Setting) {
   match setting {
     :threshold_in_halves(species, halves) => {
@@ -427,6 +489,12 @@ test "what each account can record, withdraw and see agrees with a plain model" 
 
         model.expect_sites(accounts[0])
         model.expect_pests(accounts[0], 1)
+      }
+
+      if step.correction is some(correction) {
+        model.correct(correction)
+        model.expect_site_and_traps(accounts[0], site_of(correction.trap))
+        model.expect_search(accounts[0], Search {})
       }
 
       model.change(step.setting else continue)
