@@ -6,7 +6,7 @@ import server/test_db
 import ./helpers {
   Account, add_account, assign_to, check_body, manager, new_site, new_species, new_trap, standing,
   test_keys, with_server, with_token, with_june_trap, moths, nights_and_catch, treatment_body,
-  with_june_catches, flies, treat, untreated, needs_treatment, withdraw_at,
+  with_june_catches, flies, treat, untreated, needs_treatment, withdraw_at, trap_body,
 }
 
 with scenarios, Keys, KeyChecks = test_keys()
@@ -262,6 +262,58 @@ test "an alarm that's raised while its treatment is recorded or withdrawn ends u
   })
 }
 
+test "a corrected date that races an earlier check leaves that check some nights, or refuses it" {
+  day = each(2, 4)
+  with_june_trap(trap => {
+    _ = trap.check("2026-06-09", [(flies, 1)])
+    statuses = simulate(only: [], () => tasks.map_index(2, i => {
+      if i == 0 { return trap.correct(`{"set_on":"2026-06-03"}`).status() }
+      trap.check("2026-06-0{day}", [(moths, 3)]).status()
+    }))
+
+    nights = test_db.rows("select nights from trap_check order by checked_on")
+    if day == 4 {
+      expect statuses == [200, 201] and nights == [["1"], ["5"]] and standing(1) == (1, true)
+    } else if statuses[0] == 200 {
+      expect statuses[1] == 409 and nights == [["6"]] and standing(1) == (0, false)
+    } else {
+      expect statuses == [409, 201] and nights == [["1"], ["7"]] and standing(1) == (1, true)
+    }
+  })
+}
+
+test "a corrected date that races the first check's withdrawal ends up with the check after it" {
+  with_june_trap(trap => {
+    _ = [trap.check("2026-06-05", []), trap.check("2026-06-09", [(moths, 13)])]
+    statuses = simulate(only: [], () => tasks.map_index(2, i => {
+      if i == 0 {
+        trap.correct(`{"set_on":"2026-06-03"}`).status()
+      } else {
+        trap.withdraw(1).status()
+      }
+    }))
+
+    expect statuses == [200, 200]
+    expect nights_and_catch("2026-06-09") == (6, "2.167") and standing(1) == (1, true)
+  })
+}
+
+test "corrections of a trap's label and of its date that arrive at once are both kept" {
+  with_june_trap(trap => {
+    _ = trap.check("2026-06-05", [(moths, 8)])
+    bodies = [`{"label":"B"}`, `{"set_on":"2026-06-03"}`]
+    statuses = simulate(only: [], () => tasks.map_index(2, i => trap.correct(bodies[i]).status()))
+    expect statuses == [200, 200] and stored_trap() == ["B", "2026-06-03", "2", "t", "t"]
+  })
+}
+
+// This is one statement, since a request whose client has gone may commit between two.
+fn stored_trap() -> List<Text?> {
+  test_db.rows("""
+    select label, set_on, nights, is_flagged, needs_treatment from trap, trap_check, site
+    """)[0]
+}
+
 // ## Failures
 
 test "whatever fails, a check and its flag are saved together, and a retry saves them once" {
@@ -301,6 +353,22 @@ test "whatever fails, a withdrawal, the next check's nights and the flag are sav
 
     expect client.delete(path).json_at("is_site_flagged") == "false"
     expect nights_and_catch("2026-06-09") == (8, "0.750") and standing(1) == (0, false)
+  })
+}
+
+test "whatever fails, a correction, the first check's nights and the flags are saved together" {
+  set_time_limit(5m)
+  with_june_trap(trap => {
+    _ = trap.check("2026-06-05", [(moths, 8)])
+    (client, body) = (manager().with_header("idempotency-key", "k"), trap_body("B", "2026-06-03"))
+    before: List<Text?> = ["A", "2026-06-01", "4", "f", "f"]
+    after: List<Text?> = ["B", "2026-06-03", "2", "t", "t"]
+
+    reply = simulate(() => client.patch(trap.path(), body))
+    stored = stored_trap()
+    expect stored == after or (stored == before and reply.end is not :status(200))
+
+    expect client.patch(trap.path(), body).status() == 200 and stored_trap() == after
   })
 }
 
