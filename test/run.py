@@ -178,6 +178,20 @@ def treat_largest_site(site, species):
     assert untreated(site) == standing(site) == (MAX_TRAPS, True)
 
 
+def correct_at_largest_site(site):
+    """Every trap has the longest label, and one's first check is given the most nights that it can."""
+    run_sql(f"update trap set label = repeat('É', 95) || lpad(id::text, 5, '0') where site_id = {site}")
+    first, second = call("GET", f"/sites/{site}/traps?limit=2")["items"]
+    path = f"/sites/{site}/traps/{first['id']}"
+    assert send("PATCH", path, {"label": second["label"].lower()})[1]["code"] == "label_taken"
+
+    correction = {"label": "É" * 100, "set_on": "0001-01-01"}
+    assert call("PATCH", path, correction) == {**first, **correction, "is_over_threshold": False}
+    assert untreated(site) == standing(site) == (MAX_TRAPS - 1, False)
+    assert call("PATCH", path, {"set_on": "2026-06-01"})["is_over_threshold"]
+    assert untreated(site) == standing(site) == (MAX_TRAPS, True)
+
+
 def check_after_long_history(species):
     """A trap has years of checks that each count all that they can, and an alarm from its first."""
     site = call("POST", "/sites", {"name": "Oldest", "trigger_level": 1})["id"]
@@ -198,6 +212,10 @@ def check_after_long_history(species):
     cleared = call("POST", checks, check_body(2, species, 0))
     assert not cleared["is_site_flagged"]
     assert call("DELETE", f"{checks}/{cleared['id']}")["is_site_flagged"]
+
+    call("PATCH", f"/sites/{site}/traps/{trap}", {"set_on": "2019-12-31"})
+    first = call("GET", f"/checks?trap_id={trap}&to=2020-01-02")["items"][0]
+    assert first["catches"][0]["per_trap_night"] == MAX_COUNT / 2
 
 
 def check_after_years_of_treatments(species):
@@ -275,7 +293,9 @@ try:
         start(port)
     all_species = [add_species(f"Species {n}") for n in range(MAX_SPECIES)]
     race_two_copies(all_species[0])
-    treat_largest_site(fill_largest_site(all_species), all_species)
+    largest = fill_largest_site(all_species)
+    treat_largest_site(largest, all_species)
+    correct_at_largest_site(largest)
     change_threshold_while_busy()
     check_after_long_history(all_species)
     check_after_years_of_treatments(all_species[:10])
