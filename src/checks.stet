@@ -187,6 +187,14 @@ pub fn lock_first(edit tx: Tx, at: AtSite, trap: StoredTrap) -> Date? {
 // Has the trap's first check, which is on `day`, count its nights from `set_on`. Fails with 409 if
 // that would leave it none.
 pub fn recount_first(edit tx: Tx, at: AtSite, trap: StoredTrap, day: Date, set_on: Date) {
+  // It gets exactly the nights since that date, and is never left with none.
+  claim before set_nights(_, _, of, on, nights) {
+    of == trap and on == day and nights == day.day_number() - set_on.day_number()
+  }
+
+  claim succeeds == set_nights returned _
+  claim set_nights called == (set_on.day_number() < day.day_number())
+
   nights = catch_rate.nights_between(set_on, day) else fail conflict_for(:not_yet_set)
   set_nights(edit tx, at, trap, day, nights)
 }

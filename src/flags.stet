@@ -8,6 +8,7 @@ import server/db { Tx }
 import server/db_group
 import ./access { AtSite, LatestCount, Manager }
 import ./catch_rate { Rate }
+import ./names { Name }
 
 // A change loads all of a site's traps, so this includes the retired ones.
 pub const max_traps = 2_000
@@ -79,6 +80,17 @@ spec fn SiteWithTraps.is_same_but_for_flags(self, other: SiteWithTraps) -> Bool 
     }
 }
 
+spec fn SiteWithTraps.has_distinct_labels(self) -> Bool {
+  every id, trap in @traps {
+    every other_id, other in @traps {
+      id == other_id
+        or trap.is_retired
+        or other.is_retired
+        or not names.are_same(trap.label, other.label)
+    }
+  }
+}
+
 // A claim can't name a closure's call, but it can name this one, and see the group as it left it.
 fn apply(
   edit group: SiteWithTraps,
@@ -113,12 +125,13 @@ fn keep_rules(edit group: SiteWithTraps, change: pure fn(edit SiteWithTraps) fai
   claim before apply(given, _) { identical(given, old group) and apply never called }
   claim fails == apply failed _
 
-  // No change loses a trap, moves the date that its first check counts from, or brings one back.
+  // No change gives two traps in use one label.
+  claim if succeeds and (old group).has_distinct_labels() { group.has_distinct_labels() }
+
+  // No change loses a trap, or brings one back.
   claim every id: Int {
     if succeeds and (old group).traps.get(id) is some(was) {
-      group.traps.get(id) is some(now)
-        and now.set_on == was.set_on
-        and (now.is_retired or not was.is_retired)
+      group.traps.get(id) is some(now) and (now.is_retired or not was.is_retired)
     }
   }
 
@@ -148,6 +161,17 @@ fn save_change(
   saved
 }
 
+fn keep_dates(edit group: SiteWithTraps, change: pure fn(edit SiteWithTraps) fails error.Error) {
+  // The change doesn't move the date that any trap's first check counts from.
+  claim every id: Int {
+    if succeeds and (old group).traps.get(id) is some(was) {
+      group.traps.get(id) is some(now) and now.set_on == was.set_on
+    }
+  }
+
+  change(edit group)
+}
+
 // Like `save_change`. Only a manager sets up a site and its traps.
 pub fn update(
   _: Manager,
@@ -155,7 +179,48 @@ pub fn update(
   site_id: Int,
   change: pure fn(edit SiteWithTraps) fails error.Error,
 ) -> SiteWithTraps {
-  save_change(edit tx, site_id, change)
+  save_change(edit tx, site_id, group => keep_dates(edit group, change))
+}
+
+// Fails with 409 if a trap in use has this label, other than the one that it's for.
+pub fn SiteWithTraps.refuse_taken(self, label: Str, own_id: Int?) {
+  is_taken = @traps.any((id, trap) => {
+    own_id != id and not trap.is_retired and names.are_same(trap.label, label)
+  })
+
+  if is_taken {
+    fail error.conflict("A trap at the site has that label already.", code: "label_taken")
+  }
+}
+
+fn SiteWithTraps.correct(edit self, trap_id: Int, label: Str?, set_on: Date?) {
+  // The trap gets the fields that were sent, and keeps the rest.
+  claim if succeeds and (old @traps).get(trap_id) is some(was) {
+    @traps.get(trap_id) is some(now)
+      and now == Trap { ..was, label: label else was.label, set_on: set_on else was.set_on }
+  }
+
+  // No other trap changes, and nor does the site.
+  claim every id: Int { id == trap_id or @traps.get(id) == (old @traps).get(id) }
+  claim @site == old @site
+
+  // It's refused exactly when another trap in use has the label.
+  claim fails
+    == (label is some(wanted) and any id, other in old @traps {
+      id != trap_id and not other.is_retired and names.are_same(other.label, wanted)
+    })
+
+  if label is some(wanted) { @refuse_taken(wanted, own_id: trap_id) }
+
+  edit trap = @traps.get(trap_id) else panic("the caller found the trap at this site")
+  if label is some(wanted) { trap.label = wanted }
+  if set_on is some(day) { trap.set_on = day }
+}
+
+// This is the only way to move the date that a trap was set. If it has checks, recount the first
+// one's nights and reassess it in the same transaction.
+pub fn correct(_: Manager, edit tx: Tx, site_id: Int, trap_id: Int, label: Name?, set_on: Date?) {
+  _ = save_change(edit tx, site_id, group => group.correct(trap_id, label, set_on))
 }
 
 fn is_alarm(found: LatestCount) -> Bool {

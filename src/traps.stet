@@ -49,22 +49,11 @@ fn add_trap(manager: Manager, edit tx: Tx, site_id: Int, new: NewTrap) -> Create
       fail error.conflict("The site has as many traps as it can.", code: "too_many_traps")
     }
 
-    refuse_taken(group, new.label, own_id: none)
+    group.refuse_taken(new.label, own_id: none)
     maps.add(edit group.traps, flags.Trap { label: new.label, set_on: new.set_on })
   })
 
   Created(row.required(tx.find<ShownTrap>(access.all_traps(manager), maps.last_key(saved.traps))))
-}
-
-// Fails with 409 if a trap in use has this label, other than the one that it's for.
-fn refuse_taken(group: flags.SiteWithTraps, label: Str, own_id: Int?) {
-  is_taken = group.traps.any((id, trap) => {
-    own_id != id and not trap.is_retired and names.are_same(trap.label, label)
-  })
-
-  if is_taken {
-    fail error.conflict("A trap at the site has that label already.", code: "label_taken")
-  }
 }
 
 // A field that's left out stays as it is.
@@ -98,7 +87,7 @@ fn correct_trap(
 
   // Recording or withdrawing a check locks it before its site. The other order could deadlock.
   first_check_on = checks.lock_first(edit tx, at, stored)
-  _ = flags.update(manager, edit tx, site_id, group => correction.apply(edit group, trap_id))
+  flags.correct(manager, edit tx, site_id, trap_id, correction.label, correction.set_on)
 
   if correction.set_on is some(set_on) and first_check_on is some(day) {
     checks.recount_first(edit tx, at, stored, day, set_on)
@@ -106,14 +95,6 @@ fn correct_trap(
   }
 
   row.required(tx.find<ShownTrap>(at.traps(), trap_id))
-}
-
-fn Correction.apply(self, edit group: flags.SiteWithTraps, trap_id: Int) {
-  if @label is some(label) { refuse_taken(group, label, own_id: trap_id) }
-
-  edit trap = group.traps.get(trap_id) else panic("the caller found the trap at this site")
-  if @label is some(label) { trap.label = label }
-  if @set_on is some(day) { trap.set_on = day }
 }
 
 // A trap that's been taken down keeps its checks, but no longer counts toward the flag.
