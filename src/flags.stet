@@ -179,6 +179,8 @@ pub fn update(
   site_id: Int,
   change: pure fn(edit SiteWithTraps) fails error.Error,
 ) -> SiteWithTraps {
+  claim if succeeds { keep_dates returned _ }
+
   save_change(edit tx, site_id, group => keep_dates(edit group, change))
 }
 
