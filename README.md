@@ -44,6 +44,7 @@ A manager may use every route. A technician may use those marked *, and only for
 | `GET /sites/:id/technicians` | Lists who is assigned |
 | `PUT`, `DELETE /sites/:id/technicians/:account_id` | Assigns or unassigns a technician |
 | `GET`*, `POST /sites/:id/traps` | `label` and `set_on` |
+| `PATCH /sites/:id/traps/:trap_id` | Corrects `label`, `set_on` or both, at a trap in use. Its first check then counts from the new date, and the flags follow |
 | `POST /sites/:id/traps/:trap_id/retire` | Takes a trap out of use |
 | `POST /sites/:id/traps/:trap_id/checks`* | `checked_on`, `counts` and `lure_replaced`. Shows `is_site_flagged` and `site_needs_treatment` |
 | `DELETE /sites/:id/traps/:trap_id/checks/:check_id` | Withdraws a check, as if it had never been entered. Shows `is_site_flagged` and `site_needs_treatment` |
@@ -58,8 +59,8 @@ A list has up to 100 `items`, or `?limit=`. Pass its `next` as `?after=` for the
 
 - A site has one flag for all species, and it doesn't expire. To clear a species' alarm, record a check that lists it, even with a count of 0.
 - An alarm that's treated stays so when the protection ends. It takes a catch with a later date for the site to need treatment again.
-- The date that a trap was set can't be changed, and its first check counts from it. If it's wrong, retire the trap and add it again.
-- A retired trap takes no checks, even late ones, and its checks can't be withdrawn.
+- The date that a trap was set has to stay before its first check. To move it further, withdraw that check first.
+- A retired trap takes no checks, even late ones, and its checks can't be withdrawn. Nor can it be corrected.
 - Sites have no time zones, so a check can often be dated tomorrow. Its counts then stand in place of today's, until a manager withdraws it.
 - A site can have 2,000 traps, including retired ones.
 - Managers are trusted. Each sees every site, and can get a token for any account but the admin's. To end someone's access, replace their token and throw the new one away. When a manager leaves, replace every token that they may have handed out.
@@ -70,11 +71,12 @@ A list has up to 100 `items`, or `?limit=`. Pass its `next` as `?after=` for the
 A proof can't see what a SQL statement does. So each one starts from what the database returned, and stops at the values that are saved, or written as JSON.
 
 **Proved**
-- Given the dates on either side of a check, it's accepted exactly when it's at least one night after the previous check, or after the trap was set, and it gets exactly those nights. A late entry neither loses a night nor counts one twice. When a check is withdrawn, the next one gets exactly the nights since the one before, or since the trap was set. Finding those dates, and saving the nights, aren't proved.
+- Given the dates on either side of a check, it's accepted exactly when it's at least one night after the previous check, or after the trap was set, and it gets exactly those nights. A late entry neither loses a night nor counts one twice. When a check is withdrawn, the next one gets exactly the nights since the one before, or since the trap was set. When that date is corrected, the first check gets exactly the nights since the new one, and it's refused if there are none. Finding those dates, and saving the nights, aren't proved.
 - Each catch in a reply is the count beside it over that check's nights, to the nearest thousandth. Of the counts that were read, a check shows all of its own and no other's, each marked as over threshold exactly when it is. Saving the counts that were sent, and reading them, are only tested.
 - Given its latest count of each species, a trap is over threshold exactly when one of those divided by its own check's nights is more than that species' threshold. A count of zero never is. Finding those counts, and the traps that a new threshold affects, isn't proved.
 - Given those counts, and the last day that the site is protected from each species, a trap has an untreated alarm exactly when it's over threshold for a species that has no such day, or whose day is before that count's check. Judging some traps for those two things changes nothing else at the site. Finding those days, and the traps that a treatment affects, isn't proved.
-- After a change to a site's traps or trigger level, it's flagged exactly when the number of its traps that are in use and over threshold reaches that level. It needs treatment exactly when the number that are in use and have an untreated alarm does. Setting those leaves the traps, the level and the name as the change left them. No such change loses a trap, moves the date that it was set, or brings back a retired one. That it's the change which was asked for is only tested.
+- After a change to a site's traps or trigger level, it's flagged exactly when the number of its traps that are in use and over threshold reaches that level. It needs treatment exactly when the number that are in use and have an untreated alarm does. Setting those leaves the traps, the level and the name as the change left them. No such change loses a trap, brings back a retired one, or gives two traps in use one label, and only a correction moves the date that a trap was set. That it's the change which was asked for is only tested.
+- Given a site's traps, a correction sets just the fields that it's given, on that one trap, unless another in use has that label. Reading those fields, refusing bad values and retired traps, and which labels count as the same, are only tested.
 - To see one site or its traps, treatments or pests, or record a check or a treatment there, a technician has to be let into that site. With a current token, they're let in exactly when looking up their assignments finds it, and as their own account. That lookup, signing in, and keeping to that site's rows afterward are only tested.
 - Nobody is let in as a manager or a technician until a check that their token hasn't been replaced has passed. The check itself, and that it's in the request's own transaction, are only tested.
 
@@ -94,9 +96,9 @@ A proof can't see what a SQL statement does. So each one starts from what the da
 - A treatment's `protected_until` is its date plus its days.
 
 **Only tested**
-- What a manager and two technicians can record, withdraw, list and search at two sites agrees with a plain model, as assignments and settings change. That includes treatments, and the list of pests, which is worked out in SQL.
+- What a manager and two technicians can record, withdraw, correct, list and search at two sites agrees with a plain model, as assignments and settings change. That includes treatments, and the list of pests, which is worked out in SQL.
 - No list, cursor or refusal tells a technician anything about another site. Gaps in ids do tell how many rows there are elsewhere, and timing isn't tested.
 - Every list refuses a query key that it doesn't take, and a filter with no value.
 - Only managers set things up, bad input is refused, and only an account's newest token works.
 - A trap whose checks were withdrawn shows what it would if they had never been entered. So does a site whose treatment was.
-- Checks, treatments and withdrawals that arrive at once, crashes and retries, an upgrade's repair of stored flags, the largest allowed site, a trap with 1,000 checks, a site with ten years of daily treatments, and a new threshold for 2,000 sites while checks keep coming.
+- Checks, treatments, withdrawals and corrections that arrive at once, crashes and retries, an upgrade's repair of stored flags, the largest allowed site, a trap with 1,000 checks, a site with ten years of daily treatments, and a new threshold for 2,000 sites while checks keep coming.
