@@ -68,17 +68,30 @@ A list has up to 100 `items`, or `?limit=`. Pass its `next` as `?after=` for the
 
 ## What's proved, and what isn't
 
-A proof can't see what a SQL statement does. So each one starts from what the database returned, and stops at the values that are saved, or written as JSON.
+A proof can't see what a SQL statement does. So each one starts from the rows that the database returned, and stops at the values that are saved, or written as JSON. For the most part, it isn't proved that a route finds the right rows, passes on what was sent, calls each step that it should, or saves the answer. Nor is anything proved about requests that arrive at once. Those are tested, and the database checks the rules that are listed for it below.
 
 **Proved**
-- Given the dates on either side of a check, it's accepted exactly when it's at least one night after the previous check, or after the trap was set, and it gets exactly those nights. A late entry neither loses a night nor counts one twice. When a check is withdrawn, the next one gets exactly the nights since the one before, or since the trap was set. When that date is corrected, the first check gets exactly the nights since the new one, and it's refused if there are none. Finding those dates, and saving the nights, aren't proved.
-- Each catch in a reply is the count beside it over that check's nights, to the nearest thousandth. Of the counts that were read, a check shows all of its own and no other's, each marked as over threshold exactly when it is. Saving the counts that were sent, and reading them, are only tested.
-- Given its latest count of each species, a trap is over threshold exactly when one of those divided by its own check's nights is more than that species' threshold. A count of zero never is. Finding those counts, and the traps that a new threshold affects, isn't proved.
-- Given those counts, and the last day that the site is protected from each species, a trap has an untreated alarm exactly when it's over threshold for a species that has no such day, or whose day is before that count's check. Judging some traps for those two things changes nothing else at the site. Finding those days, and the traps that a treatment affects, isn't proved.
-- After a change to a site's traps or trigger level, it's flagged exactly when the number of its traps that are in use and over threshold reaches that level. It needs treatment exactly when the number that are in use and have an untreated alarm does. Setting those leaves the traps, the level and the name as the change left them. No such change loses a trap, brings back a retired one, or gives two traps in use one label, and only a correction moves the date that a trap was set. That it's the change which was asked for is only tested.
-- Given a site's traps, a correction sets just the fields that it's given, on that one trap, unless another in use has that label. Reading those fields, refusing bad values and retired traps, and which labels count as the same, are only tested.
-- To see one site or its traps, treatments or pests, or record a check or a treatment there, a technician has to be let into that site. With a current token, they're let in exactly when looking up their assignments finds it, and as their own account. That lookup, signing in, and keeping to that site's rows afterward are only tested.
-- Nobody is let in as a manager or a technician until a check that their token hasn't been replaced has passed. The check itself, and that it's in the request's own transaction, are only tested.
+
+Nights and catches:
+- A check's nights run from its trap's previous check, or from the date that the trap was set if there's none. It's refused as too early exactly when that leaves it no nights.
+- A late entry neither loses a night nor counts one twice. When a check is withdrawn, the next one takes over its nights.
+- When the date that a trap was set is corrected, its first check gets exactly the nights since the new date. If that leaves none, the correction is refused.
+- Each catch in a reply is its count divided by that check's nights, to the nearest thousandth. A check shows all of its own counts and no other's, and marks exactly those that are over threshold.
+
+Alarms and flags:
+- A trap has an alarm for a species when its latest count of it, divided by that check's nights, is more than the threshold. It's over threshold exactly when it has an alarm. A count of zero never raises one.
+- An alarm is untreated exactly when the site has never been treated for that species, or the protection ended before the date of the alarm's check.
+- A site is flagged exactly when the number of its traps in use that are over threshold reaches its trigger level. It needs treatment exactly when the number with an untreated alarm does.
+- Working out a trap's alarms changes no other trap. Working out a site's flags changes none of its traps, nor its name or trigger level.
+
+Traps:
+- No change loses a trap or brings back a retired one. Only a correction moves the date that a trap was set.
+- No change gives two of a site's traps in use the same label. That case and spaces at either end are ignored is only tested.
+- A correction sets the label or date that it's given, and keeps whichever is left out. It changes no other trap. A label is refused as taken exactly when another of the site's traps in use has it. Refusing bad values and retired traps is only tested.
+
+Access:
+- A technician with a current token is let into a site exactly when it's found among their assignments, and is let in as their own account. They have to be let in to see the site, its traps, treatments or pests, or to record a check or a treatment there. Signing in, and keeping to that site's rows afterward, are only tested.
+- Nobody is let in until a check that their token hasn't been replaced has passed. The check itself, and that it's in the request's own transaction, are only tested. ADMIN_TOKEN always passes it, so an old one works until every copy of the server has been restarted with the new one.
 
 **Checked on each call**
 - A list of sites or a search fails if its page has a site that the technician isn't assigned to. It's proved that neither returns a page which hasn't passed that check.
@@ -101,4 +114,5 @@ A proof can't see what a SQL statement does. So each one starts from what the da
 - Every list refuses a query key that it doesn't take, and a filter with no value.
 - Only managers set things up, bad input is refused, and only an account's newest token works.
 - A trap whose checks were withdrawn shows what it would if they had never been entered. So does a site whose treatment was.
+- Two traps can't get one label from requests that arrive at once. The database doesn't check labels, so a row that's written by hand can repeat one.
 - Checks, treatments, withdrawals and corrections that arrive at once, crashes and retries, an upgrade's repair of stored flags, the largest allowed site, a trap with 1,000 checks, a site with ten years of daily treatments, and a new threshold for 2,000 sites while checks keep coming.
