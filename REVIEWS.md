@@ -1,5 +1,45 @@
 # Reviews
 
+## 2027-01-07, second review, at f6a6e96
+
+Two minor bugs. I found no wrong catch or flag, no lost data, and no way into another crew's site. The code is as it was at the review below, whose bug and questions still stand.
+
+### Bug: a new threshold takes far longer than NOTES.md says, so it fails with far fewer sites
+
+- **Input.** 1,000 sites of 100 traps, loaded by SQL. Each trap's latest check has 6 moths in 3 nights, and their threshold is 1. Two crews each send a check of another species every half second. `PATCH /species/1` with a `threshold` of 5.
+- **Right answer.** 200 in about 2 s. NOTES.md says that it "takes about 2 ms for each site that it affects", and allows a 503 only if that comes to over 15 s, which would be 7,500 sites.
+- **What it did.** 503 after 23 s, and checks waited up to 15 s meanwhile. A second try, with 30 crews, got 503 after 68 s. The threshold and flags stayed as they were. With nobody else writing, the opposite change took 32 s.
+- **Smaller cases.** With nobody else writing, it took about 30 ms for a site of 100 traps, and 630 ms for one of 2,000. With 30 crews each sending a check every 2 s or so, 200 sites of 100 traps took 28 to 31 s, and 600 took 73 to 77 s. At 600, a check waited 18 s, where NOTES.md says up to 15 s, and a list of sites 3 s.
+- **How likely.** The 503 takes a very large operator, and a change that every trap's catch crosses. The 2 ms is about right for sites of five traps.
+
+### Bug: after an upgrade from the first release, a retry says that a withdrawn check is recorded
+
+- **Input.** On the build at ab9aa77, record 12 moths in 4 nights, at a threshold of 0.5 and a trigger level of 1, under an `idempotency-key`. Stop it, start today's build, and withdraw the check. Then repeat the first request under its key.
+- **Right answer.** 409 with `already_done`, as NOTES.md says for a withdrawn check.
+- **What it did.** 201 with the deleted check, and `is_site_flagged` true, though the site isn't flagged. The check isn't saved again.
+- **How likely.** Hardly at all, since a key only lasts a day. Checks that were recorded at ee75dbf or ee08cc8 got the 409.
+
+### For the owner to decide
+
+None of these breaks a written rule.
+
+1. **Should a treatment answer any catch, however large, for as long as it says it protects?** A spray on 2026-06-06 is entered with 140 days, a slip for 14. A check of 5,000 moths on 2026-08-30, at 58 a night against a threshold of 1.5, then leaves `site_needs_treatment` false. The site is still flagged. Any technician at the site can enter up to 365 days, and only a manager can withdraw it.
+2. **Should a treatment's date have a lower limit?** One dated 0026-06-06, a slip for 2026, gets 201. It protects nothing, and goes to the end of the list.
+3. **Should `GET /healthz` fail while the database is away?** It answered 200 while the list of sites got 503, so a monitor that only watches it won't notice.
+4. **Should README.md warn that restoring a backup brings back replaced tokens?** Replacing a token is the only way to end someone's access. One that was replaced after the dump got 401, and 200 again after the restore.
+
+### What I tried
+
+After each run of random requests, a separate model worked out the nights, catches, flags and pests from the lists. They always agreed.
+
+- Upgrades from ab9aa77, ee75dbf and ee08cc8, singly and in turn, each after 350 random requests. From the first, also with the upgrade killed 25 times partway, and with three copies starting at once. From the first two, also with the old copy still taking writes. Technicians' tokens, assignments and retry keys carried over.
+- 1,800 random writes from six clients to two copies, while 277 database connections were cut, some during a commit. Each was retried under its key. No check or treatment was lost or saved twice. Both an outage and a `pg_dump` and restore left the service working.
+- 300 random searches, read in pages of 3 to 100 by a manager and a technician, against filtering the whole list. Also a cursor whose check had been withdrawn, sent to the other copy.
+- Retries after a technician's token was replaced, and after they were unassigned.
+- Races across two copies: adding a trap against correcting another to its label, two species of one name, and a site's name against its trigger level.
+- Odd numbers in thresholds, counts and paths, such as exponents, `-0` and quoted ones, and odd changes to a site.
+- A database 5 ms away, with new, nearly empty tables. One check took 0.08 s. With 20 crews at their own sites, all 800 were saved, but at only 14 a second in all, and one waited 5.8 s.
+
 ## 2027-01-07, at 3e0c096
 
 One minor bug. I found no wrong catch or flag, no lost data, and no way into another crew's site.
