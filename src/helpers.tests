@@ -159,3 +159,29 @@ pub fn pests_at(site_id: Int) -> List<Text> {
       + "until {page.json_at("items.{i}.protected_until")}"
   })
 }
+
+// "Codling moth" has a threshold of 2. The one site has a trigger level of 1, and the scene is given
+// its one trap, "Row 5", which was set on 2026-06-01.
+pub fn with_row_five(scene: fn(TestTrap)) {
+  with_server(() => {
+    expect new_species("Codling moth", "2") == moths
+    site_id = new_site("North")
+    scene(TestTrap { site_id, id: add_trap("Row 5").int_at("id") })
+  })
+}
+
+// At the first site.
+pub fn add_trap(label: Str, set_on: Str = "2026-06-01") -> Reply {
+  manager().post("/sites/1/traps", trap_body(label, set_on))
+}
+
+// Returns the field that the reply refuses with 400, if it does.
+pub fn bad_field(reply: Reply) -> Text? {
+  if reply.status() == 400 and reply.contains(`"field"`) { reply.text_at("field") } else { none }
+}
+
+// Every list that shows a name or a date, for the first site.
+pub fn all_lists() -> List<Text> {
+  paths = ["/accounts", "/species", "/sites", "/sites/1/traps", "/sites/1/treatments", "/checks"]
+  paths.map(path => manager().get(path).json_at("items"))
+}
