@@ -40,11 +40,11 @@
 - A withdrawn treatment is deleted, and a retry of the request that recorded it gets 409, as for a check. Withdrawing one gets 403 for a technician, and then 404 unless it's of that site.
 - A site with years of treatments takes checks about as fast as one with none.
 - Replacing a lure is recorded, and doesn't affect the nights.
-- A check, a treatment or a trap can't have a future date. Sites have no time zones, so a date is accepted once it has begun at UTC+14.
+- A check, a treatment or a trap can't be given a future date, or one before 2000-01-01. Either gets 400, naming its field. Sites have no time zones, so a date is accepted once it has begun at UTC+14.
 - A retired trap keeps its checks, takes no new ones, and can't be brought back. A trap that's hung again, as in a new season, is added as a new one.
 - Species' names are unique, and so are the labels of a site's traps in use, ignoring case and spaces at either end. Sites and accounts may share a name.
 - A list refuses a key that it doesn't take even if its value is empty, and names the first such key. If it takes them all, it refuses and names a filter whose value is empty or missing. An empty `after` means the first page.
-- A search includes both of its dates, and is refused if `to` is before `from`.
+- A search includes both of its dates, and is refused if `to` is before `from`. Its dates may be before 2000, but one in year 0 gets 400, naming its key.
 - Managers are trusted. Each sees every site, and may get a token for any account but the admin's. An account can't be closed or demoted, so access is ended by replacing its token.
 - Ids are numbered in order across all sites, so the gaps in those that a technician sees tell them how many rows there are elsewhere.
 - A site that a technician isn't assigned to gets 404, and a search of it finds nothing.

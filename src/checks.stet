@@ -47,7 +47,7 @@ fn record_check(at: AtSite, edit tx: Tx, trap_id: Int, new: NewCheck) -> Created
   }
 
   trap = find_trap_in_use(edit tx, at, trap_id)
-  calendar.refuse_future("checked_on", new.checked_on)
+  calendar.refuse_impossible("checked_on", new.checked_on)
   refuse_bad_species(edit tx, new.counts)
 
   nights = make_room(edit tx, at, trap, new.checked_on)

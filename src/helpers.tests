@@ -160,8 +160,8 @@ pub fn pests_at(site_id: Int) -> List<Text> {
   })
 }
 
-// "Codling moth" has a threshold of 2. The one site has a trigger level of 1, and the scene is given
-// its one trap, "Row 5", which was set on 2026-06-01.
+// "Codling moth" has a threshold of 2. The one site has a trigger level of 1, and the scene is
+// given its one trap, "Row 5", which was set on 2026-06-01.
 pub fn with_row_five(scene: fn(TestTrap)) {
   with_server(() => {
     expect new_species("Codling moth", "2") == moths

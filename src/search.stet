@@ -1,12 +1,12 @@
 // Searching the checks, by site, trap, species and date.
 import error
 import filters { Filter }
-import time { Date }
 import server/db { Page, Tx }
 import server/db_query
 import server/http
 import server/verbs { Verbs }
 import ./access { Login, User }
+import ./calendar { SearchDate }
 import ./catches { Check, CheckWithCatches }
 import ./lists { KnownKeys, Paging }
 
@@ -17,8 +17,8 @@ data Search is http.Query {
   site_id: Int? = none,
   trap_id: Int? = none,
   species_id: Int? = none,
-  from: Date? = none,
-  to: Date? = none,
+  from: SearchDate? = none,
+  to: SearchDate? = none,
 }
 
 fn Search.filter(self) -> Filter {

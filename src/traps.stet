@@ -43,7 +43,7 @@ fn list_traps(
 data NewTrap is Json { label: Name, set_on: Date }
 
 fn add_trap(manager: Manager, edit tx: Tx, site_id: Int, new: NewTrap) -> Created<ShownTrap> {
-  calendar.refuse_future("set_on", new.set_on)
+  calendar.refuse_impossible("set_on", new.set_on)
   saved = flags.update(manager, edit tx, site_id, group => {
     if group.traps.size >= flags.max_traps {
       fail error.conflict("The site has as many traps as it can.", code: "too_many_traps")
@@ -60,17 +60,14 @@ fn add_trap(manager: Manager, edit tx: Tx, site_id: Int, new: NewTrap) -> Create
 data Correction { label: Name?, set_on: Date? }
 Correction is Json { null_is_none = false }
 
-// Fails with 400 for a value that a new trap couldn't be given. Postgres has no NUL and no year 0,
-// and would refuse those without naming the field.
+// Fails with 400 for a value that a new trap couldn't be given. Postgres has no NUL, and would
+// refuse one without naming the field.
 fn Correction.refuse_bad_values(self) {
   if @label is some(label) {
     _ = error.check_field("label", if label.has(0) { none } else { some(()) }, "can't have a NUL")
   }
 
-  if @set_on is some(day) {
-    _ = error.check_field("set_on", if day.year < 1 { none } else { some(()) }, "is before year 1")
-    calendar.refuse_future("set_on", day)
-  }
+  if @set_on is some(day) { calendar.refuse_impossible("set_on", day) }
 }
 
 fn correct_trap(

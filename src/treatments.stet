@@ -79,7 +79,7 @@ fn record_treatment(at: AtSite, edit tx: Tx, new: NewTreatment) -> Created<Recor
       and result.value.site_needs_treatment == saved.needs_treatment
   }
 
-  calendar.refuse_future("treated_on", new.treated_on)
+  calendar.refuse_impossible("treated_on", new.treated_on)
   if Set.of(new.species_ids).size < new.species_ids.size {
     fail error.bad_request("A species is listed twice.", code: "repeated_species")
   }

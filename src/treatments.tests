@@ -45,7 +45,7 @@ test "a treatment needs a product, known species, up to a year and a date that h
 
     expect manager().get("/sites/1/treatments").json_at("items") == "[]"
     expect treat(1, "2027-03-01", [moths], 365).text_at("protected_until") == "2028-02-29"
-    expect treat(1, "0001-01-01", [moths], 0).text_at("protected_until") == "0001-01-01"
+    expect treat(1, "2000-01-01", [moths], 0).text_at("protected_until") == "2000-01-01"
   })
 }
 

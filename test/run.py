@@ -185,7 +185,7 @@ def correct_at_largest_site(site):
     path = f"/sites/{site}/traps/{first['id']}"
     assert send("PATCH", path, {"label": second["label"].lower()})[1]["code"] == "label_taken"
 
-    correction = {"label": "É" * 100, "set_on": "0001-01-01"}
+    correction = {"label": "É" * 100, "set_on": "2000-01-01"}
     assert call("PATCH", path, correction) == {**first, **correction, "is_over_threshold": False}
     assert untreated(site) == standing(site) == (MAX_TRAPS - 1, False)
     assert call("PATCH", path, {"set_on": "2026-06-01"})["is_over_threshold"]
