@@ -18,7 +18,8 @@
 12. Recording or withdrawing a treatment never changes a check, a catch, `traps_over` or a flag.
 13. Withdrawing a treatment leaves everything as if it had never been entered.
 14. A correction of a trap is saved whole or not at all, and changes no other trap.
-15. No two of a site's traps in use share a label, even when requests arrive at once.
+15. No request gives two of a site's traps in use the same label, even when they arrive at once.
+16. Whatever an older build stored can still be read and used. Its dates and names stay as they are, even if they'd now be refused or would clash.
 
 ## Other rules
 - A site has one flag. A trap is over threshold when any species is, and counts once, so two traps that are over for different species count as two.
@@ -42,7 +43,9 @@
 - Replacing a lure is recorded, and doesn't affect the nights.
 - A check, a treatment or a trap can't be given a future date, or one before 2000-01-01. Either gets 400, naming its field. Sites have no time zones, so a date is accepted once it has begun at UTC+14.
 - A retired trap keeps its checks, takes no new ones, and can't be brought back. A trap that's hung again, as in a new season, is added as a new one.
-- Species' names are unique, and so are the labels of a site's traps in use, ignoring case and spaces at either end. Sites and accounts may share a name.
+- Species' names are unique, and so are the labels of a site's traps in use, ignoring case, invisible characters (Unicode's default-ignorable ones) and spaces at either end, and then counting each run of spaces, of any kind, as one. Sites and accounts may share a name. Each is shown as it was sent.
+- The name of an account, a species, a site, a trap or a product gets 400 if it has only spaces and invisible characters, or has a control character. Unicode's line and paragraph separators count as those.
+- Any label that a correction sends is compared as a new one. So where an older build stored two that now clash, neither trap can be sent its own label again until one is relabelled or retired.
 - A list refuses a key that it doesn't take even if its value is empty, and names the first such key. If it takes them all, it refuses and names a filter whose value is empty or missing. An empty `after` means the first page.
 - A search includes both of its dates, and is refused if `to` is before `from`. Its dates may be before 2000, but one in year 0 gets 400, naming its key.
 - Managers are trusted. Each sees every site, and may get a token for any account but the admin's. An account can't be closed or demoted, so access is ended by replacing its token.

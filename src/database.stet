@@ -385,5 +385,11 @@ pub Migrations is db.Schema {
         alter table site drop constraint sites_wait_for_upgrade
         """,
     ),
+    // An older build's name_key keeps invisible characters, and each kind of space. Those keys
+    // can't be replaced, since two might then be the same.
+    db.step(
+      "mark_old_name_keys",
+      "alter table species add has_old_key boolean not null default true",
+    ),
   ]
 }

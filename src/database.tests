@@ -8,7 +8,8 @@ import server/scenarios
 import server/test_db
 import ./helpers {
   check_body, manager, new_site, new_species, new_trap, standing, test_keys, trap_body, with_server,
-  with_token, with_june_trap, moths, pests_at, treat, untreated,
+  with_token, with_june_trap, moths, pests_at, treat, untreated, TestTrap, add_trap,
+  nights_and_catch, species_body, withdraw_at,
 }
 import ./main
 
@@ -264,6 +265,77 @@ test "after an upgrade, every stored alarm is untreated" {
       `2: 1 over, 1 untreated, latest "2026-06-05", until null`,
     ]
     expect treat(1, "2026-06-06", [moths], 14).status() == 201 and untreated(1) == (1, false)
+  })
+}
+
+// An older build accepted all of these. Trap 2 is "Old", and its catch is lost in its nights.
+const odd_names_and_dates: Sql = """
+  do $$ begin
+  insert into account (name, role) values (chr(8203), 'technician');
+  insert into species (name, name_key, threshold)
+  select name, lower(name), 2
+  from unnest(array['Codling moth', 'Codling moth' || chr(8203), 'Pear' || chr(160) || 'psylla']) name;
+  insert into site (name, trigger_level) values ('North' || chr(9) || 'orchard', 1);
+  insert into trap (site_id, label, set_on, is_over_threshold, is_retired)
+  values (1, 'Row 5', '2026-06-01', false, false), (1, 'Old', '0026-06-01', false, false),
+    (1, 'Row' || chr(160) || '5', '2026-06-01', false, false),
+    (1, 'a' || chr(10) || 'b', '2026-06-01', false, false);
+  insert into trap_check (site_id, trap_id, checked_on, nights, lure_replaced, recorded_by)
+  values (1, 2, '2026-06-05', date '2026-06-05' - date '0026-06-01', false, 1);
+  insert into species_count values (1, 1, 500);
+  insert into latest_count values (2, 1, '2026-06-05', 500);
+  insert into treatment (site_id, treated_on, product, days_protected, protected_until, recorded_by)
+  values (1, '0026-06-06', chr(8203), 14, '0026-06-20', 1);
+  insert into treated_species values (1, 1, 1, '0026-06-20');
+  end $$
+  """
+
+fn with_odd_names_and_dates(scene: fn()) {
+  test_db.run(main.main, Migrations.steps[..37], inserts: [odd_names_and_dates], scene)
+}
+
+fn shown(path: Str, field: Str) -> List<Text> {
+  page = manager().get(path)
+  List.filled_by(Size(page.int_at("items.size")), i => page.text_at("items.{i}.{field}"))
+}
+
+test "after an upgrade, names and dates that would now be refused are shown as they were" {
+  with_odd_names_and_dates(() => {
+    expect shown("/accounts", "name") == ["admin", "\u{200b}"]
+    expect shown("/species", "name") == ["Codling moth", "Codling moth\u{200b}", "Pear\u{a0}psylla"]
+    expect shown("/sites", "name") == ["North\torchard"]
+    expect shown("/sites/1/traps", "label") == ["Row 5", "Old", "Row\u{a0}5", "a\nb"]
+    expect shown("/sites/1/traps", "set_on")[1] == "0026-06-01"
+    expect shown("/sites/1/treatments", "treated_on") == ["0026-06-06"]
+    expect shown("/sites/1/treatments", "product") == ["\u{200b}"]
+    expect nights_and_catch("2026-06-05") == (730_489, "0.001")
+  })
+}
+
+test "after an upgrade, those can still be used, and new names are compared with them" {
+  with_odd_names_and_dates(() => {
+    for id in [1, 3, 4] {
+      trap = TestTrap { site_id: 1, id }
+      expect trap.check("2026-06-05", [(1, 0), (2, 0)]).status() == 201
+      expect trap.correct(`{"set_on":"2026-05-30"}`).status() == 200
+    }
+
+    pear = manager().post("/species", species_body("Pear psylla", "2"))
+    expect pear.status() == 409 and pear.text_at("code") == "name_taken"
+    expect add_trap("a b").text_at("code") == "label_taken" and add_trap("Row 7").status() == 201
+
+    expect manager().patch("/sites/1", `{"trigger_level":1}`).text_at("name") == "North\torchard"
+    expect manager().patch("/species/2", `{"threshold":3}`).status() == 200
+    expect manager().put("/sites/1/technicians/2", "").status() == 204
+
+    oldest = TestTrap { site_id: 1, id: 2 }
+    expect oldest.correct(`{"label":"Row 6"}`).text_at("set_on") == "0026-06-01"
+    expect oldest.correct(`{"set_on":"2026-06-01"}`).status() == 200
+    found = manager().get("/checks?trap_id=2")
+    expect found.int_at("items.0.nights") == 4
+    expect found.json_at("items.0.catches.0.per_trap_night") == "125.000"
+    expect standing(1) == (1, true) and untreated(1) == (1, true)
+    expect withdraw_at(1, 1).status() == 200
   })
 }
 

@@ -1,9 +1,28 @@
 import unicode
 
-// What people call an account, a species, a site or a trap.
+// What people call an account, a species, a site, a trap or a product. It's only for what's sent.
+// Older builds stored names that it refuses, so read a stored one as Text.
 pub type Name = Text
-  where it.char_count() <= 100 and not unicode.trim(it).is_empty(),
-    "must have 1 to 100 characters, and not be blank"
+  where it.char_count() <= 100 and not as_seen(it).is_empty(),
+    "must have 1 to 100 characters, and not be blank",
+    not it.char_list().any(c => is_control(c)),
+    "can't have a control character, such as a tab or a line break"
 
-// Case, and spaces at either end, don't make another name.
-pub fn are_same(a: Str, b: Str) -> Bool { unicode.name_key(a) == unicode.name_key(b) }
+fn is_control(c: Char) -> Bool {
+  unicode.category(c) is :control | :line_separator | :paragraph_separator
+}
+
+// Returns the name's words, with no invisible characters, and one space between each two.
+fn as_seen(name: Str) -> Text {
+  var visible = ""
+  for c in name.chars {
+    if not unicode.is_default_ignorable(c) { visible.push_char(c) }
+  }
+
+  unicode.words(visible).join(" ")
+}
+
+// Case, invisible characters, and the kind or number of spaces don't make another name.
+pub fn key(name: Str) -> Text { unicode.name_key(as_seen(name)) }
+
+pub fn are_same(a: Str, b: Str) -> Bool { key(a) == key(b) }

@@ -56,23 +56,26 @@ fn list_sites(
 
 fn show_site(at: AtSite, edit tx: Tx) -> Site { row.required(tx.find<Site>(at.site(), at.site_id)) }
 
-data Settings is Json, Row { name: Name, trigger_level: TriggerLevel }
+data NewSite is Json { name: Name, trigger_level: TriggerLevel }
 
-fn add_site(manager: Manager, edit tx: Tx, new: Settings) -> Created<Site> {
+fn add_site(manager: Manager, edit tx: Tx, new: NewSite) -> Created<Site> {
   Created(row.required(tx.execute_one<Site>("""
     insert into {access.editable_sites(manager)} (name, trigger_level)
     values ({new.name}, {new.trigger_level}) returning *
     """)))
 }
 
-fn change_site(manager: Manager, edit tx: Tx, site_id: Int, patch: http.Patch<Settings>) -> Site {
+// A field that's left out stays as it is, even if it couldn't be sent now.
+data Changes { name: Name?, trigger_level: TriggerLevel? }
+Changes is Json { null_is_none = false }
+
+fn change_site(manager: Manager, edit tx: Tx, site_id: Int, body: http.Later<Changes>) -> Site {
   sites = access.editable_sites(manager)
-  settings = patch.applied_to(
-    error.found(tx.one<Settings>("select name, trigger_level from {sites} where id = {site_id}"))
-  )
+  _ = error.found(tx.find<Site>(sites, site_id))
+  changes = body.read()
   _ = flags.update(manager, edit tx, site_id, group => {
-    group.site.name = settings.name
-    group.site.trigger_level = settings.trigger_level
+    if changes.name is some(name) { group.site.name = name }
+    if changes.trigger_level is some(level) { group.site.trigger_level = level }
   })
 
   row.required(tx.find<Site>(sites, site_id))

@@ -91,3 +91,18 @@ test "a new trigger level applies at once, and sites can be listed by their flag
     expect standing(north) == (1, false)
   })
 }
+
+test "a change to a site keeps what it leaves out, and a missing site gets 404 whatever is sent" {
+  with_server(() => {
+    north = new_site("North", trigger_level: 2)
+    renamed = manager().patch("/sites/{north}", `{"name":"Top"}`)
+    expect (renamed.text_at("name"), renamed.int_at("trigger_level")) == ("Top", 2)
+
+    for body in [`{"name":null}`, `{"trigger_level":null}`, `{"name":"New","id":1}`] {
+      expect manager().patch("/sites/{north}", body).status() == 400
+      expect manager().patch("/sites/99", body).status() == 404
+    }
+
+    expect manager().patch("/sites/{north}", `{}`).body == renamed.body
+  })
+}

@@ -2,7 +2,6 @@
 import error
 import json { Json }
 import sql { Row }
-import unicode
 import server/db { Page, Tx }
 import server/http { Created }
 import server/row_ids { Id }
@@ -40,12 +39,19 @@ pub fn refuse_unknown(edit tx: Tx, ids: [Int]) {
 data NewSpecies is Json { name: Name, threshold: Rate }
 
 fn add_species(manager: Manager, edit tx: Tx, new: NewSpecies) -> Created<Species> {
+  older = tx.all<Text>("select name from {access.species()} where has_old_key")
+  if older.any(name => names.are_same(name, new.name)) { fail name_taken() }
+
   added = tx.execute_one<Species>("""
-    insert into {access.editable_species(manager)} (name, name_key, threshold)
-    values ({new.name}, {unicode.name_key(new.name)}, {new.threshold})
+    insert into {access.editable_species(manager)} (name, name_key, has_old_key, threshold)
+    values ({new.name}, {names.key(new.name)}, false, {new.threshold})
     on conflict (name_key) do nothing returning *
     """)
-  Created(added else fail error.conflict("A species has that name already.", code: "name_taken"))
+  Created(added else fail name_taken())
+}
+
+fn name_taken() -> error.Error {
+  error.conflict("A species has that name already.", code: "name_taken")
 }
 
 data NewThreshold is Json { threshold: Rate }

@@ -60,16 +60,6 @@ fn add_trap(manager: Manager, edit tx: Tx, site_id: Int, new: NewTrap) -> Create
 data Correction { label: Name?, set_on: Date? }
 Correction is Json { null_is_none = false }
 
-// Fails with 400 for a value that a new trap couldn't be given. Postgres has no NUL, and would
-// refuse one without naming the field.
-fn Correction.refuse_bad_values(self) {
-  if @label is some(label) {
-    _ = error.check_field("label", if label.has(0) { none } else { some(()) }, "can't have a NUL")
-  }
-
-  if @set_on is some(day) { calendar.refuse_impossible("set_on", day) }
-}
-
 fn correct_trap(
   manager: Manager,
   edit tx: Tx,
@@ -80,7 +70,7 @@ fn correct_trap(
   at = manager.at_site(site_id)
   stored = checks.find_trap_in_use(edit tx, at, trap_id)
   correction = body.read()
-  correction.refuse_bad_values()
+  if correction.set_on is some(day) { calendar.refuse_impossible("set_on", day) }
 
   // Recording or withdrawing a check locks it before its site. The other order could deadlock.
   first_check_on = checks.lock_first(edit tx, at, stored)
