@@ -192,6 +192,22 @@ def correct_at_largest_site(site):
     assert untreated(site) == standing(site) == (MAX_TRAPS, True)
 
 
+def fill_with_labels(stem):
+    """A site's last ten traps are added, and one corrected, when each label is the stem and 4 digits."""
+    site = call("POST", "/sites", {"name": "Long labels", "trigger_level": 1})["id"]
+    traps = f"/sites/{site}/traps"
+    first = call("POST", traps, {"label": "Row 5", "set_on": "2026-06-01"})["id"]
+    run_sql(f"""
+        insert into trap (site_id, label, set_on, is_over_threshold, is_retired)
+        select {site}, '{stem}' || lpad(n::text, 4, '0'), '2026-06-01', false, false
+        from generate_series(1, {MAX_TRAPS - 11}) n""")
+
+    for n in range(MAX_TRAPS - 10, MAX_TRAPS):
+        call("POST", traps, {"label": f"{stem}{n}", "set_on": "2026-06-01"})
+    call("PATCH", f"{traps}/{first}", {"label": stem + stem[:4]})
+    assert send("PATCH", f"{traps}/{first}", {"label": f"{stem}1999"})[1]["code"] == "label_taken"
+
+
 def check_after_long_history(species):
     """A trap has years of checks that each count all that they can, and an alarm from its first."""
     site = call("POST", "/sites", {"name": "Oldest", "trigger_level": 1})["id"]
@@ -299,5 +315,7 @@ try:
     change_threshold_while_busy()
     check_after_long_history(all_species)
     check_after_years_of_treatments(all_species[:10])
+    for character in "\U0001d160\u1f82":
+        fill_with_labels(character * 96)
 finally:
     kill_all()
