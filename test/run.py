@@ -11,6 +11,7 @@ import statistics
 import subprocess
 import threading
 import time
+import unicodedata
 from concurrent.futures import ThreadPoolExecutor
 
 PORTS = [int(os.environ["PORT"]), int(os.environ["PORT"]) + 1]
@@ -208,6 +209,38 @@ def fill_with_labels(stem):
     assert send("PATCH", f"{traps}/{first}", {"label": f"{stem}1999"})[1]["code"] == "label_taken"
 
 
+def costliest_characters():
+    """Returns one of each size that normalizing and folding case can make a character grow to."""
+    by_size = {}
+    for code in range(0x80, 0x20000):
+        character = chr(code)
+        if unicodedata.category(character)[0] in "LMS":
+            grown = unicodedata.normalize("NFD", character.casefold())
+            by_size[len(grown), len(grown.encode())] = character
+    return [character for (characters, _), character in by_size.items() if characters >= 3]
+
+
+def compare_names_with_time_to_spare():
+    """Each route that compares names is given four times as many as a site can have, as a stand-in
+    for a machine that's four times slower. The species are as an older build stored them."""
+    costly = costliest_characters()
+    for stem in [character * 95 for character in costly] + [("".join(costly) * 95)[:95]]:
+        site = call("POST", "/sites", {"name": stem, "trigger_level": 1})["id"]
+        traps = f"/sites/{site}/traps"
+        first = call("POST", traps, {"label": stem, "set_on": "2026-06-01"})["id"]
+        run_sql(f"""
+            insert into trap (site_id, label, set_on, is_over_threshold, is_retired)
+            select {site}, '{stem}' || n, '2026-06-01', false, false
+            from generate_series(1, {4 * MAX_TRAPS}) n""")
+        call("PATCH", f"{traps}/{first}", {"label": stem + "new"})
+
+        run_sql(f"""
+            insert into species (name, name_key, threshold)
+            select label, id, 1 from trap where site_id = {site} and id <> {first}""")
+        add_species(stem + "new")
+        run_sql(f"delete from species where starts_with(name, '{stem}')")
+
+
 def check_after_long_history(species):
     """A trap has years of checks that each count all that they can, and an alarm from its first."""
     site = call("POST", "/sites", {"name": "Oldest", "trigger_level": 1})["id"]
@@ -317,5 +350,6 @@ try:
     check_after_years_of_treatments(all_species[:10])
     for character in "\U0001d160\u1f82":
         fill_with_labels(character * 96)
+    compare_names_with_time_to_spare()
 finally:
     kill_all()
