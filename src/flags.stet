@@ -186,8 +186,9 @@ pub fn update(
 
 // Fails with 409 if a trap in use has this label, other than the one that it's for.
 pub fn SiteWithTraps.refuse_taken(self, label: Str, own_id: Int?) {
+  wanted = names.key(label)
   is_taken = @traps.any((id, trap) => {
-    own_id != id and not trap.is_retired and names.are_same(trap.label, label)
+    own_id != id and not trap.is_retired and names.key(trap.label) == wanted
   })
 
   if is_taken {

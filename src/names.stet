@@ -1,4 +1,5 @@
 import unicode
+import server/http
 
 // What people call an account, a species, a site, a trap or a product. It's only for what's sent.
 // Older builds stored names that it refuses, so read a stored one as Text.
@@ -26,3 +27,7 @@ fn as_seen(name: Str) -> Text {
 pub fn key(name: Str) -> Text { unicode.name_key(as_seen(name)) }
 
 pub fn are_same(a: Str, b: Str) -> Bool { key(a) == key(b) }
+
+// For a route that compares a name with many others. The keys of 2,000 of the costliest take about
+// 0.1 s, which is too near a request's usual 250 ms.
+pub const compares_many = http.Options { cpu: 5s }

@@ -14,7 +14,7 @@ import ./names { Name }
 
 pub fn add_routes(edit router: http.Router<Login>) {
   router.query("GET /species", list_species)
-  router.change("POST /species", add_species)
+  router.with(names.compares_many, group => group.change("POST /species", add_species))
 
   // This may have to change every site's flag, and each takes some milliseconds.
   router.with(http.Options { time_limit: 10m }, group => {
@@ -39,12 +39,13 @@ pub fn refuse_unknown(edit tx: Tx, ids: [Int]) {
 data NewSpecies is Json { name: Name, threshold: Rate }
 
 fn add_species(manager: Manager, edit tx: Tx, new: NewSpecies) -> Created<Species> {
+  key = names.key(new.name)
   older = tx.all<Text>("select name from {access.species()} where has_old_key")
-  if older.any(name => names.are_same(name, new.name)) { fail name_taken() }
+  if older.any(name => names.key(name) == key) { fail name_taken() }
 
   added = tx.execute_one<Species>("""
     insert into {access.editable_species(manager)} (name, name_key, has_old_key, threshold)
-    values ({new.name}, {names.key(new.name)}, false, {new.threshold})
+    values ({new.name}, {key}, false, {new.threshold})
     on conflict (name_key) do nothing returning *
     """)
   Created(added else fail name_taken())

@@ -18,8 +18,11 @@ import ./names { Name }
 
 pub fn add_routes(edit router: http.Router<Login>) {
   router.query("GET /sites/:site_id/traps", list_traps)
-  router.change("POST /sites/:site_id/traps", add_trap)
-  router.change("PATCH /sites/:site_id/traps/:trap_id", correct_trap)
+  router.with(names.compares_many, group => {
+    group.change("POST /sites/:site_id/traps", add_trap)
+    group.change("PATCH /sites/:site_id/traps/:trap_id", correct_trap)
+  })
+
   router.change("POST /sites/:site_id/traps/:trap_id/retire", retire_trap)
 }
 

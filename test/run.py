@@ -235,10 +235,12 @@ def compare_names_with_time_to_spare():
         call("PATCH", f"{traps}/{first}", {"label": stem + "new"})
 
         run_sql(f"""
+            alter table species disable trigger user;
+            update species set has_old_key = false;
             insert into species (name, name_key, threshold)
-            select label, id, 1 from trap where site_id = {site} and id <> {first}""")
+            select label, id, 1 from trap where site_id = {site} and id <> {first};
+            alter table species enable trigger user""")
         add_species(stem + "new")
-        run_sql(f"delete from species where starts_with(name, '{stem}')")
 
 
 def check_after_long_history(species):
@@ -308,6 +310,8 @@ def change_threshold_while_busy():
         insert into trap (id, site_id, label, set_on, is_over_threshold, is_retired)
         select 10 * id + n, id, n, '2026-06-01', false, false
         from site, generate_series(1, 5) n where id >= {first};
+        alter sequence site_id_seq restart {last + 1};
+        alter sequence trap_id_seq restart {10 * (last + 1)};
         insert into trap_check (site_id, trap_id, checked_on, nights, lure_replaced, recorded_by)
         select site_id, id, '2026-06-02', 1, false, 1 from trap where site_id >= {first};
         {add_counts(f"select id, {beetle}, 1 from trap_check where site_id >= {first}")}
