@@ -1,62 +1,17 @@
 #!/usr/bin/env python3
-# Runs two copies of the built server on one database. It's given the program's path in PROGRAM, free
-# ports from PORT on, and an empty database in DATABASE_URL.
+# Runs two copies of the built server on one database, and gives them the largest input.
 import collections
 import datetime
-import http.client
-import json
-import os
-import socket
 import statistics
-import subprocess
 import threading
 import time
 import unicodedata
 from concurrent.futures import ThreadPoolExecutor
 
-PORTS = [int(os.environ["PORT"]), int(os.environ["PORT"]) + 1]
-TOKEN = "the-admins-token-for-tests"
+from service import PORTS, call, kill_all, run_sql, send, start
+
 MAX_TRAPS, MAX_SPECIES, MAX_COUNT = 2000, 100, 1_000_000
 MANY_SITES, MANY_CHECKS, MANY_TREATMENTS = 2000, 1000, 3650
-
-servers = []
-
-
-def start(port):
-    env = {**os.environ, "PORT": str(port), "ADMIN_TOKEN": TOKEN}
-    server = subprocess.Popen([os.environ["PROGRAM"]], env=env)
-    servers.append(server)
-    while server.poll() is None:
-        try:
-            socket.create_connection(("127.0.0.1", port)).close()
-            return
-        except ConnectionRefusedError:
-            time.sleep(0.05)
-    raise AssertionError("the server didn't start")
-
-
-def kill_all():
-    while servers:
-        server = servers.pop()
-        server.kill()
-        server.wait()
-
-
-def send(method, path, body=None, port=PORTS[0]):
-    """Returns the reply's status and its JSON."""
-    headers = {"Content-Type": "application/json", "Authorization": f"Bearer {TOKEN}"}
-    connection = http.client.HTTPConnection("127.0.0.1", port, timeout=120)
-    connection.request(method, path, None if body is None else json.dumps(body), headers)
-    response = connection.getresponse()
-    text = response.read()
-    connection.close()
-    return response.status, json.loads(text)
-
-
-def call(method, path, body=None):
-    status, reply = send(method, path, body)
-    assert status in (200, 201), (method, path, status, reply)
-    return reply
 
 
 def check_body(day, species, count):
@@ -77,10 +32,6 @@ def untreated(site):
 def standing(site):
     shown = call("GET", f"/sites/{site}")
     return shown["traps_over"], shown["is_flagged"]
-
-
-def run_sql(statements):
-    subprocess.run(["psql", os.environ["DATABASE_URL"], "-qc", statements], check=True)
 
 
 def add_counts(rows):
