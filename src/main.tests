@@ -1,12 +1,15 @@
+import sql
 import tasks
 import server/access_test { Customer }
+import server/db
 import server/request_search
 import server/scenarios { Reply, TestClient, anonymous, fill_in_path, served_routes, wait }
 import server/test_db
 import ./helpers {
   Account, add_account, assign_to, check_body, manager, new_site, new_species, new_trap, standing,
   test_keys, with_server, with_token, with_june_trap, moths, nights_and_catch, treatment_body,
-  with_june_catches, flies, treat, untreated, needs_treatment, withdraw_at, trap_body,
+  with_june_catches, flies, treat, untreated, needs_treatment, withdraw_at, trap_body, TestTrap,
+  add_trap,
 }
 
 with scenarios, Keys, KeyChecks = test_keys()
@@ -312,6 +315,75 @@ fn stored_trap() -> List<Text?> {
   test_db.rows("""
     select label, set_on, nights, is_flagged, needs_treatment from trap, trap_check, site
     """)[0]
+}
+
+type JuneDay = Int where 2 <= it <= 9
+type OneOfTwo = Int where 1 <= it <= 2
+
+// Every kind of change that reaches a site's flags. A number is a trap's or a treatment's id,
+// except that a check is withdrawn by its own. Checks 1 and 3 are trap 1's.
+type Change =
+  | record(OneOfTwo, JuneDay)
+  | withdraw(OneOfTwo, is_later: Bool)
+  | treat(JuneDay)
+  | withdraw_treatment(OneOfTwo)
+  | correct(OneOfTwo, JuneDay)
+  | add_trap(OneOfTwo)
+  | retire
+  | trigger_level(OneOfTwo)
+  | threshold(OneOfTwo)
+
+fn Change.send(self) -> Reply {
+  match self {
+    :record(id, day) => (TestTrap { site_id: 1, id }).check("2026-06-0{day}", [(moths, 6)])
+    :withdraw(id, is_later) =>
+      (TestTrap { site_id: 1, id }).withdraw(if is_later { id + 2 } else { id })
+    :treat(day) => treat(1, "2026-06-0{day}", [moths, flies], 1)
+    :withdraw_treatment(id) => withdraw_at(1, id)
+    :correct(id, day) => (TestTrap { site_id: 1, id }).correct(trap_body("{day}", "2026-05-2{day}"))
+    :add_trap(label) => add_trap("{label + 1}")
+    :retire => manager().post("/sites/1/traps/2/retire", "")
+    :trigger_level(level) => manager().patch("/sites/1", "\{\"trigger_level\":{level}}")
+    :threshold(n) => manager().patch("/species/{moths}", "\{\"threshold\":{4 * n - 3}}")
+  }
+}
+
+// A change that conflicts or deadlocks with another is undone and run again, which is what stalls
+// it, and in the end fails it with 503. A sequence isn't rolled back, so this one counts each try
+// that gets as far as a write, and the table counts those that are committed.
+const count_tries: Sql = """
+  do $$ declare name text; begin
+  create table committed (try bigserial);
+  create function count_try() returns trigger language plpgsql as $body$ begin
+    if current_setting('test.is_counted', true) is distinct from 'yes' then
+      perform set_config('test.is_counted', 'yes', true);
+      insert into committed default values;
+    end if;
+    return null;
+  end $body$;
+  foreach name in array array['site', 'trap', 'trap_check', 'species_count', 'treatment', 'species'] loop
+    execute format('create trigger count_try before insert or update or delete on %I
+      execute function count_try()', name);
+  end loop;
+  end $$
+  """
+
+test "any changes that arrive at once take turns, and none has to be undone and run again" (
+  changes: [Change; 6],
+) {
+  set_time_limit(5m)
+  with_june_catches((a, b) => {
+    _ = [a.check("2026-06-08", [(moths, 9)]), b.check("2026-06-08", [(flies, 9)])]
+    for day in [4, 6] { _ = treat(1, "2026-06-0{day}", [moths], 1) }
+    with db.Pool = db.new_pool(), db.Db = test_db.of_scene() { _ = db.execute("{count_tries}") }
+
+    statuses = tasks.map_index(6, i => changes[i].send().status())
+    expect statuses.all(status => status is 200 | 201 | 204 | 404 | 409)
+    expect test_db.rows("""
+      select (select count(*) from committed) = coalesce(pg_sequence_last_value('committed_try_seq'), 0)
+      """)
+      == [["t"]]
+  })
 }
 
 // ## Failures
