@@ -1,12 +1,15 @@
 #!/usr/bin/env python3
 # Has many clients write at once, through two copies of the built server.
 import collections
+import datetime
+import itertools
 import random
 import statistics
+import threading
 import time
 from concurrent.futures import ThreadPoolExecutor
 
-from service import PORTS, call, kill_all, send, start
+from service import PORTS, call, kill_all, run_sql, send, start
 
 MOTH = 1
 
@@ -65,11 +68,97 @@ def record_and_withdraw_at_once(has_others):
     assert not call("GET", site)["is_flagged"]
 
 
-try:
-    for port in PORTS:
-        start(port)
-    assert call("POST", "/species", {"name": "Codling moth", "threshold": 2})["id"] == MOTH
+def add_flagged_sites(sites, traps):
+    """Adds sites whose traps each had 9 moths in 3 nights. Returns each one's id and its first trap's."""
+    first = call("POST", "/sites", {"name": "Empty", "trigger_level": 1})["id"] + 1
+    tables = ["site", "trap", "trap_check", "species_count", "latest_count"]
+    run_sql(f"""
+        {"".join(f"alter table {table} disable trigger user;" for table in tables)}
+        insert into site (name, trigger_level, traps_over, is_flagged, traps_untreated, needs_treatment)
+        select n, 1, {traps}, true, {traps}, true from generate_series(1, {sites}) n;
+        insert into trap (site_id, label, set_on, is_over_threshold, has_untreated_alarm, is_retired)
+        select id, n, '2026-06-01', true, true, false
+        from site, generate_series(1, {traps}) n where id >= {first} order by id, n;
+        analyze site, trap;
+        insert into trap_check (site_id, trap_id, checked_on, nights, lure_replaced, recorded_by)
+        select site_id, id, '2026-06-04', 3, false, 1 from trap where site_id >= {first};
+        analyze trap_check;
+        insert into species_count select id, {MOTH}, 9 from trap_check where site_id >= {first};
+        insert into latest_count select trap_id, {MOTH}, checked_on, 9 from trap_check where site_id >= {first};
+        {"".join(f"alter table {table} enable trigger user;" for table in tables)}
+        analyze species_count, latest_count""")
+    first_trap = call("GET", f"/sites/{first}/traps")["items"][0]["id"]
+    return [(first + n, first_trap + n * traps) for n in range(sites)]
+
+
+def count_flagged():
+    count, after = 0, ""
+    while after is not None:
+        page = call("GET", f"/sites?is_flagged=true&after={after}")
+        count, after = count + len(page["items"]), page.get("next")
+    return count
+
+
+def unflag_and_flag(sites):
+    """Changes the moths' threshold and changes it back. Returns the seconds that each took."""
+    log = []
+    for threshold, flagged in [(5, 0), (2, len(sites))]:
+        timed(log, "PATCH", f"/species/{MOTH}", {"threshold": threshold})
+        assert log[-1][0] == 200 and count_flagged() == flagged, log
+    return [seconds for _, _, seconds in log]
+
+
+def change_threshold_among_crews(sites, crews, pause):
+    """Each crew sends a check of another species at a site of its own, with a pause after each."""
+    fly = call("POST", "/species", {"name": f"Fly for {crews} crews", "threshold": 2})["id"]
+    checks, lists, is_done = [], [], threading.Event()
+
+    def crew(n):
+        site, trap = sites[n]
+        is_done.wait(pause * n / crews)
+        for nights in itertools.count(1):
+            body = check_body(str(datetime.date(2026, 6, 4) + datetime.timedelta(nights)), fly, 0)
+            timed(checks, "POST", f"/sites/{site}/traps/{trap}/checks", body, PORTS[n % 2])
+            if is_done.wait(pause):
+                return
+
+    def viewer():
+        while not is_done.wait(0.2):
+            timed(lists, "GET", "/sites")
+
+    alone = unflag_and_flag(sites)
+    with ThreadPoolExecutor(crews + 1) as pool:
+        running = [pool.submit(crew, n) for n in range(crews)] + [pool.submit(viewer)]
+        try:
+            time.sleep(pause)
+            busy = unflag_and_flag(sites)
+        finally:
+            is_done.set()
+        for each in running:
+            each.result()
+
+    waited = max(seconds for _, _, seconds in checks)
+    print(f"{crews} crews: alone {alone}, among them {busy}, longest wait {waited}")
+    assert set(outcomes(checks)) == {(201, None)} and set(outcomes(lists)) == {(200, None)}
+    assert sum(busy) < 2 * sum(alone) and waited < max(busy) + 2
+    return alone
+
+
+def run(scenes):
+    try:
+        for port in PORTS:
+            start(port)
+        assert call("POST", "/species", {"name": "Codling moth", "threshold": 2})["id"] == MOTH
+        scenes()
+    finally:
+        kill_all()
+
+
+def quick_scenes():
     record_and_withdraw_at_once(has_others=False)
     record_and_withdraw_at_once(has_others=True)
-finally:
-    kill_all()
+    change_threshold_among_crews(add_flagged_sites(200, 100), crews=30, pause=2)
+
+
+if __name__ == "__main__":
+    run(quick_scenes)
