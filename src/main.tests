@@ -386,6 +386,61 @@ test "any changes that arrive at once take turns, and none has to be undone and 
   })
 }
 
+// Makes a change that reaches the second site take this long, as it would with very many traps.
+fn hold_second_site(time: Duration) {
+  with db.Pool = db.new_pool() {
+    var database = test_db.of_scene()
+    database.idle_transaction_timeout = none
+    with db.Db = database {
+      db.transaction_no_retry(tx => {
+        _ = tx.one<Int>("select id from site where id = 2 for no key update")
+        wait(time)
+      })
+    }
+  }
+}
+
+test "every kind of change that waits for a slow new threshold is saved, and reading goes on" {
+  set_time_limit(5m)
+  time = each(5s, 55s)  // A request usually has 30 s.
+  with_june_catches((a, _) => {
+    _ = new_trap(new_site("South"), "A").check("2027-02-02", [(moths, 3)])
+    _ = treat(1, "2026-06-06", [moths], 1)
+    changes: List<Change> = [
+      :treat(7),
+      :withdraw_treatment(1),
+      :withdraw(2, is_later: false),
+      :correct(2, 2),
+      :add_trap(2),
+      :trigger_level(1),
+    ]
+
+    // There are more checks than the server has connections.
+    statuses = tasks.map_index(30, i => {
+      if i == 0 {
+        hold_second_site(time)
+        return 200
+      }
+
+      wait(if i == 1 { 1s } else { 2s })
+      if i == 1 { return Change.threshold(2).send().status() }
+      if i == 2 {
+        wait(1s)
+        began = Clock.monotonic()
+        expect standing(2) == (1, true) and Clock.monotonic() - began < 1s
+        return 200
+      }
+
+      if changes.get(i - 3) is some(change) { return change.send().status() }
+      a.check("2026-07-{i.zero_pad(2)}", [(flies, 0)]).status()
+    })
+
+    expect statuses[..9] == [200, 200, 200, 201, 200, 200, 200, 201, 200]
+    expect statuses[9..].all(status => status == 201)
+    expect standing(1) == (0, false) and standing(2) == (0, false)
+  })
+}
+
 // ## Failures
 
 test "whatever fails, a check and its flag are saved together, and a retry saves them once" {
