@@ -20,6 +20,7 @@
 14. A correction of a trap is saved whole or not at all, and changes no other trap.
 15. No request gives two of a site's traps in use the same label, even when they arrive at once.
 16. Whatever an older build stored can still be read and used. Its dates and names stay as they are, even if they'd now be refused or would clash.
+17. Changes at one site are made in turn. No allowed request fails, or has to be run again, because other crews are working or a threshold is changing.
 
 ## Other rules
 - A site has one flag. A trap is over threshold when any species is, and counts once, so two traps that are over for different species count as two.

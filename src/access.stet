@@ -13,6 +13,7 @@ import server/row_ids { Id }
 import server/tables
 import server/verbs
 import ./catch_rate { Count, Nights, Rate }
+import ./turns
 
 // ## Callers
 
@@ -79,6 +80,13 @@ pub Manager is verbs.Caller<Login> {
     confirm_token(edit tx, http.caller_of_staff(by))
     Manager { staff: by }
   }
+}
+
+// Waits for a turn to replace a token. Fails with 401 if the manager's own was replaced meanwhile,
+// or they could undo that.
+pub fn Manager.take_tokens(self, edit tx: Tx) {
+  turns.take_tokens(edit tx)
+  confirm_token(edit tx, http.caller_of_staff(@staff))
 }
 
 // A manager or a technician.
@@ -188,10 +196,11 @@ pub fn assignments(manager: Manager) -> sql.Writable<Assignments, sql.Everyone> 
   Assignments.whole().for_staff(manager.staff)
 }
 
-// A caller who may see the site in the path. Any other gets 404, as if the site didn't exist.
+// A caller who may see the site in the path. Any other gets 404, as if the site didn't exist. In a
+// change, having one means that it's this transaction's turn at that site.
 pub check AtSite { pub readonly site_id: Int, pub readonly account_id: Int }
 
-pub data SiteInPath { site_id: Int }
+pub data SiteInPath { site_id: Int, request: http.Request }
 
 pub AtSite is verbs.Caller<Login> {
   checks = ["current token", "sees the site"]
@@ -207,6 +216,7 @@ pub AtSite is verbs.Caller<Login> {
     // Nobody with a current token is turned away unless that site was looked up for them, and
     // wasn't found.
     claim if fails
+        and turns.take_site never failed
         and confirm_token never failed
         and assigned_among never failed
         and site_exists never failed {
@@ -218,6 +228,9 @@ pub AtSite is verbs.Caller<Login> {
         }
       }
     }
+
+    // This is first, since their token or their assignment may end while they wait.
+    if turns.is_change(given.request) { turns.take_site(edit tx, given.site_id) }
 
     confirm_token(edit tx, by.caller)
     is_visible = if by.staff is some(staff) {
@@ -231,8 +244,9 @@ pub AtSite is verbs.Caller<Login> {
   }
 }
 
-// A manager may see any site. If there's no such site, it has no rows.
-pub fn Manager.at_site(self, site_id: Int) -> AtSite {
+// Waits for a turn to change any site. If there's no such site, it has no rows.
+pub fn Manager.at_site(self, edit tx: Tx, site_id: Int) -> AtSite {
+  turns.take_site(edit tx, site_id)
   AtSite { site_id, account_id: @staff.id.account_id }
 }
 
@@ -256,8 +270,6 @@ pub Traps is row_ids.Table {
 pub fn AtSite.traps(self) -> sql.Rows<Traps> {
   Traps.rows().where("site_id = {@site_id}").read_only()
 }
-
-pub fn all_traps(_: Manager) -> sql.Rows<Traps> { Traps.rows().read_only() }
 
 // ## Checks
 

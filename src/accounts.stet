@@ -46,6 +46,7 @@ fn replace_token(manager: Manager, edit tx: Tx, id: Int) -> http.Response {
     fail error.conflict("To replace this token, change ADMIN_TOKEN.", code: "token_is_a_setting")
   }
 
+  manager.take_tokens(edit tx)
   token = auth.new_token()
   tx.must_change("update {access.accounts(manager)} set token_hash = {token.hash} where id = {id}")
   http.json_with_token(201, "token", token)

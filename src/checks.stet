@@ -149,7 +149,7 @@ fn withdraw_check(
       and result.site_needs_treatment == saved.needs_treatment
   }
 
-  at = manager.at_site(site_id)
+  at = manager.at_site(edit tx, site_id)
   check = error.found(tx.find<Check>(at.checks().where("trap_id = {trap_id}"), check_id))
   trap = find_trap_in_use(edit tx, at, trap_id)
 
@@ -177,11 +177,10 @@ fn close_gap(edit tx: Tx, at: AtSite, trap: StoredTrap, day: Date) {
 // ## Moving the date that a trap was set
 
 // Returns the date of the trap's first check, if it has one.
-pub fn lock_first(edit tx: Tx, at: AtSite, trap: StoredTrap) -> Date? {
-  tx.one<Date>("""
-    select checked_on from {at.checks()} where trap_id = {trap.id}
-    order by checked_on limit 1 for no key update
-    """)
+pub fn first_date(edit tx: Tx, at: AtSite, trap: StoredTrap) -> Date? {
+  tx.one<Date>(
+    "select checked_on from {at.checks()} where trap_id = {trap.id} order by checked_on limit 1"
+  )
 }
 
 // Has the trap's first check, which is on `day`, count its nights from `set_on`. Fails with 409 if

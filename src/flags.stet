@@ -143,7 +143,7 @@ fn keep_rules(edit group: SiteWithTraps, change: pure fn(edit SiteWithTraps) fai
 }
 
 // Returns the site and its traps as they're now stored. Fails with 404 if there's no such site.
-// This reaches any site, so each public function here takes a caller who may.
+// This reaches any site, so each public function here takes a caller who may, and whose turn it is.
 fn save_change(
   edit tx: Tx,
   site_id: Int,
@@ -175,13 +175,13 @@ fn keep_dates(edit group: SiteWithTraps, change: pure fn(edit SiteWithTraps) fai
 // Like `save_change`. Only a manager sets up a site and its traps.
 pub fn update(
   _: Manager,
+  at: AtSite,
   edit tx: Tx,
-  site_id: Int,
   change: pure fn(edit SiteWithTraps) fails error.Error,
 ) -> SiteWithTraps {
   claim if succeeds { keep_dates returned _ }
 
-  save_change(edit tx, site_id, group => keep_dates(edit group, change))
+  save_change(edit tx, at.site_id, group => keep_dates(edit group, change))
 }
 
 // Fails with 409 if a trap in use has this label, other than the one that it's for.
@@ -222,8 +222,8 @@ fn SiteWithTraps.correct(edit self, trap_id: Int, label: Str?, set_on: Date?) {
 
 // This is the only way to move the date that a trap was set. If it has checks, recount the first
 // one's nights and reassess it in the same transaction.
-pub fn correct(_: Manager, edit tx: Tx, site_id: Int, trap_id: Int, label: Name?, set_on: Date?) {
-  _ = save_change(edit tx, site_id, group => group.correct(trap_id, label, set_on))
+pub fn correct(_: Manager, at: AtSite, edit tx: Tx, trap_id: Int, label: Name?, set_on: Date?) {
+  _ = save_change(edit tx, at.site_id, group => group.correct(trap_id, label, set_on))
 }
 
 fn is_alarm(found: LatestCount) -> Bool {

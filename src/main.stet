@@ -51,13 +51,10 @@ pub fn main() {
   // Check the settings first, since a migration can't be undone.
   http_config.validate(host)
 
-  // Transactions behave as if they ran one at a time, across all copies of the server. So what a
-  // handler has checked is still true when it commits.
-  var opened = db.open_from_settings(db.all_serializable())
-
-  // A new threshold may take seconds to reach every site, and conflicts with any check that's saved
-  // meanwhile. So it can only finish if those wait. A request waits for half of its 30 s at most.
-  opened.max_write_pause = 15s
+  // What a handler has checked is still true when it commits, because changes take turns, across
+  // all copies of the server (turns.stet). Serializable ones would conflict, even at different
+  // sites.
+  var opened = db.open_from_settings(db.all_read_committed())
   opened.migrate<database.Migrations>()
 
   // Up to four cores serve requests. They share what's created above, and the database's

@@ -70,15 +70,15 @@ data Changes { name: Name?, trigger_level: TriggerLevel? }
 Changes is Json { null_is_none = false }
 
 fn change_site(manager: Manager, edit tx: Tx, site_id: Int, body: http.Later<Changes>) -> Site {
-  sites = access.editable_sites(manager)
-  _ = error.found(tx.find<Site>(sites, site_id))
+  at = manager.at_site(edit tx, site_id)
+  _ = error.found(tx.find<Site>(at.site(), site_id))
   changes = body.read()
-  _ = flags.update(manager, edit tx, site_id, group => {
+  _ = flags.update(manager, at, edit tx, group => {
     if changes.name is some(name) { group.site.name = name }
     if changes.trigger_level is some(level) { group.site.trigger_level = level }
   })
 
-  row.required(tx.find<Site>(sites, site_id))
+  show_site(at, edit tx)
 }
 
 // ## Assignments

@@ -11,6 +11,7 @@ import ./catch_rate { Rate }
 import ./flags
 import ./lists { KnownKeys, NoFilter, Paging }
 import ./names { Name }
+import ./turns
 
 pub fn add_routes(edit router: http.Router<Login>) {
   router.query("GET /species", list_species)
@@ -58,6 +59,7 @@ fn name_taken() -> error.Error {
 data NewThreshold is Json { threshold: Rate }
 
 fn change_threshold(manager: Manager, edit tx: Tx, species_id: Int, new: NewThreshold) -> Species {
+  turns.take_every_site(edit tx)
   species = access.editable_species(manager)
   before = error.found(tx.find<Species>(species, species_id))
   after = Species { ..copy before, threshold: new.threshold }

@@ -47,7 +47,8 @@ data NewTrap is Json { label: Name, set_on: Date }
 
 fn add_trap(manager: Manager, edit tx: Tx, site_id: Int, new: NewTrap) -> Created<ShownTrap> {
   calendar.refuse_impossible("set_on", new.set_on)
-  saved = flags.update(manager, edit tx, site_id, group => {
+  at = manager.at_site(edit tx, site_id)
+  saved = flags.update(manager, at, edit tx, group => {
     if group.traps.size >= flags.max_traps {
       fail error.conflict("The site has as many traps as it can.", code: "too_many_traps")
     }
@@ -56,7 +57,7 @@ fn add_trap(manager: Manager, edit tx: Tx, site_id: Int, new: NewTrap) -> Create
     maps.add(edit group.traps, flags.Trap { label: new.label, set_on: new.set_on })
   })
 
-  Created(row.required(tx.find<ShownTrap>(access.all_traps(manager), maps.last_key(saved.traps))))
+  Created(row.required(tx.find<ShownTrap>(at.traps(), maps.last_key(saved.traps))))
 }
 
 // A field that's left out stays as it is.
@@ -70,16 +71,14 @@ fn correct_trap(
   trap_id: Int,
   body: http.Later<Correction>,
 ) -> ShownTrap {
-  at = manager.at_site(site_id)
+  at = manager.at_site(edit tx, site_id)
   stored = checks.find_trap_in_use(edit tx, at, trap_id)
   correction = body.read()
   if correction.set_on is some(day) { calendar.refuse_impossible("set_on", day) }
 
-  // Recording or withdrawing a check locks it before its site. The other order could deadlock.
-  first_check_on = checks.lock_first(edit tx, at, stored)
-  flags.correct(manager, edit tx, site_id, trap_id, correction.label, correction.set_on)
+  flags.correct(manager, at, edit tx, trap_id, correction.label, correction.set_on)
 
-  if correction.set_on is some(set_on) and first_check_on is some(day) {
+  if correction.set_on is some(set_on) and checks.first_date(edit tx, at, stored) is some(day) {
     checks.recount_first(edit tx, at, stored, day, set_on)
     _ = flags.reassess_trap(at, edit tx, trap_id, [])
   }
@@ -89,7 +88,8 @@ fn correct_trap(
 
 // A trap that's been taken down keeps its checks, but no longer counts toward the flag.
 fn retire_trap(manager: Manager, edit tx: Tx, site_id: Int, trap_id: Int) {
-  _ = flags.update(manager, edit tx, site_id, group => {
+  at = manager.at_site(edit tx, site_id)
+  _ = flags.update(manager, at, edit tx, group => {
     edit trap = group.traps.get(trap_id) else fail error.not_found()
     trap.is_retired = true
   })

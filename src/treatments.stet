@@ -125,7 +125,7 @@ fn withdraw_treatment(manager: Manager, edit tx: Tx, site_id: Int, treatment_id:
       and result.site_needs_treatment == saved.needs_treatment
   }
 
-  at = manager.at_site(site_id)
+  at = manager.at_site(edit tx, site_id)
   species_ids = delete_treatment(edit tx, at, treatment_id)
   site = flags.reassess_treated(at, edit tx, species_ids)
   Withdrawn { site_needs_treatment: site.needs_treatment }
