@@ -9,11 +9,13 @@ import system
 import server/config
 import server/db { Db, Tx }
 import server/http
+import server/slots { Slots, SlotTable }
 import ./access { Login, Role }
 import ./accounts
 import ./checks
 import ./database
 import ./pests
+import ./queue
 import ./search
 import ./sites
 import ./species
@@ -23,6 +25,8 @@ import ./treatments
 // Only these read rows from several sites for a technician. Each claims that `access.may_see` is
 // true of all that it returns, so give a new one that claim before you add it here.
 claim never uses access.visible_sites except [sites.list_sites, search.search_checks]
+
+const max_body = 65_536
 
 fn add_routes(edit router: http.Router<Login>) {
   accounts.add_routes(edit router)
@@ -46,7 +50,12 @@ pub fn main() {
     fail config.invalid("ADMIN_TOKEN", "it's under 16 bytes, so it could be guessed")
   }
 
-  http_config = http.Config { max_body: 65_536, staff_role: Int(Role.manager) }
+  http_config = http.Config {
+    max_body,
+    staff_role: Int(Role.manager),
+    time_limit: queue.time_limit,
+    queue_timeout: queue.usual_limit,
+  }
 
   // Check the settings first, since a migration can't be undone.
   http_config.validate(host)
@@ -60,16 +69,19 @@ pub fn main() {
   // Up to four cores serve requests. They share what's created above, and the database's
   // connections. Each has its own copy of anything that's created inside this call
   // (`stet doc SERVICE.cores`).
-  cores.each(config.core_count(port), _ => {
-    with Db = opened {
-      http.serve(
-        host,
-        port,
-        http_config,
-        request => access.sign_in(request, admin_token),
-        http.json_errors,
-        add_routes,
-      )
-    }
-  })
+  with Slots = SlotTable.new() {
+    cores.each(config.core_count(port), _ => {
+      with Db = opened {
+        http.serve(
+          host,
+          port,
+          http_config,
+          request => access.sign_in(request, admin_token),
+          http.json_errors,
+          add_routes,
+          order: queue.ChangesInLine { max_body },
+        )
+      }
+    })
+  }
 }

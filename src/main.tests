@@ -386,14 +386,14 @@ test "any changes that arrive at once take turns, and none has to be undone and 
   })
 }
 
-// Makes a change that reaches the second site take this long, as it would with very many traps.
-fn hold_second_site(time: Duration) {
+// Keeps the statement's locks for this long.
+fn hold(statement: sql.Statement, time: Duration) {
   with db.Pool = db.new_pool() {
     var database = test_db.of_scene()
     database.idle_transaction_timeout = none
     with db.Db = database {
       db.transaction_no_retry(tx => {
-        _ = tx.one<Int>("select id from site where id = 2 for no key update")
+        _ = tx.execute_and_count(statement)
         wait(time)
       })
     }
@@ -418,7 +418,8 @@ test "every kind of change that waits for a slow new threshold is saved, and rea
     // There are more checks than the server has connections.
     statuses = tasks.map_index(30, i => {
       if i == 0 {
-        hold_second_site(time)
+        // The threshold has to reach this site, so it takes as long as with very many traps.
+        hold("select from site where id = 2 for no key update", time)
         return 200
       }
 
@@ -438,6 +439,36 @@ test "every kind of change that waits for a slow new threshold is saved, and rea
     expect statuses[..9] == [200, 200, 200, 201, 200, 200, 200, 201, 200]
     expect statuses[9..].all(status => status == 201)
     expect standing(1) == (0, false) and standing(2) == (0, false)
+  })
+}
+
+test "a read that the database holds up is given up on after 30 s" {
+  with_june_trap(_ => {
+    _ = tasks.map_index(2, i => {
+      if i == 0 { return hold("lock table trap", 1m) }
+      wait(1s)
+      began = Clock.monotonic()
+      expect manager().get("/sites/1/traps").status() == 504 and Clock.monotonic() - began < 31s
+    })
+  })
+}
+
+test "clients that are slow to send their changes don't hold up another" {
+  with_june_trap(trap => {
+    statuses = tasks.map_index(21, i => {
+      if i > 0 {
+        body = check_body("2026-07-{i.zero_pad(2)}", [])
+        return manager().with_slow_body(20s).post("{trap.path()}/checks", body).status()
+      }
+
+      wait(1s)
+      began = Clock.monotonic()
+      status = trap.check("2026-06-05", []).status()
+      expect Clock.monotonic() - began < 1s
+      status
+    })
+
+    expect statuses.all(status => status == 201)
   })
 }
 

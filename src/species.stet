@@ -17,7 +17,7 @@ pub fn add_routes(edit router: http.Router<Login>) {
   router.query("GET /species", list_species)
   router.with(names.compares_many, group => group.change("POST /species", add_species))
 
-  // This may have to change every site's flag, and each takes some milliseconds.
+  // This may have to change every site's flag. Other changes have queue.time_limit to wait for it.
   router.with(http.Options { time_limit: 10m }, group => {
     group.change("PATCH /species/:species_id", change_threshold)
   })
