@@ -4,12 +4,12 @@
 
 import cores
 import keys
+import semaphore { Semaphore }
 import settings
 import system
 import server/config
 import server/db { Db, Tx }
 import server/http
-import server/slots { Slots, SlotTable }
 import ./access { Login, Role }
 import ./accounts
 import ./checks
@@ -69,7 +69,7 @@ pub fn main() {
   // Up to four cores serve requests. They share what's created above, and the database's
   // connections. Each has its own copy of anything that's created inside this call
   // (`stet doc SERVICE.cores`).
-  with Slots = SlotTable.new() {
+  with queue.Places = Semaphore.new(queue.max_changes_at_once) {
     cores.each(config.core_count(port), _ => {
       with Db = opened {
         http.serve(

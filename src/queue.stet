@@ -1,8 +1,8 @@
 // Changes may have to wait for a new threshold. This lets them, without holding up those who read.
 import error
+import semaphore { Semaphore }
 import tasks
 import server/http
-import server/slots
 import ./access { Login }
 import ./turns
 
@@ -15,7 +15,8 @@ pub const usual_limit = 30s
 
 // A change holds a connection while it waits for its turn. Transactions have 14 unless SQL_POOL is
 // set, so this leaves some for reading. The rest wait here, in the order that they came.
-const max_changes_at_once = 10
+pub const max_changes_at_once = 10
+pub locked port Places = Semaphore
 
 pub data ChangesInLine { max_body: Size }
 
@@ -34,12 +35,9 @@ pub ChangesInLine is http.Order<Login> {
     // A client that's slow to send its body doesn't hold a place. `run` refuses one that's too
     // large.
     arrived.read_body(steps, @max_body) catch error.Error { status: 413, .. } {}
-    slots.run_when_free(
-      "changes",
-      () => max_changes_at_once,
-      time_limit,
-      () => arrived.run(steps, route),
-    ) else fail error.new(503, "a change waited too long for its turn")
+    semaphore.with_permit(Places, () => arrived.run(steps, route)) catch tasks.CancelReason(_) {
+      fail error.unavailable("a change waited too long for its turn")
+    }
   }
 }
 
