@@ -9,6 +9,7 @@ import time { Date }
 import server/auth
 import server/db { Tx }
 import server/http { MaybeStaff, SignedIn, Staff }
+import server/row
 import server/row_ids { Id }
 import server/tables
 import server/verbs
@@ -134,10 +135,10 @@ pub fn editable_species(_: Manager) -> sql.Writable<AllSpecies, sql.Everyone> { 
 
 pub type Sites {}
 
-// No statement may update these columns. Only flags.stet does.
+// No statement may update these columns, and only flags.stet can get at the others to do so.
 Sites is tables.Shared {
   name = "site"
-  fixed = ["trigger_level", "traps_over", "is_flagged", "traps_untreated", "needs_treatment"]
+  fixed = ["name", "trigger_level"]
 }
 
 pub Sites is row_ids.Table {
@@ -190,7 +191,16 @@ pub fn confirm_visible(user: User, edit tx: Tx, site_ids: [Int]) {
   }
 }
 
-pub fn editable_sites(_: Manager) -> sql.Writable<Sites, sql.Everyone> { Sites.rows() }
+pub fn all_sites(_: Manager) -> sql.Rows<Sites> { Sites.rows().read_only() }
+
+// Returns its id.
+pub fn insert_site(_: Manager, edit tx: Tx, name: Str, trigger_level: Int) -> Int {
+  row.required(
+    tx.execute_one<Int>(
+      "insert into {Sites.rows()} (name, trigger_level) values ({name}, {trigger_level}) returning id"
+    )
+  )
+}
 
 pub fn assignments(manager: Manager) -> sql.Writable<Assignments, sql.Everyone> {
   Assignments.whole().for_staff(manager.staff)
@@ -257,10 +267,14 @@ fn site_exists(_: Staff<Login>, edit tx: Tx, site_id: Int) -> Bool {
 pub fn AtSite.site(self) -> sql.Rows<Sites> { Sites.rows().where("id = {@site_id}").read_only() }
 
 // ## Traps
-// These are only for reading, since flags.stet writes them.
+// Only flags.stet writes them.
 
 pub type Traps {}
-Traps is tables.Shared { name = "trap" }
+
+Traps is tables.Shared {
+  name = "trap"
+  fixed = ["site_id", "label", "set_on", "is_retired"]
+}
 
 pub Traps is row_ids.Table {
   Key = Int
@@ -270,6 +284,12 @@ pub Traps is row_ids.Table {
 pub fn AtSite.traps(self) -> sql.Rows<Traps> {
   Traps.rows().where("site_id = {@site_id}").read_only()
 }
+
+// A new threshold saves the flags of many sites and traps at once. package.stet says who may call
+// these two.
+pub fn site_flags() -> sql.Writable<Sites, sql.Everyone> { Sites.rows() }
+
+pub fn trap_flags() -> sql.Writable<Traps, sql.Everyone> { Traps.rows() }
 
 // ## Checks
 

@@ -59,10 +59,8 @@ fn show_site(at: AtSite, edit tx: Tx) -> Site { row.required(tx.find<Site>(at.si
 data NewSite is Json { name: Name, trigger_level: TriggerLevel }
 
 fn add_site(manager: Manager, edit tx: Tx, new: NewSite) -> Created<Site> {
-  Created(row.required(tx.execute_one<Site>("""
-    insert into {access.editable_sites(manager)} (name, trigger_level)
-    values ({new.name}, {new.trigger_level}) returning *
-    """)))
+  id = access.insert_site(manager, edit tx, new.name, new.trigger_level)
+  Created(row.required(tx.find<Site>(access.all_sites(manager), id)))
 }
 
 // A field that's left out stays as it is, even if it couldn't be sent now.
@@ -90,7 +88,7 @@ fn list_technicians(
   keys: KnownKeys<NoFilter>,
   paging: Paging,
 ) -> Page<Account> {
-  _ = error.found(tx.find<Site>(access.editable_sites(manager), site_id))
+  _ = error.found(tx.find<Site>(access.all_sites(manager), site_id))
   assigned = access.accounts(manager).where("""
     id in (
       select assignment.account_id from {access.assignments(manager)}
@@ -100,7 +98,7 @@ fn list_technicians(
 }
 
 fn assign(manager: Manager, edit tx: Tx, site_id: Int, account_id: Int) {
-  _ = error.found(tx.find<Site>(access.editable_sites(manager), site_id))
+  _ = error.found(tx.find<Site>(access.all_sites(manager), site_id))
   account = error.found(tx.find<Account>(access.accounts(manager), account_id))
   if account.role != Role.technician {
     fail error.conflict("A manager sees every site already.", code: "not_a_technician")

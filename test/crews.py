@@ -100,9 +100,11 @@ def count_flagged():
 
 
 def unflag_and_flag(sites):
-    """Changes the moths' threshold and changes it back. Returns the seconds that each took."""
+    """Changes the moths' threshold and changes it back. Returns the seconds that each took. There's
+    a pause before each, so that a check's wait is for one change, and not for both."""
     log = []
     for threshold, flagged in [(5, 0), (2, len(sites))]:
+        time.sleep(2)
         timed(log, "PATCH", f"/species/{MOTH}", {"threshold": threshold})
         assert log[-1][0] == 200 and count_flagged() == flagged, log
     return [seconds for _, _, seconds in log]
@@ -130,7 +132,6 @@ def change_threshold_among_crews(sites, crews, pause):
     with ThreadPoolExecutor(crews + 1) as pool:
         running = [pool.submit(crew, n) for n in range(crews)] + [pool.submit(viewer)]
         try:
-            time.sleep(pause)
             busy = unflag_and_flag(sites)
         finally:
             is_done.set()
