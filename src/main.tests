@@ -9,7 +9,7 @@ import ./helpers {
   Account, add_account, assign_to, check_body, manager, new_site, new_species, new_trap, standing,
   test_keys, with_server, with_token, with_june_trap, moths, nights_and_catch, treatment_body,
   with_june_catches, flies, treat, untreated, needs_treatment, withdraw_at, trap_body, TestTrap,
-  add_trap,
+  species_body, add_trap,
 }
 
 with scenarios, Keys, KeyChecks = test_keys()
@@ -111,6 +111,17 @@ test "whichever comes first, a manager who races their token's replacement is sh
   })
 }
 
+test "when two managers replace each other's tokens at once, only one does" {
+  with_server(() => {
+    both = [add_account("cy", "manager"), add_account("di", "manager")]
+    statuses = simulate(only: [], () => tasks.map_index(2, i => {
+      both[i].client.post("/accounts/{both[1 - i].id}/token", "").status()
+    }))
+
+    expect statuses.sorted() == [201, 401]
+  })
+}
+
 // This finds each route by itself, including any that's added later. Each id in a path is 1.
 test "no route reads or writes for a token that was replaced while its request was arriving" {
   set_time_limit(5m)
@@ -138,6 +149,26 @@ test "when a trap's check is sent twice at once, only one is saved" {
   with_server(() => {
     trap = new_trap(new_site("North"), "A")
     statuses = tasks.map_index(2, _ => trap.check("2027-02-05", []).status())
+    expect statuses.sorted() == [201, 409]
+  })
+}
+
+test "when a check is sent twice at once under one key, it's saved once and both are told so" {
+  with_june_trap(trap => {
+    (client, body) = (manager().with_header("idempotency-key", "k"), check_body("2026-06-05", []))
+    replies =
+      simulate(only: [], () => tasks.map_index(2, _ => client.post("{trap.path()}/checks", body)))
+    expect replies.all(reply => reply.status() == 201 and reply.int_at("id") == 1)
+  })
+}
+
+test "when two species that look the same are added at once, only one is" {
+  with_server(() => {
+    bodies = [species_body("Pear psylla", "1"), species_body("Pear\u{a0}psylla", "1")]
+    statuses = simulate(
+      only: [],
+      () => tasks.map_index(2, i => manager().post("/species", bodies[i]).status()),
+    )
     expect statuses.sorted() == [201, 409]
   })
 }
