@@ -223,6 +223,10 @@ pub AtSite is verbs.Caller<Login> {
     claim if succeeds { by.caller.id.account_id == result.account_id }
     claim if succeeds { confirm_token(caller: by.caller) returned _ }
 
+    claim if succeeds and turns.is_change(given.request) {
+      turns.take_site(site_id: result.site_id) returned _
+    }
+
     // Nobody with a current token is turned away unless that site was looked up for them, and
     // wasn't found.
     claim if fails
@@ -256,6 +260,8 @@ pub AtSite is verbs.Caller<Login> {
 
 // Waits for a turn to change any site. If there's no such site, it has no rows.
 pub fn Manager.at_site(self, edit tx: Tx, site_id: Int) -> AtSite {
+  claim if succeeds { turns.take_site(site_id: result.site_id) returned _ }
+
   turns.take_site(edit tx, site_id)
   AtSite { site_id, account_id: @staff.id.account_id }
 }

@@ -80,13 +80,19 @@ spec fn SiteWithTraps.is_same_but_for_flags(self, other: SiteWithTraps) -> Bool 
     }
 }
 
-spec fn SiteWithTraps.has_distinct_labels(self) -> Bool {
+spec fn SiteWithTraps.had_label(self, id: Int, label: Text) -> Bool {
+  @traps.get(id) is some(trap) and not trap.is_retired and trap.label == label
+}
+
+// Whether any two traps in use that have the same label both had theirs before.
+spec fn SiteWithTraps.has_no_new_clash(self, before: SiteWithTraps) -> Bool {
   every id, trap in @traps {
     every other_id, other in @traps {
       id == other_id
         or trap.is_retired
         or other.is_retired
         or not names.are_same(trap.label, other.label)
+        or (before.had_label(id, trap.label) and before.had_label(other_id, other.label))
     }
   }
 }
@@ -125,8 +131,8 @@ fn keep_rules(edit group: SiteWithTraps, change: pure fn(edit SiteWithTraps) fai
   claim before apply(given, _) { identical(given, old group) and apply never called }
   claim fails == apply failed _
 
-  // No change gives two traps in use one label.
-  claim if succeeds and (old group).has_distinct_labels() { group.has_distinct_labels() }
+  // No change gives two traps in use one label, even where an older build left two that clash.
+  claim if succeeds { group.has_no_new_clash(old group) }
 
   // No change loses a trap, or brings one back.
   claim every id: Int {

@@ -59,6 +59,8 @@ fn name_taken() -> error.Error {
 data NewThreshold is Json { threshold: Rate }
 
 fn change_threshold(manager: Manager, edit tx: Tx, species_id: Int, new: NewThreshold) -> Species {
+  claim before flags.reassess_species { turns.take_every_site returned _ }
+
   turns.take_every_site(edit tx)
   species = access.editable_species(manager)
   before = error.found(tx.find<Species>(species, species_id))
