@@ -122,6 +122,24 @@ test "when two managers replace each other's tokens at once, only one does" {
   })
 }
 
+test "a manager can't undo their token's replacement with a request that's waiting behind it" {
+  with_server(() => {
+    cy = add_account("cy", "manager")
+    senders = [manager(), cy.client]
+    statuses = tasks.map_index(3, i => {
+      if i == 2 {
+        hold("select from account where id = {cy.id} for no key update", 5s)
+        return 0
+      }
+
+      wait(1s * (i + 1))
+      senders[i].post("/accounts/{cy.id}/token", "").status()
+    })
+
+    expect statuses[..2] == [201, 401]
+  })
+}
+
 // This finds each route by itself, including any that's added later. Each id in a path is 1.
 test "no route reads or writes for a token that was replaced while its request was arriving" {
   set_time_limit(5m)
