@@ -57,10 +57,10 @@ type Treating = record(Spray) | withdraw(Few)
 
 // Trap n is added as "Trap n", so each site has a number to spare.
 type LabelNumber = Int where 1 <= it <= 4
-data Label { number: LabelNumber, is_in_capitals: Bool = false }
+data Label { number: LabelNumber, is_disguised: Bool = false }
 
 fn Label.spelled(self) -> Text {
-  if @is_in_capitals { " TRAP {@number}" } else { "Trap {@number}" }
+  if @is_disguised { " TR\u{200b}AP\u{a0} {@number}" } else { "Trap {@number}" }
 }
 
 type SetOn = Int where -2 <= it <= 4
