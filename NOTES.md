@@ -1,7 +1,7 @@
 # Notes
 
 ## Open questions about the spec
-- What should happen when a trap's date is corrected to that of its first check, or later? The ticket for corrections doesn't say, and that check would be left with no nights, against rule 2. So it gets 409 with `not_yet_set`, and nothing changes. If the check is the mistake, a manager can withdraw it first.
+- Where an older build stored two labels that now clash, may a correction send a trap its own label, unchanged? The ticket doesn't say. Any label that's sent is compared as a new one, so it gets 409 with `label_taken` until one of the two is relabelled or retired. Correcting just the date works.
 
 ## What must always hold
 1. A catch per trap-night is the count divided by the nights since that trap's previous check.
@@ -27,13 +27,16 @@
 - A flag doesn't expire, or clear once the site is treated. A trap's latest count of a species stands until a later check lists that species, or a manager withdraws its check or retires the trap.
 - A species that a check leaves out wasn't counted. For each species, a trap is judged by its latest check, by date, that lists it, even with a count of 0. That count is divided by that check's own nights, which run from the trap's previous check, whatever that one listed.
 - A trap's first check counts its nights from the date that the trap was set, which is given when it's added. If a manager corrects that date, the check's nights and catches, the trap's alarms and the site's flags all follow at once, as if the date had been right from the start.
+- Correcting a trap's date to that of its first check, or later, gets 409 with `not_yet_set`, and changes nothing.
 - A correction gets 403 for a technician, then 404 unless the trap is of that site, 409 with `trap_retired`, 400 for a bad or unknown field, 409 with `label_taken`, and last 409 with `not_yet_set`.
 - A trap's own label is no obstacle to its correction, and its old label is free again at once.
 - A check may be entered late, except at a retired trap. It takes its place by date, and the check after it then counts its nights from it.
 - A catch that equals the threshold isn't over it. The exact catch is compared, and not the rounded one that's shown.
 - A check may count nothing at all. A search by species finds the checks that list it, even with a count of 0.
 - A species has one threshold for all sites. Changing it updates every flag at once, and `is_over_threshold` on an old check is by today's threshold.
-- Other writes may wait up to 15 s for a new threshold, which takes about 2 ms for each site that it affects. One that takes longer than that can get 503 while checks keep coming, and then changes nothing.
+- A new threshold takes about 0.1 s for each 1,000 traps whose latest catch crosses it, however they're spread over sites. On four cores shared with the database, that was 1 s for 10,000 traps, 2 s for 20,000, and 8 to 14 s for 100,000, with or without crews at work. With ten species counted at each trap it took about half as long again. One that none of 100,000 traps crosses takes about 1 s.
+- Changes at any site wait for a new threshold, and are then made. So the longest wait is the threshold's own time: at most 13.4 s was measured, with 100,000 traps and 30 crews. A second threshold that's sent straight after can add its own. Reading goes on meanwhile.
+- Each copy of the server makes ten changes at once, and the rest wait in line, so any change may have to wait for a threshold. A threshold is given up on after 10 minutes, another change after 11, and a read after 30 s.
 - A withdrawn check is deleted. Its date is free again, other checks keep their ids, and its own is never used again. A retry of the request that recorded it, under the same `idempotency-key`, gets 409 with `already_done`.
 - Withdrawing gets 403 for a technician, then 404 unless the check is of that trap and site, and then 409 with `trap_retired` if the trap is retired.
 - A trap in use has an alarm for each species that it's over threshold for, with the date of the check that it rests on. It's treated when some treatment of that site lists its species, and has a `protected_until` on or after that date. Today's date plays no part.
@@ -46,7 +49,6 @@
 - A retired trap keeps its checks, takes no new ones, and can't be brought back. A trap that's hung again, as in a new season, is added as a new one.
 - Species' names are unique, and so are the labels of a site's traps in use, ignoring case, invisible characters (Unicode's default-ignorable ones) and spaces at either end, and then counting each run of spaces, of any kind, as one. Sites and accounts may share a name. Each is shown as it was sent.
 - The name of an account, a species, a site, a trap or a product gets 400 if it has only spaces and invisible characters, or has a control character. Unicode's line and paragraph separators count as those.
-- Any label that a correction sends is compared as a new one. So where an older build stored two that now clash, neither trap can be sent its own label again until one is relabelled or retired.
 - A list refuses a key that it doesn't take even if its value is empty, and names the first such key. If it takes them all, it refuses and names a filter whose value is empty or missing. An empty `after` means the first page.
 - A search includes both of its dates, and is refused if `to` is before `from`. Its dates may be before 2000, but one in year 0 gets 400, naming its key.
 - Managers are trusted. Each sees every site, and may get a token for any account but the admin's. An account can't be closed or demoted, so access is ended by replacing its token.

@@ -12,6 +12,10 @@ Build it with `stet build`, which writes tmp/main. It needs Postgres 14 or later
 
 It listens on 127.0.0.1:8080, unless you set HOST or PORT. HOSTS lists the names that it answers to. ADMIN_TOKEN signs in the first manager, whose account is number 1. To replace that token, change the setting and restart.
 
+Each copy uses up to 16 connections, or SQL_POOL. With fewer than 13, lists may have to wait while a threshold is changed.
+
+Restoring a backup brings back any token that has been replaced since it was taken. So replace those again before you let anyone in.
+
 Stop every older copy before you upgrade. The new one brings the stored flags up to date before it serves, and an older one can't record checks properly after that, or start again.
 
     call() { curl -s "127.0.0.1:8080$1" -H "Authorization: Bearer $ADMIN_TOKEN" "${@:2}"; echo; }
@@ -53,15 +57,21 @@ A manager may use every route. A technician may use those marked *, and only for
 | `GET /sites/:id/pests`* | Each species that has an alarm, with its `traps_over`, `traps_untreated`, `latest_alarm_on` and `protected_until` |
 | `GET /checks`* | Any of `site_id`, `trap_id`, `species_id`, `from` and `to`. The newest come first |
 
-A list has up to 100 `items`, or `?limit=`. Pass its `next` as `?after=` for the following page. A query key that a list doesn't take, or a filter with no value, gets 400, with that key as the error's `field`. To retry a write safely, send it with an `idempotency-key` header. `GET /healthz` needs no token.
+A list has up to 100 `items`, or `?limit=`. Pass its `next` as `?after=` for the following page. A query key that a list doesn't take, or a filter with no value, gets 400, with that key as the error's `field`. To retry a write safely, send it with an `idempotency-key` header. `GET /healthz` needs no token. It doesn't test the database, so it answers 200 even while that's away.
 
 ## Limits
 
 - A site has one flag for all species, and it doesn't expire. To clear a species' alarm, record a check that lists it, even with a count of 0.
+- Every check counts as emptying the trap, even one that counts nothing or only replaces a lure. The next check's nights run from it.
+- While a treatment protects, it answers even a huge catch. So a slip in `days_protected`, such as 140 for 14, can keep a site from needing treatment for months. The site is still flagged.
 - An alarm that's treated stays so when the protection ends. It takes a catch with a later date for the site to need treatment again.
 - The date that a trap was set has to stay before its first check. To move it further, withdraw that check first.
 - A retired trap takes no checks, even late ones, and its checks can't be withdrawn. Nor can it be corrected.
 - Sites have no time zones, so a check can often be dated tomorrow. Its counts then stand in place of today's, until a manager withdraws it.
+- A date that's recorded can't be before 2000, or in the future. Any other slip in a year is accepted.
+- Species' names and traps' labels are compared without regard to case, invisible characters, or the kind and number of spaces between words. Letters that look alike across alphabets, such as a Latin and a Cyrillic o, still differ.
+- Dates and names that an older build stored stay as they are, even if they'd now be refused, or two now count as the same.
+- Changes wait while a threshold is changed, which takes about 10 s if 100,000 traps cross it. NOTES.md has the measured times.
 - A site can have 2,000 traps, including retired ones.
 - Managers are trusted. Each sees every site, and can get a token for any account but the admin's. To end someone's access, replace their token and throw the new one away. When a manager leaves, replace every token that they may have handed out.
 - Ids are in order across all sites, so their gaps tell a technician how many sites, traps, checks and treatments there are elsewhere.
@@ -86,7 +96,7 @@ Alarms and flags:
 
 Traps:
 - No change loses a trap or brings back a retired one. Only a correction moves the date that a trap was set.
-- No change gives two of a site's traps in use the same label. That case and spaces at either end are ignored is only tested.
+- No change gives two of a site's traps in use the same label, though two that an older build stored may stay so. Which labels count as the same is only tested.
 - A correction sets the label or date that it's given, and keeps whichever is left out. It changes no other trap. A label is refused as taken exactly when another of the site's traps in use has it. Refusing bad values and retired traps is only tested.
 
 Access:
@@ -98,7 +108,7 @@ Access:
 
 **Checked by the compiler**
 - Only those two routes use the SQL for all of a technician's sites.
-- Changing a site's traps or flags takes a manager, except to reassess traps at the site that the caller was let into.
+- Changing a site's traps or flags takes a manager, except to reassess traps at the site that the caller was let into. Only src/flags.stet can update either.
 - No route for treatments uses the functions that give write access to checks and counts.
 
 **Checked by the database at each commit,** whoever sends it
@@ -114,5 +124,8 @@ Access:
 - Every list refuses a query key that it doesn't take, and a filter with no value.
 - Only managers set things up, bad input is refused, and only an account's newest token works.
 - A trap whose checks were withdrawn shows what it would if they had never been entered. So does a site whose treatment was.
+- Which dates and names are refused, and which names count as the same, for every route and every Unicode character. What an older build stored can still be read and used.
+- Changes that arrive at once take turns, and none has to be run again. Those that wait for a new threshold are saved, and reading goes on.
+- A new threshold finds the traps that cross it, and saves the flags that have changed. The database checks the result, as above.
 - Two traps can't get one label from requests that arrive at once. The database doesn't check labels, so a row that's written by hand can repeat one.
-- Checks, treatments, withdrawals and corrections that arrive at once, crashes and retries, an upgrade's repair of stored flags, the largest allowed site, a trap with 1,000 checks, a site with ten years of daily treatments, and a new threshold for 2,000 sites while checks keep coming.
+- Checks, treatments, withdrawals and corrections that arrive at once, crashes and retries, an upgrade's repair of stored flags, the largest allowed site, a trap with 1,000 checks, a site with ten years of daily treatments, the costliest labels at a full site, and a new threshold for 2,000 sites, or 20,000 traps, while checks keep coming. slow/thresholds.py, which is run by hand, does that for 100,000 traps.

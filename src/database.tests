@@ -429,7 +429,7 @@ test "any checks can be deleted, but a later one has to be given their nights" {
 
 test "edits that are each right can't overlap to leave the wrong nights" {
   set_time_limit(5m)
-  is_serializable = each(true, false)  // The server is, but psql and most other programs aren't.
+  is_serializable = each(true, false)  // Another program may use either level.
   pair: List<List<Edit>> = each(
     [[:delete(8)], [:add(9, 1)]],
     [[:delete(4), :set_nights(6, 4)], [:move_set_on(1), :set_nights(4, 3)]],
