@@ -34,7 +34,7 @@
 - A catch that equals the threshold isn't over it. The exact catch is compared, and not the rounded one that's shown.
 - A check may count nothing at all. A search by species finds the checks that list it, even with a count of 0.
 - A species has one threshold for all sites. Changing it updates every flag at once, and `is_over_threshold` on an old check is by today's threshold.
-- A new threshold takes about 0.1 s for each 1,000 traps whose latest catch crosses it, however they're spread over sites. On four cores shared with the database, that was 1 s for 10,000 traps, 2 s for 20,000, and 8 to 14 s for 100,000, with or without crews at work. With ten species counted at each trap it took about half as long again. One that none of 100,000 traps crosses takes about 1 s.
+- A new threshold takes about 0.1 s for each 1,000 traps whose latest catch crosses it, however they're spread over sites. On four cores shared with the database, that was 1 s for 10,000 traps, 2 s for 20,000, and 8 to 14 s for 100,000, with or without crews at work. With ten species counted at each trap it took about half as long again, and with 100, five times as long. One that none of 100,000 traps crosses takes about 1 s.
 - Changes at any site wait for a new threshold, and are then made. So the longest wait is the threshold's own time: at most 13.4 s was measured, with 100,000 traps and 30 crews. A second threshold that's sent straight after can add its own. Reading goes on meanwhile.
 - Each copy of the server makes ten changes at once, and the rest wait in line, so any change may have to wait for a threshold. A threshold is given up on after 10 minutes, another change after 11, and a read after 30 s.
 - A withdrawn check is deleted. Its date is free again, other checks keep their ids, and its own is never used again. A retry of the request that recorded it, under the same `idempotency-key`, gets 409 with `already_done`.
