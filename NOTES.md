@@ -1,8 +1,5 @@
 # Notes
 
-## Open questions about the spec
-- Where an older build stored two labels that now clash, may a correction send a trap its own label, unchanged? The ticket doesn't say. Any label that's sent is compared as a new one, so it gets 409 with `label_taken` until one of the two is relabelled or retired. Correcting just the date works.
-
 ## What must always hold
 1. A catch per trap-night is the count divided by the nights since that trap's previous check.
 2. Those nights are never zero or negative.
@@ -29,7 +26,7 @@
 - A trap's first check counts its nights from the date that the trap was set, which is given when it's added. If a manager corrects that date, the check's nights and catches, the trap's alarms and the site's flags all follow at once, as if the date had been right from the start.
 - Correcting a trap's date to that of its first check, or later, gets 409 with `not_yet_set`, and changes nothing.
 - A correction gets 403 for a technician, then 404 unless the trap is of that site, 409 with `trap_retired`, 400 for a bad or unknown field, 409 with `label_taken`, and last 409 with `not_yet_set`.
-- A trap's own label is no obstacle to its correction, and its old label is free again at once.
+- A trap's own label is no obstacle to its correction, and its old label is free again at once. But where an older build stored two labels that now clash, sending either trap its own label gets 409 with `label_taken`, until one is relabelled or retired. Correcting just the date works.
 - A check may be entered late, except at a retired trap. It takes its place by date, and the check after it then counts its nights from it.
 - A catch that equals the threshold isn't over it. The exact catch is compared, and not the rounded one that's shown.
 - A check may count nothing at all. A search by species finds the checks that list it, even with a count of 0.
@@ -53,5 +50,6 @@
 - A search includes both of its dates, and is refused if `to` is before `from`. Its dates may be before 2000, but one in year 0 gets 400, naming its key.
 - Managers are trusted. Each sees every site, and may get a token for any account but the admin's. An account can't be closed or demoted, so access is ended by replacing its token.
 - Ids are numbered in order across all sites, so the gaps in those that a technician sees tell them how many rows there are elsewhere.
+- A body that's too large gets 413, or 404 if an id in its path can't be read.
 - A site that a technician isn't assigned to gets 404, and a search of it finds nothing.
 - A name has up to 100 characters. A count or a threshold is 0 to 1,000,000, and a threshold has up to three decimal places. A check counts up to 100 species. A treatment lists 1 to 100, none twice, and protects for 0 to 365 days. A site has up to 2,000 traps, including retired ones, and its trigger level is 1 to 2,000, even if it has fewer traps than that.
