@@ -339,6 +339,18 @@ test "after an upgrade, those can still be used, and new names are compared with
   })
 }
 
+test "after an upgrade, a trap can't be sent its own label while another's clashes with it" {
+  with_odd_names_and_dates(() => {
+    (five, twin) = (TestTrap { site_id: 1, id: 1 }, TestTrap { site_id: 1, id: 3 })
+    for reply in [five.correct(`{"label":"Row 5"}`), twin.correct(`{"label":"Row\u00a05"}`)] {
+      expect reply.status() == 409 and reply.text_at("code") == "label_taken"
+    }
+
+    expect twin.correct(`{"label":"Row 6"}`).status() == 200
+    expect five.correct(`{"label":"Row 5"}`).status() == 200
+  })
+}
+
 // ## Any edit to a trap's history
 
 // One trap, set on February 2 and checked on the 4th, the 6th and the 8th. It caught nothing.

@@ -521,6 +521,14 @@ test "clients that are slow to send their changes don't hold up another" {
   })
 }
 
+test "a body that's too large gets 413, unless an id in its path can't be read" {
+  with_june_trap(_ => {
+    body = trap_body("x".repeat(max_body))
+    expect manager().post("/sites/1/traps", body).status() == 413
+    expect manager().post("/sites/north/traps", body).status() == 404
+  })
+}
+
 // ## Failures
 
 test "whatever fails, a check and its flag are saved together, and a retry saves them once" {

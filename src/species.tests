@@ -1,8 +1,8 @@
 import keys
-import server/scenarios
+import server/scenarios { Reply }
 import ./helpers {
   add_account, manager, new_site, new_species, new_trap, species_body, standing, test_keys,
-  with_server,
+  with_server, TestTrap, bad_field, moths, trap_body, treat, untreated, with_row_five,
 }
 
 with scenarios, Keys, keys.KeyChecks = test_keys()
@@ -56,5 +56,52 @@ test "a new threshold applies at once to every site's flag" {
     // South's second trap is still over for flies.
     expect manager().patch("/species/{moth}", `{"threshold":4}`).status() == 200
     expect standing(north) == (0, false) and standing(south) == (1, true)
+  })
+}
+
+test "a new threshold takes account of each site's own treatments, and can be sent again or undone" {
+  with_row_five(north => {
+    added = manager().post("/sites/{new_site("South")}/traps", trap_body("Row 5", "2026-06-01"))
+    south = TestTrap { site_id: 2, id: added.int_at("id") }
+    for trap in [north, south] { _ = trap.check("2026-06-05", [(moths, 8)]) }
+    _ = treat(1, "2026-06-06", [moths], 14)
+
+    for _ in 0..2 {
+      expect manager().patch("/species/{moths}", `{"threshold":1.999}`).status() == 200
+      expect standing(1) == (1, true) and untreated(1) == (0, false)
+      expect standing(2) == (1, true) and untreated(2) == (1, true)
+    }
+
+    expect manager().patch("/species/{moths}", `{"threshold":2}`).status() == 200
+    for site_id in [1, 2] {
+      expect standing(site_id) == (0, false) and untreated(site_id) == (0, false)
+    }
+  })
+}
+
+// ## The species that a check or a treatment lists
+
+fn refusal(reply: Reply) -> (Int, Text) { (reply.status(), reply.text_at("code")) }
+
+test "a species that's listed twice is refused as that, even if it's unknown" {
+  with_row_five(trap => {
+    counted = trap.check("2026-06-05", [(99, 1), (99, 1)])
+    expect refusal(counted) == (400, "repeated_species")
+    expect counted.text_at("error") == "A species is counted twice."
+
+    listed = treat(1, "2026-06-05", [99, 99], 14)
+    expect refusal(listed) == (400, "repeated_species")
+    expect listed.text_at("error") == "A species is listed twice."
+
+    expect refusal(trap.check("2026-06-05", [(moths, 1), (99, 1)])) == (400, "unknown_species")
+    expect refusal(treat(1, "2026-06-05", [moths, 99], 14)) == (400, "unknown_species")
+  })
+}
+
+test "a repeated species is refused after an impossible date, and before a date with no nights" {
+  with_row_five(trap => {
+    expect bad_field(trap.check("1999-12-31", [(99, 1), (99, 1)])) == "checked_on"
+    expect bad_field(treat(1, "1999-12-31", [99, 99], 14)) == "treated_on"
+    expect refusal(trap.check("2026-06-01", [(moths, 1), (moths, 1)])) == (400, "repeated_species")
   })
 }

@@ -1,10 +1,13 @@
 import json
 import keys
 import tasks
+import server/db
 import server/scenarios { Reply, wait }
+import server/test_db
 import ./helpers {
   add_account, assign_to, manager, new_site, new_trap, test_keys, trap_body, with_server, TestTrap,
-  moths, new_species, standing, nights_and_catch, treat, untreated, pests_at,
+  moths, new_species, standing, nights_and_catch, treat, untreated, pests_at, bad_field,
+  with_row_five,
 }
 
 with scenarios, Keys, keys.KeyChecks = test_keys()
@@ -44,6 +47,46 @@ test "a trap can't be set on a date that hasn't begun anywhere" {
     wait(1h)  // It's now past midnight at UTC+14.
     expect manager().post(path, trap_body("A", "2027-03-02")).status() == 201
     expect manager().post(path, trap_body("B", "2027-03-03")).status() == 400
+  })
+}
+
+test "at a missing site, a new trap's impossible date gets 400, but a correction's gets 404" {
+  with_row_five(trap => {
+    expect bad_field(manager().post("/sites/99/traps", trap_body("A", "1999-12-31"))) == "set_on"
+    expect manager().post("/sites/99/traps", trap_body("A", "2026-06-01")).status() == 404
+    for day in ["1999-12-31", "2026-06-01"] {
+      expect set_on(TestTrap { ..trap, site_id: 99 }, day).status() == 404
+    }
+  })
+}
+
+test "a retired trap takes no check, and follows a new threshold without counting toward the flag" {
+  with_row_five(trap => {
+    _ = trap.check("2026-06-05", [(moths, 8)])
+    for _ in 0..2 {
+      expect manager().post("{trap.path()}/retire", "").status() == 204
+    }
+
+    expect refusal(trap.check("1999-12-31", [(99, 1)])) == (409, "trap_retired")
+
+    expect manager().patch("/species/{moths}", `{"threshold":1}`).status() == 200
+    expect listed(trap).ends_with(`"is_over_threshold":true,"is_retired":true}`)
+    expect standing(1) == (0, false) and pests_at(1).is_empty()
+  })
+}
+
+test "a full site takes no more traps, whatever their label, and even once one is retired" {
+  with_row_five(trap => {
+    with db.Pool = db.new_pool(), db.Db = test_db.of_scene() {
+      _ = db.execute("""
+        insert into trap (site_id, label, set_on, is_over_threshold, is_retired)
+        select 1, n, '2026-06-01', false, false from generate_series(2, 2000) n
+        """)
+    }
+
+    expect refusal(helpers.add_trap("Row 5")) == (409, "too_many_traps")
+    expect manager().post("{trap.path()}/retire", "").status() == 204
+    expect refusal(helpers.add_trap("New")) == (409, "too_many_traps")
   })
 }
 
