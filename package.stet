@@ -7,8 +7,10 @@ limits src/main.stet
 
   // One file says which rows a statement can reach. Plain SQL can reach any (stet doc POSTGRES).
   only src/access may use server/tables
-  only src/flags may use src/access.latest_counts, src/access.update_latest_counts
-  only src/flags may use src/access.site_flags, src/access.trap_flags
+  only src/flags, src/thresholds may use src/access.latest_counts
+  only src/flags may use src/access.update_latest_counts
+  only src/thresholds may use src/flags.read_latest
+  only src/thresholds may use src/access.site_flags, src/access.trap_flags
 
   // The library's callers are only known to have had a token when their request began.
   only src/access may use http.SignedIn.admit, http.Staff.admit, http.MaybeStaff.admit

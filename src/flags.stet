@@ -106,7 +106,10 @@ fn apply(
   proof_only(group)
 }
 
-fn keep_rules(edit group: SiteWithTraps, change: pure fn(edit SiteWithTraps) fails error.Error) {
+pub fn keep_rules(
+  edit group: SiteWithTraps,
+  change: pure fn(edit SiteWithTraps) fails error.Error,
+) {
   // A site is flagged exactly when the number of its traps over threshold reaches its trigger
   // level, and needs treatment exactly when the number with an untreated alarm does.
   claim if succeeds { group.has_right_flags() }
@@ -273,7 +276,7 @@ fn Trap.assess(edit self, latest: [LatestCount]) {
 }
 
 // `latest` has these traps' latest count of each species, in any order.
-fn SiteWithTraps.assess(edit self, trap_ids: [Int], latest: [LatestCount]) {
+pub fn SiteWithTraps.assess(edit self, trap_ids: [Int], latest: [LatestCount]) {
   // Each of them is judged by its own counts, and not by another trap's.
   claim every id in trap_ids {
     @traps.get(id) is some(trap)
@@ -309,7 +312,7 @@ fn SiteWithTraps.assess(edit self, trap_ids: [Int], latest: [LatestCount]) {
   }
 }
 
-fn read_latest(edit tx: Tx, trap_ids: [Int]) -> List<LatestCount> {
+pub fn read_latest(edit tx: Tx, trap_ids: [Int]) -> List<LatestCount> {
   // A request is stopped if it goes 250 ms without a wait, as it could in reading a whole site's.
   var latest = List<LatestCount>()
   for ids in trap_ids.chunks(100) {
@@ -348,111 +351,4 @@ pub fn reassess_treated(at: AtSite, edit tx: Tx, species_ids: [Int]) -> Site {
     select distinct trap_id from {at.counts_over_threshold()} where species_id = any({species_ids})
     """)
   reassess(edit tx, at.site_id, trap_ids)
-}
-
-// ## A new threshold
-// db_group sends a statement for each trap that it saves, which takes three times as long. So this
-// loads and saves many sites at once itself, and still has `keep_rules` change each.
-
-// `size` counts all of the site's traps, and not only these.
-data TrapsOfSite is Row { site_id: Int, trap_ids: List<Int>, size: Int }
-
-// Reassesses each trap whose latest catch of this species has crossed the threshold, now that it's
-// no longer `previous`. It has to be the caller's turn at every site.
-pub fn reassess_species(_: Manager, edit tx: Tx, species_id: Int, previous: Rate) {
-  crossed = tx.all<TrapsOfSite>("""
-    select site_id, array_agg(trap_id) as trap_ids,
-      (select count(*) from {access.trap_flags()} where trap.site_id = latest.site_id) as size
-    from (select * from {access.latest_counts()}) latest
-    where species_id = {species_id} and (count > threshold * nights) <> (count > {previous} * nights)
-    group by site_id order by site_id
-    """)
-  for batch in batches(crossed) { reassess_together(edit tx, batch) }
-}
-
-// No batch has more traps than the largest site, so none needs more memory or CPU time.
-fn batches(sites: [TrapsOfSite]) -> List<List<TrapsOfSite>> {
-  var full = List<List<TrapsOfSite>>(), batch = List<TrapsOfSite>(), size = 0
-  for site in sites {
-    if size + site.size > max_traps {
-      full.push(replace(edit batch, []))
-      size = 0
-    }
-
-    batch.push(site)
-    size += site.size
-  }
-
-  if not batch.is_empty() { full.push(batch) }
-  full
-}
-
-data StoredSite is Row { id: Int, site: Site }
-data StoredTrap is Row { id: Int, site_id: Int, trap: Trap }
-
-fn reassess_together(edit tx: Tx, batch: [TrapsOfSite]) {
-  groups = load_sites(edit tx, batch.map(site => site.site_id))
-  latest =
-    read_latest(edit tx, batch.flat_map(site => site.trap_ids)).group_by(found => found.site_id)
-
-  var changed = ChangedFlags {}
-  for site in batch {
-    before = groups.get(site.site_id) else panic("no site is ever deleted")
-    counts = latest.get(site.site_id) else panic("one of its counts has crossed the threshold")
-    var after = copy before
-    keep_rules(edit after, group => group.assess(site.trap_ids, counts))
-    changed.add(site.site_id, before, after)
-  }
-
-  changed.save(edit tx)
-}
-
-fn load_sites(edit tx: Tx, ids: [Int]) -> Map<Int, SiteWithTraps> {
-  sites = tx.all<StoredSite>("select * from {access.site_flags()} where id = any({ids})")
-  var groups =
-    Map.of(sites, stored => (stored.id, SiteWithTraps { site: stored.site, traps: Map() }))
-  traps = tx.all<StoredTrap>("select * from {access.trap_flags()} where site_id = any({ids})")
-  for stored in take traps {
-    edit group = groups.get(stored.site_id) else panic("a trap's site exists")
-    group.traps[stored.id] = stored.trap
-  }
-
-  groups
-}
-
-// The ids of the rows whose flags have changed, by their new values.
-type ChangedFlags {
-  sites: Map<(Int, Bool, Int, Bool), List<Int>> = Map(),
-  traps: Map<(Bool, Bool), List<Int>> = Map(),
-}
-
-fn ChangedFlags.add(edit self, site_id: Int, before: SiteWithTraps, after: SiteWithTraps) {
-  site = after.site
-  if site != before.site {
-    values = (site.traps_over, site.is_flagged, site.traps_untreated, site.needs_treatment)
-    @sites.get_or_insert(values, []).push(site_id)
-  }
-
-  for id, trap in after.traps {
-    if before.traps.get(id) != trap {
-      @traps.get_or_insert((trap.is_over_threshold, trap.has_untreated_alarm), []).push(id)
-    }
-  }
-}
-
-fn ChangedFlags.save(self, edit tx: Tx) {
-  for (is_over, is_untreated), ids in @traps {
-    tx.must_change("""
-      update {access.trap_flags()} set is_over_threshold = {is_over}, has_untreated_alarm = {is_untreated}
-      where id = any({ids})
-      """)
-  }
-
-  for (over, is_flagged, untreated, needs_treatment), ids in @sites {
-    tx.must_change("""
-      update {access.site_flags()} set traps_over = {over}, is_flagged = {is_flagged},
-        traps_untreated = {untreated}, needs_treatment = {needs_treatment}
-      where id = any({ids})
-      """)
-  }
 }

@@ -19,11 +19,3 @@ test "a site is flagged from the trap that reaches its trigger level" {
   expect is_flagged_with(2, [trap(true), trap(true), trap(true)])
   expect not is_flagged_with(2, [trap(true), trap(true, is_retired: true)])
 }
-
-test "a new threshold's batches have each site once, and no more traps than the largest site" (
-  sizes: List<TriggerLevel>,
-) {
-  sites = List.filled_by(sizes.size, i => TrapsOfSite { site_id: i, trap_ids: [], size: sizes[i] })
-  expect batches(sites).flat_map(batch => batch) == sites
-  for batch in batches(sites) { expect 1 <= batch.sum(site => site.size) <= max_traps }
-}

@@ -19,6 +19,7 @@ import ./queue
 import ./search
 import ./sites
 import ./species
+import ./thresholds
 import ./traps
 import ./treatments
 
@@ -31,6 +32,7 @@ const max_body = 65_536
 fn add_routes(edit router: http.Router<Login>) {
   accounts.add_routes(edit router)
   species.add_routes(edit router)
+  thresholds.add_routes(edit router)
   sites.add_routes(edit router)
   traps.add_routes(edit router)
   checks.add_routes(edit router)

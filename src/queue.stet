@@ -6,9 +6,12 @@ import server/http
 import ./access { Login }
 import ./turns
 
-// A new threshold has 10 minutes, so this is enough to wait for one, and then be saved. It has to
-// be the whole server's limit, since a route's own doesn't cover the wait below.
-pub const time_limit = 11m
+// A new threshold may have to change every site's flags, so it has this long.
+pub const threshold_limit = 10m
+
+// Any other change has time to wait for a threshold, and then a minute to be saved. This has to be
+// the whole server's limit, since a route's own doesn't cover the wait below.
+pub const time_limit = threshold_limit + 1m
 
 // Nothing else needs longer than the library usually allows.
 pub const usual_limit = 30s

@@ -8,22 +8,15 @@ import server/row_ids { Id }
 import server/verbs { Verbs }
 import ./access { AllSpecies, Login, Manager, User }
 import ./catch_rate { Rate }
-import ./flags
 import ./lists { KnownKeys, NoFilter, Paging }
 import ./names { Name }
-import ./turns
 
 pub fn add_routes(edit router: http.Router<Login>) {
   router.query("GET /species", list_species)
   router.with(names.compares_many, group => group.change("POST /species", add_species))
-
-  // This may have to change every site's flag. Other changes have queue.time_limit to wait for it.
-  router.with(http.Options { time_limit: 10m }, group => {
-    group.change("PATCH /species/:species_id", change_threshold)
-  })
 }
 
-data Species is Json, Row { id: Id<AllSpecies>, name: Text, threshold: Rate }
+pub data Species is Json, Row { id: Id<AllSpecies>, name: Text, threshold: Rate }
 
 fn list_species(_: User, edit tx: Tx, keys: KnownKeys<NoFilter>, paging: Paging) -> Page<Species> {
   tx.page<Species>(access.species(), "id", keys.page(paging))
@@ -54,18 +47,4 @@ fn add_species(manager: Manager, edit tx: Tx, new: NewSpecies) -> Created<Specie
 
 fn name_taken() -> error.Error {
   error.conflict("A species has that name already.", code: "name_taken")
-}
-
-data NewThreshold is Json { threshold: Rate }
-
-fn change_threshold(manager: Manager, edit tx: Tx, species_id: Int, new: NewThreshold) -> Species {
-  claim before flags.reassess_species { turns.take_every_site returned _ }
-
-  turns.take_every_site(edit tx)
-  species = access.editable_species(manager)
-  before = error.found(tx.find<Species>(species, species_id))
-  after = Species { ..copy before, threshold: new.threshold }
-  tx.save(species, before, after)
-  flags.reassess_species(manager, edit tx, species_id, before.threshold)
-  after
 }

@@ -39,46 +39,6 @@ test "a technician can look up the species to count" {
   })
 }
 
-test "a new threshold applies at once to every site's flag" {
-  with_server(() => {
-    (moth, fly) = (new_species("Moth", "5"), new_species("Fly", "1"))
-    (north, south) = (new_site("North"), new_site("South"))
-    _ = new_trap(north, "A").check("2027-02-03", [(moth, 8)])
-    _ = new_trap(south, "A").check("2027-02-03", [(moth, 6)])
-    _ = new_trap(south, "B").check("2027-02-03", [(moth, 8), (fly, 3)])
-    expect standing(north) == (0, false) and standing(south) == (1, true)
-
-    expect add_account("ann").client.patch("/species/{moth}", `{"threshold":0}`).status() == 403
-    expect manager().patch("/species/99", `{"threshold":0}`).status() == 404
-    expect manager().patch("/species/{moth}", `{"threshold":2.999}`).status() == 200
-    expect standing(north) == (1, true) and standing(south) == (2, true)
-
-    // South's second trap is still over for flies.
-    expect manager().patch("/species/{moth}", `{"threshold":4}`).status() == 200
-    expect standing(north) == (0, false) and standing(south) == (1, true)
-  })
-}
-
-test "a new threshold takes account of each site's own treatments, and can be sent again or undone" {
-  with_row_five(north => {
-    added = manager().post("/sites/{new_site("South")}/traps", trap_body("Row 5", "2026-06-01"))
-    south = TestTrap { site_id: 2, id: added.int_at("id") }
-    for trap in [north, south] { _ = trap.check("2026-06-05", [(moths, 8)]) }
-    _ = treat(1, "2026-06-06", [moths], 14)
-
-    for _ in 0..2 {
-      expect manager().patch("/species/{moths}", `{"threshold":1.999}`).status() == 200
-      expect standing(1) == (1, true) and untreated(1) == (0, false)
-      expect standing(2) == (1, true) and untreated(2) == (1, true)
-    }
-
-    expect manager().patch("/species/{moths}", `{"threshold":2}`).status() == 200
-    for site_id in [1, 2] {
-      expect standing(site_id) == (0, false) and untreated(site_id) == (0, false)
-    }
-  })
-}
-
 // ## The species that a check or a treatment lists
 
 fn refusal(reply: Reply) -> (Int, Text) { (reply.status(), reply.text_at("code")) }
