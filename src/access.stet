@@ -291,11 +291,15 @@ pub fn AtSite.traps(self) -> sql.Rows<Traps> {
   Traps.rows().where("site_id = {@site_id}").read_only()
 }
 
-// A new threshold saves the flags of many sites and traps at once. package.stet says who may call
-// these two.
-pub fn site_flags() -> sql.Writable<Sites, sql.Everyone> { Sites.rows() }
+pub fn all_traps(_: Manager) -> sql.Rows<Traps> { Traps.rows().read_only() }
 
-pub fn trap_flags() -> sql.Writable<Traps, sql.Everyone> { Traps.rows() }
+// ## Flags
+// These two can write any site's flags without working them out. They're only for saving a new
+// threshold, and main.stet has the compiler refuse any other use.
+
+pub fn site_flags(_: Manager) -> sql.Writable<Sites, sql.Everyone> { Sites.rows() }
+
+pub fn trap_flags(_: Manager) -> sql.Writable<Traps, sql.Everyone> { Traps.rows() }
 
 // ## Checks
 

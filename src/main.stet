@@ -27,6 +27,10 @@ import ./treatments
 // true of all that it returns, so give a new one that claim before you add it here.
 claim never uses access.visible_sites except [sites.list_sites, search.search_checks]
 
+// Only the saving of a new threshold writes flags directly.
+claim never uses access.site_flags except [thresholds.ChangedFlags.save]
+claim never uses access.trap_flags except [thresholds.ChangedFlags.save]
+
 const max_body = 65_536
 
 fn add_routes(edit router: http.Router<Login>) {

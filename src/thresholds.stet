@@ -41,15 +41,15 @@ data TrapsOfSite is Row { site_id: Int, trap_ids: List<Int>, size: Int }
 
 // Reassesses each trap whose latest catch of this species has crossed the threshold, now that it's
 // no longer `previous`. It has to be the caller's turn at every site.
-fn reassess_species(_: Manager, edit tx: Tx, species_id: Int, previous: Rate) {
+fn reassess_species(manager: Manager, edit tx: Tx, species_id: Int, previous: Rate) {
   crossed = tx.all<TrapsOfSite>("""
     select site_id, array_agg(trap_id) as trap_ids,
-      (select count(*) from {access.trap_flags()} where trap.site_id = latest.site_id) as size
+      (select count(*) from {access.all_traps(manager)} where trap.site_id = latest.site_id) as size
     from (select * from {access.latest_counts()}) latest
     where species_id = {species_id} and (count > threshold * nights) <> (count > {previous} * nights)
     group by site_id order by site_id
     """)
-  for batch in batches(crossed) { reassess_together(edit tx, batch) }
+  for batch in batches(crossed) { reassess_together(manager, edit tx, batch) }
 }
 
 // No batch has more traps than the largest site, so none needs more memory or CPU time.
@@ -72,8 +72,8 @@ fn batches(sites: [TrapsOfSite]) -> List<List<TrapsOfSite>> {
 data StoredSite is Row { id: Int, site: Site }
 data StoredTrap is Row { id: Int, site_id: Int, trap: Trap }
 
-fn reassess_together(edit tx: Tx, batch: [TrapsOfSite]) {
-  groups = load_sites(edit tx, batch.map(site => site.site_id))
+fn reassess_together(manager: Manager, edit tx: Tx, batch: [TrapsOfSite]) {
+  groups = load_sites(manager, edit tx, batch.map(site => site.site_id))
   latest = flags.read_latest(edit tx, batch.flat_map(site => site.trap_ids))
     .group_by(found => found.site_id)
 
@@ -86,14 +86,14 @@ fn reassess_together(edit tx: Tx, batch: [TrapsOfSite]) {
     changed.add(site.site_id, before, after)
   }
 
-  changed.save(edit tx)
+  changed.save(manager, edit tx)
 }
 
-fn load_sites(edit tx: Tx, ids: [Int]) -> Map<Int, SiteWithTraps> {
-  sites = tx.all<StoredSite>("select * from {access.site_flags()} where id = any({ids})")
+fn load_sites(manager: Manager, edit tx: Tx, ids: [Int]) -> Map<Int, SiteWithTraps> {
+  sites = tx.all<StoredSite>("select * from {access.all_sites(manager)} where id = any({ids})")
   var groups =
     Map.of(sites, stored => (stored.id, SiteWithTraps { site: stored.site, traps: Map() }))
-  traps = tx.all<StoredTrap>("select * from {access.trap_flags()} where site_id = any({ids})")
+  traps = tx.all<StoredTrap>("select * from {access.all_traps(manager)} where site_id = any({ids})")
   for stored in take traps {
     edit group = groups.get(stored.site_id) else panic("a trap's site exists")
     group.traps[stored.id] = stored.trap
@@ -122,17 +122,19 @@ fn ChangedFlags.add(edit self, site_id: Int, before: SiteWithTraps, after: SiteW
   }
 }
 
-fn ChangedFlags.save(self, edit tx: Tx) {
+// This is the only place that writes flags without `flags.save_change`.
+fn ChangedFlags.save(self, manager: Manager, edit tx: Tx) {
   for (is_over, is_untreated), ids in @traps {
     tx.must_change("""
-      update {access.trap_flags()} set is_over_threshold = {is_over}, has_untreated_alarm = {is_untreated}
+      update {access.trap_flags(manager)}
+      set is_over_threshold = {is_over}, has_untreated_alarm = {is_untreated}
       where id = any({ids})
       """)
   }
 
   for (over, is_flagged, untreated, needs_treatment), ids in @sites {
     tx.must_change("""
-      update {access.site_flags()} set traps_over = {over}, is_flagged = {is_flagged},
+      update {access.site_flags(manager)} set traps_over = {over}, is_flagged = {is_flagged},
         traps_untreated = {untreated}, needs_treatment = {needs_treatment}
       where id = any({ids})
       """)
