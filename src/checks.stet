@@ -9,10 +9,10 @@ import server/http { Created }
 import server/row
 import server/verbs { Verbs }
 import ./access { AtSite, Login, Manager }
+import ./alarms
 import ./calendar
 import ./catch_rate { Count, Nights }
 import ./catches { Check, CheckWithCatches }
-import ./flags
 import ./intervals
 import ./species
 
@@ -39,9 +39,9 @@ fn record_check(at: AtSite, edit tx: Tx, trap_id: Int, new: NewCheck) -> Created
     last insert_check returned saved and result.value.check.value.check.value == saved
   }
 
-  claim before flags.reassess_trap { insert_check returned _ }
+  claim before alarms.reassess_trap { insert_check returned _ }
   claim if succeeds {
-    last flags.reassess_trap returned saved
+    last alarms.reassess_trap returned saved
       and result.value.is_site_flagged == saved.is_flagged
       and result.value.site_needs_treatment == saved.needs_treatment
   }
@@ -52,7 +52,7 @@ fn record_check(at: AtSite, edit tx: Tx, trap_id: Int, new: NewCheck) -> Created
 
   nights = make_room(edit tx, at, trap, new.checked_on)
   check = insert_check(edit tx, at, trap_id, new, nights)
-  site = flags.reassess_trap(at, edit tx, trap_id, new.counts.map(count => count.species_id))
+  site = alarms.reassess_trap(at, edit tx, trap_id, new.counts.map(count => count.species_id))
 
   shown = catches.add_to(edit tx, [check], at.counts().read_only())[0]
   Created(Recorded {
@@ -142,9 +142,9 @@ fn withdraw_check(
 ) -> Withdrawn {
   // The reply shows the flags as they were saved once the check had gone, and its nights had moved.
   claim before close_gap { delete_check returned _ }
-  claim before flags.reassess_trap { close_gap returned _ }
+  claim before alarms.reassess_trap { close_gap returned _ }
   claim if succeeds {
-    last flags.reassess_trap returned saved
+    last alarms.reassess_trap returned saved
       and result.is_site_flagged == saved.is_flagged
       and result.site_needs_treatment == saved.needs_treatment
   }
@@ -155,7 +155,7 @@ fn withdraw_check(
 
   species_ids = delete_check(edit tx, at, check_id)
   close_gap(edit tx, at, trap, check.checked_on)
-  site = flags.reassess_trap(at, edit tx, trap_id, species_ids)
+  site = alarms.reassess_trap(at, edit tx, trap_id, species_ids)
   Withdrawn { is_site_flagged: site.is_flagged, site_needs_treatment: site.needs_treatment }
 }
 

@@ -6,8 +6,7 @@ import sql { Row }
 import time { Date }
 import server/db { Tx }
 import server/db_group
-import ./access { AtSite, LatestCount, Manager }
-import ./catch_rate { Rate }
+import ./access { AtSite, Manager }
 import ./names { Name }
 
 // A change loads all of a site's traps, so this includes the retired ones.
@@ -151,14 +150,15 @@ pub fn keep_rules(
   group.site.needs_treatment = group.site.traps_untreated >= group.site.trigger_level
 }
 
-// Returns the site and its traps as they're now stored. Fails with 404 if there's no such site.
-// This reaches any site, so each public function here takes a caller who may, and whose turn it is.
-fn save_change(
+// Loads the site, has `keep_rules` change it, and saves it. Returns it as it's now stored, or fails
+// with 404 if there's no such site. A technician has an `AtSite` too, so package.stet lets only
+// alarms.stet call this.
+pub fn save_change(
+  at: AtSite,
   edit tx: Tx,
-  site_id: Int,
   change: pure fn(edit SiteWithTraps) fails error.Error,
 ) -> SiteWithTraps {
-  key = db_group.key(["{site_id}"])
+  key = db_group.key(["{at.site_id}"])
   (_, saved) = db_group.update(
     edit tx,
     key,
@@ -190,7 +190,7 @@ pub fn update(
 ) -> SiteWithTraps {
   claim if succeeds { keep_dates returned _ }
 
-  save_change(edit tx, at.site_id, group => keep_dates(edit group, change))
+  save_change(at, edit tx, group => keep_dates(edit group, change))
 }
 
 // Fails with 409 if a trap in use has this label, other than the one that it's for.
@@ -232,123 +232,5 @@ fn SiteWithTraps.correct(edit self, trap_id: Int, label: Str?, set_on: Date?) {
 // This is the only way to move the date that a trap was set. If it has checks, recount the first
 // one's nights and reassess it in the same transaction.
 pub fn correct(_: Manager, at: AtSite, edit tx: Tx, trap_id: Int, label: Name?, set_on: Date?) {
-  _ = save_change(edit tx, at.site_id, group => group.correct(trap_id, label, set_on))
-}
-
-fn is_alarm(found: LatestCount) -> Bool {
-  catch_rate.is_over(found.count, found.nights, found.threshold)
-}
-
-// A spray answers the catches before it, and those made while it protects.
-fn is_treated(found: LatestCount) -> Bool {
-  found.protected_until is some(last_day) and last_day >= found.checked_on
-}
-
-// An alarm is untreated if its species has no protection at the site, or that ended before its
-// date.
-spec fn is_untreated_alarm(found: LatestCount) -> Bool {
-  found.count * 1000 > found.threshold.units * found.nights
-    and (found.protected_until is not some(last_day)
-      or last_day.day_number() < found.checked_on.day_number())
-}
-
-fn Trap.assess(edit self, latest: [LatestCount]) {
-  // A trap is over threshold exactly when its catch of some species is.
-  claim @is_over_threshold
-    == any found in latest { found.count * 1000 > found.threshold.units * found.nights }
-  claim @has_untreated_alarm == any found in latest { is_untreated_alarm(found) }
-
-  // Nobody is sent to spray for a trap that isn't over threshold, and a spray for one pest never
-  // hides another that has had none.
-  claim if @has_untreated_alarm { @is_over_threshold }
-  claim every found in latest {
-    if is_alarm(found) and found.protected_until is none { @has_untreated_alarm }
-  }
-
-  claim self == Trap {
-    ..old self,
-    is_over_threshold: @is_over_threshold,
-    has_untreated_alarm: @has_untreated_alarm,
-  }
-
-  @is_over_threshold = latest.any(found => is_alarm(found))
-  @has_untreated_alarm = latest.any(found => is_alarm(found) and not is_treated(found))
-}
-
-// `latest` has these traps' latest count of each species, in any order.
-pub fn SiteWithTraps.assess(edit self, trap_ids: [Int], latest: [LatestCount]) {
-  // Each of them is judged by its own counts, and not by another trap's.
-  claim every id in trap_ids {
-    @traps.get(id) is some(trap)
-      and trap.is_over_threshold == any found in latest {
-        found.trap_id == id and found.count * 1000 > found.threshold.units * found.nights
-      }
-  }
-
-  claim every id in trap_ids {
-    @traps.get(id) is some(trap)
-      and trap.has_untreated_alarm
-        == any found in latest { found.trap_id == id and is_untreated_alarm(found) }
-  }
-
-  // Nothing else changes.
-  claim @site == old @site
-  claim every id: Int { trap_ids.has(id) or @traps.get(id) == (old @traps).get(id) }
-  claim every id: Int {
-    if (old @traps).get(id) is some(was) {
-      @traps.get(id) is some(now)
-        and now == Trap {
-          ..was,
-          is_over_threshold: now.is_over_threshold,
-          has_untreated_alarm: now.has_untreated_alarm,
-        }
-    }
-  }
-
-  by_trap = latest.group_by(found => found.trap_id)
-  for id in trap_ids {
-    edit trap = @traps.get(id) else panic("the caller found the trap at this site")
-    trap.assess(by_trap.get(id) else [])  // It may never have had a count.
-  }
-}
-
-pub fn read_latest(edit tx: Tx, trap_ids: [Int]) -> List<LatestCount> {
-  // A request is stopped if it goes 250 ms without a wait, as it could in reading a whole site's.
-  var latest = List<LatestCount>()
-  for ids in trap_ids.chunks(100) {
-    latest.append(
-      tx.all<LatestCount>("select * from {access.latest_counts()} where trap_id = any({ids})")
-    )
-  }
-
-  latest
-}
-
-// Brings these traps, and so their site's flags, up to date with their latest counts, the
-// thresholds and the treatments. Call it in the transaction that changed any of those.
-fn reassess(edit tx: Tx, site_id: Int, trap_ids: [Int]) -> Site {
-  latest = read_latest(edit tx, trap_ids)
-  save_change(edit tx, site_id, group => group.assess(trap_ids, latest)).site
-}
-
-// Reassesses a trap once a check that lists these species has been recorded or withdrawn. If only
-// a check's nights have changed, there are no species to pass.
-pub fn reassess_trap(at: AtSite, edit tx: Tx, trap_id: Int, species_ids: [Int]) -> Site {
-  // A technician's check can only change the site that they were let into.
-  claim before save_change(_, site_id, _) { site_id == at.site_id }
-
-  access.update_latest_counts(edit tx, trap_id, species_ids)
-  reassess(edit tx, at.site_id, [trap_id])
-}
-
-// Reassesses the traps that are over threshold for any of these species, once a treatment that
-// lists them has been recorded or withdrawn.
-pub fn reassess_treated(at: AtSite, edit tx: Tx, species_ids: [Int]) -> Site {
-  // A technician's treatment can only change the site that they were let into.
-  claim before save_change(_, site_id, _) { site_id == at.site_id }
-
-  trap_ids = tx.all<Int>("""
-    select distinct trap_id from {at.counts_over_threshold()} where species_id = any({species_ids})
-    """)
-  reassess(edit tx, at.site_id, trap_ids)
+  _ = save_change(at, edit tx, group => group.correct(trap_id, label, set_on))
 }

@@ -10,6 +10,7 @@ import server/db { Tx }
 import server/http
 import server/verbs { Verbs }
 import ./access { Login, Manager }
+import ./alarms
 import ./catch_rate { Rate }
 import ./flags { Site, SiteWithTraps, Trap }
 import ./queue
@@ -74,7 +75,7 @@ data StoredTrap is Row { id: Int, site_id: Int, trap: Trap }
 
 fn reassess_together(manager: Manager, edit tx: Tx, batch: [TrapsOfSite]) {
   groups = load_sites(manager, edit tx, batch.map(site => site.site_id))
-  latest = flags.read_latest(edit tx, batch.flat_map(site => site.trap_ids))
+  latest = alarms.read_latest(edit tx, batch.flat_map(site => site.trap_ids))
     .group_by(found => found.site_id)
 
   var changed = ChangedFlags {}
@@ -82,7 +83,7 @@ fn reassess_together(manager: Manager, edit tx: Tx, batch: [TrapsOfSite]) {
     before = groups.get(site.site_id) else panic("no site is ever deleted")
     counts = latest.get(site.site_id) else panic("one of its counts has crossed the threshold")
     var after = copy before
-    flags.keep_rules(edit after, group => group.assess(site.trap_ids, counts))
+    flags.keep_rules(edit after, group => alarms.assess(edit group, site.trap_ids, counts))
     changed.add(site.site_id, before, after)
   }
 

@@ -10,6 +10,7 @@ import server/row
 import server/row_ids { Id }
 import server/verbs { Verbs }
 import ./access { AtSite, Login, Manager, Traps }
+import ./alarms
 import ./calendar
 import ./checks
 import ./flags
@@ -80,7 +81,7 @@ fn correct_trap(
 
   if correction.set_on is some(set_on) and checks.first_date(edit tx, at, stored) is some(day) {
     checks.recount_first(edit tx, at, stored, day, set_on)
-    _ = flags.reassess_trap(at, edit tx, trap_id, [])
+    _ = alarms.reassess_trap(at, edit tx, trap_id, [])
   }
 
   row.required(tx.find<ShownTrap>(at.traps(), trap_id))

@@ -10,8 +10,8 @@ import server/row
 import server/row_ids { Id }
 import server/verbs { Verbs }
 import ./access { AtSite, Login, Manager, Treatments }
+import ./alarms
 import ./calendar
-import ./flags
 import ./lists { KnownKeys, NoFilter, Paging }
 import ./names { Name }
 import ./species
@@ -73,9 +73,9 @@ data Recorded is Json { treatment: format.Flat<Treatment>, site_needs_treatment:
 
 fn record_treatment(at: AtSite, edit tx: Tx, new: NewTreatment) -> Created<Recorded> {
   // The reply shows whether the site needs treatment as that was saved, after the treatment was.
-  claim before flags.reassess_treated { insert_treatment returned _ }
+  claim before alarms.reassess_treated { insert_treatment returned _ }
   claim if succeeds {
-    last flags.reassess_treated returned saved
+    last alarms.reassess_treated returned saved
       and result.value.site_needs_treatment == saved.needs_treatment
   }
 
@@ -87,7 +87,7 @@ fn record_treatment(at: AtSite, edit tx: Tx, new: NewTreatment) -> Created<Recor
   species.refuse_unknown(edit tx, new.species_ids)
 
   id = insert_treatment(edit tx, at, new)
-  site = flags.reassess_treated(at, edit tx, new.species_ids)
+  site = alarms.reassess_treated(at, edit tx, new.species_ids)
 
   shown = row.required(tx.find<Treatment>(treatments_at(at), id))
   Created(Recorded { treatment: format.Flat(shown), site_needs_treatment: site.needs_treatment })
@@ -119,15 +119,15 @@ data Withdrawn is Json { site_needs_treatment: Bool }
 
 fn withdraw_treatment(manager: Manager, edit tx: Tx, site_id: Int, treatment_id: Int) -> Withdrawn {
   // As for recording one, the reply shows what was saved once the treatment had gone.
-  claim before flags.reassess_treated { delete_treatment returned _ }
+  claim before alarms.reassess_treated { delete_treatment returned _ }
   claim if succeeds {
-    last flags.reassess_treated returned saved
+    last alarms.reassess_treated returned saved
       and result.site_needs_treatment == saved.needs_treatment
   }
 
   at = manager.at_site(edit tx, site_id)
   species_ids = delete_treatment(edit tx, at, treatment_id)
-  site = flags.reassess_treated(at, edit tx, species_ids)
+  site = alarms.reassess_treated(at, edit tx, species_ids)
   Withdrawn { site_needs_treatment: site.needs_treatment }
 }
 
