@@ -15,6 +15,7 @@ import ./catch_rate { Count, Nights }
 import ./catches { Check, CheckWithCatches }
 import ./intervals
 import ./species
+import ./traps { FoundTrap }
 
 pub fn add_routes(edit router: http.Router<Login>) {
   router.change("POST /sites/:site_id/traps/:trap_id/checks", record_check)
@@ -46,7 +47,7 @@ fn record_check(at: AtSite, edit tx: Tx, trap_id: Int, new: NewCheck) -> Created
       and result.value.site_needs_treatment == saved.needs_treatment
   }
 
-  trap = find_trap_in_use(edit tx, at, trap_id)
+  trap = traps.find_in_use(edit tx, at, trap_id)
   calendar.refuse_impossible("checked_on", new.checked_on)
   refuse_bad_species(edit tx, new.counts)
 
@@ -62,17 +63,6 @@ fn record_check(at: AtSite, edit tx: Tx, trap_id: Int, new: NewCheck) -> Created
   })
 }
 
-pub data StoredTrap is Row { id: Int, set_on: Date, is_retired: Bool }
-
-pub fn find_trap_in_use(edit tx: Tx, at: AtSite, trap_id: Int) -> StoredTrap {
-  trap = error.found(tx.find<StoredTrap>(at.traps(), trap_id))
-  if trap.is_retired {
-    fail error.conflict("The trap has been retired.", code: "trap_retired")
-  }
-
-  trap
-}
-
 fn refuse_bad_species(edit tx: Tx, counts: [SpeciesCount]) {
   ids = counts.map(count => count.species_id)
   if Set.of(ids).size < ids.size {
@@ -82,7 +72,7 @@ fn refuse_bad_species(edit tx: Tx, counts: [SpeciesCount]) {
   species.refuse_unknown(edit tx, ids)
 }
 
-fn neighbors(edit tx: Tx, at: AtSite, trap: StoredTrap, day: Date) -> intervals.Neighbors {
+fn neighbors(edit tx: Tx, at: AtSite, trap: FoundTrap, day: Date) -> intervals.Neighbors {
   checks = at.checks().where("trap_id = {trap.id}")
   intervals.Neighbors {
     set_on: trap.set_on,
@@ -95,14 +85,14 @@ fn neighbors(edit tx: Tx, at: AtSite, trap: StoredTrap, day: Date) -> intervals.
   }
 }
 
-fn set_nights(edit tx: Tx, at: AtSite, trap: StoredTrap, day: Date?, nights: Nights) {
+fn set_nights(edit tx: Tx, at: AtSite, trap: FoundTrap, day: Date?, nights: Nights) {
   tx.must_change(
     "update {at.checks()} set nights = {nights} where trap_id = {trap.id} and checked_on = {day}"
   )
 }
 
 // Returns the nights that a check on this date has, and takes them from the check after it, if any.
-fn make_room(edit tx: Tx, at: AtSite, trap: StoredTrap, day: Date) -> Nights {
+fn make_room(edit tx: Tx, at: AtSite, trap: FoundTrap, day: Date) -> Nights {
   around = neighbors(edit tx, at, trap, day)
   split = intervals.split(around, day) catch refusal { fail conflict_for(refusal) }
   if split.next_nights is some(nights) { set_nights(edit tx, at, trap, around.next, nights) }
@@ -151,7 +141,7 @@ fn withdraw_check(
 
   at = manager.at_site(edit tx, site_id)
   check = error.found(tx.find<Check>(at.checks().where("trap_id = {trap_id}"), check_id))
-  trap = find_trap_in_use(edit tx, at, trap_id)
+  trap = traps.find_in_use(edit tx, at, trap_id)
 
   species_ids = delete_check(edit tx, at, check_id)
   close_gap(edit tx, at, trap, check.checked_on)
@@ -169,7 +159,7 @@ fn delete_check(edit tx: Tx, at: AtSite, check_id: Int) -> List<Int> {
 }
 
 // Gives the nights of the check that was on this date to the one after it, if any.
-fn close_gap(edit tx: Tx, at: AtSite, trap: StoredTrap, day: Date) {
+fn close_gap(edit tx: Tx, at: AtSite, trap: FoundTrap, day: Date) {
   around = neighbors(edit tx, at, trap, day)
   if intervals.join(around) is some(nights) { set_nights(edit tx, at, trap, around.next, nights) }
 }
@@ -177,7 +167,7 @@ fn close_gap(edit tx: Tx, at: AtSite, trap: StoredTrap, day: Date) {
 // ## Moving the date that a trap was set
 
 // Returns the date of the trap's first check, if it has one.
-pub fn first_date(edit tx: Tx, at: AtSite, trap: StoredTrap) -> Date? {
+pub fn first_date(edit tx: Tx, at: AtSite, trap: FoundTrap) -> Date? {
   tx.one<Date>(
     "select checked_on from {at.checks()} where trap_id = {trap.id} order by checked_on limit 1"
   )
@@ -185,7 +175,7 @@ pub fn first_date(edit tx: Tx, at: AtSite, trap: StoredTrap) -> Date? {
 
 // Has the trap's first check, which is on `day`, count its nights from `set_on`. Fails with 409 if
 // that would leave it none.
-pub fn recount_first(edit tx: Tx, at: AtSite, trap: StoredTrap, day: Date, set_on: Date) {
+pub fn recount_first(edit tx: Tx, at: AtSite, trap: FoundTrap, day: Date, set_on: Date) {
   // It gets exactly the nights since that date, and is never left with none.
   claim before set_nights(_, _, of, on, nights) {
     of == trap and on == day and nights == day.day_number() - set_on.day_number()

@@ -1,5 +1,10 @@
-// A site's flag, and whether it needs treatment. Every change to a site or its traps goes through
-// `keep_rules`, which works out both, and they're saved along with the change.
+// A site with its traps, and the rules that any change to them keeps. A site has two flags: whether
+// it's flagged, and whether it needs treatment.
+//
+// A change is a closure that edits a `SiteWithTraps`. From the inside out:
+// - `keep_rules` runs it and works out the flags. It has only plain values, so it can be proved.
+// - `save_change` loads a site, calls `keep_rules`, and saves the result.
+// - `update` is what a manager's route calls. A trap's correction calls `update_with_dates`.
 import error
 import maps
 import sql { Row }
@@ -7,7 +12,7 @@ import time { Date }
 import server/db { Tx }
 import server/db_group
 import ./access { AtSite, Manager }
-import ./names { Name }
+import ./names
 
 // A change loads all of a site's traps, so this includes the retired ones.
 pub const max_traps = 2_000
@@ -38,27 +43,9 @@ fn Trap.counts_toward_treatment(self) -> Bool { @has_untreated_alarm and not @is
 
 pub data SiteWithTraps { site: Site, traps: Map<Int, Trap> }
 
-fn SiteWithTraps.tables(edit self, edit tables: db_group.Tables) {
-  tables.required_row("site (id)", edit @site)
-  tables.rows("trap (site_id, id)", edit @traps)
-}
+// ## The rules
+// They're written apart from the code that sets the flags, so that a slip there is noticed.
 
-// db_group loads the stored rows over this.
-fn unloaded() -> SiteWithTraps {
-  site = Site {
-    name: "",
-    trigger_level: 1,
-    traps_over: 0,
-    is_flagged: false,
-    traps_untreated: 0,
-    needs_treatment: false,
-  }
-
-  SiteWithTraps { site, traps: Map() }
-}
-
-// The rules. They're written apart from the code that sets the flags, so that a slip there is
-// noticed.
 fn SiteWithTraps.has_right_flags(self) -> Bool {
   over = maps.count(@traps, trap => trap.is_over_threshold and not trap.is_retired)
   untreated = maps.count(@traps, trap => trap.has_untreated_alarm and not trap.is_retired)
@@ -96,6 +83,8 @@ spec fn SiteWithTraps.has_no_new_clash(self, before: SiteWithTraps) -> Bool {
   }
 }
 
+// ## Making a change
+
 // A claim can't name a closure's call, but it can name this one, and see the group as it left it.
 fn apply(
   edit group: SiteWithTraps,
@@ -105,6 +94,8 @@ fn apply(
   proof_only(group)
 }
 
+// Makes the change, and then works out the site's flags. These claims are proved for each closure
+// that the program passes, so a new route can't break them unnoticed.
 pub fn keep_rules(
   edit group: SiteWithTraps,
   change: pure fn(edit SiteWithTraps) fails error.Error,
@@ -150,6 +141,27 @@ pub fn keep_rules(
   group.site.needs_treatment = group.site.traps_untreated >= group.site.trigger_level
 }
 
+// ## Saving a change
+
+fn SiteWithTraps.tables(edit self, edit tables: db_group.Tables) {
+  tables.required_row("site (id)", edit @site)
+  tables.rows("trap (site_id, id)", edit @traps)
+}
+
+// db_group loads the stored rows over this.
+fn unloaded() -> SiteWithTraps {
+  site = Site {
+    name: "",
+    trigger_level: 1,
+    traps_over: 0,
+    is_flagged: false,
+    traps_untreated: 0,
+    needs_treatment: false,
+  }
+
+  SiteWithTraps { site, traps: Map() }
+}
+
 // Loads the site, has `keep_rules` change it, and saves it. Returns it as it's now stored, or fails
 // with 404 if there's no such site. A technician has an `AtSite` too, so package.stet lets only
 // alarms.stet call this.
@@ -170,18 +182,9 @@ pub fn save_change(
   saved
 }
 
-fn keep_dates(edit group: SiteWithTraps, change: pure fn(edit SiteWithTraps) fails error.Error) {
-  // The change doesn't move the date that any trap's first check counts from.
-  claim every id: Int {
-    if succeeds and (old group).traps.get(id) is some(was) {
-      group.traps.get(id) is some(now) and now.set_on == was.set_on
-    }
-  }
+// ## A manager's changes
 
-  change(edit group)
-}
-
-// Like `save_change`. Only a manager sets up a site and its traps.
+// Like `save_change`, for a change that moves no trap's date.
 pub fn update(
   _: Manager,
   at: AtSite,
@@ -193,44 +196,26 @@ pub fn update(
   save_change(at, edit tx, group => keep_dates(edit group, change))
 }
 
-// Fails with 409 if a trap in use has this label, other than the one that it's for.
-pub fn SiteWithTraps.refuse_taken(self, label: Str, own_id: Int?) {
-  wanted = names.key(label)
-  is_taken = @traps.any((id, trap) => {
-    own_id != id and not trap.is_retired and names.key(trap.label) == wanted
-  })
-
-  if is_taken {
-    fail error.conflict("A trap at the site has that label already.", code: "label_taken")
-  }
-}
-
-fn SiteWithTraps.correct(edit self, trap_id: Int, label: Str?, set_on: Date?) {
-  // The trap gets the fields that were sent, and keeps the rest.
-  claim if succeeds and (old @traps).get(trap_id) is some(was) {
-    @traps.get(trap_id) is some(now)
-      and now == Trap { ..was, label: label else was.label, set_on: set_on else was.set_on }
+// This only runs the change, and is here for its claim. That can't be one of `keep_rules`'s, since
+// a correction doesn't keep it.
+fn keep_dates(edit group: SiteWithTraps, change: pure fn(edit SiteWithTraps) fails error.Error) {
+  // The change doesn't move the date that any trap's first check counts from.
+  claim every id: Int {
+    if succeeds and (old group).traps.get(id) is some(was) {
+      group.traps.get(id) is some(now) and now.set_on == was.set_on
+    }
   }
 
-  // No other trap changes, and nor does the site.
-  claim every id: Int { id == trap_id or @traps.get(id) == (old @traps).get(id) }
-  claim @site == old @site
-
-  // It's refused exactly when another trap in use has the label.
-  claim fails
-    == (label is some(wanted) and any id, other in old @traps {
-      id != trap_id and not other.is_retired and names.are_same(other.label, wanted)
-    })
-
-  if label is some(wanted) { @refuse_taken(wanted, own_id: trap_id) }
-
-  edit trap = @traps.get(trap_id) else panic("the caller found the trap at this site")
-  if label is some(wanted) { trap.label = wanted }
-  if set_on is some(day) { trap.set_on = day }
+  change(edit group)
 }
 
-// This is the only way to move the date that a trap was set. If it has checks, recount the first
-// one's nights and reassess it in the same transaction.
-pub fn correct(_: Manager, at: AtSite, edit tx: Tx, trap_id: Int, label: Name?, set_on: Date?) {
-  _ = save_change(at, edit tx, group => group.correct(trap_id, label, set_on))
+// Like `update`, but the change may move the date that a trap was set, so `checks.recount_first`
+// has to follow. main.stet lets only a trap's correction call this.
+pub fn update_with_dates(
+  _: Manager,
+  at: AtSite,
+  edit tx: Tx,
+  change: pure fn(edit SiteWithTraps) fails error.Error,
+) -> SiteWithTraps {
+  save_change(at, edit tx, change)
 }

@@ -22,6 +22,7 @@ import ./species
 import ./thresholds
 import ./traps
 import ./treatments
+import ./flags
 
 // Only these read rows from several sites for a technician. Each claims that `access.may_see` is
 // true of all that it returns, so give a new one that claim before you add it here.
@@ -30,6 +31,9 @@ claim never uses access.visible_sites except [sites.list_sites, search.search_ch
 // Only the saving of a new threshold writes flags directly.
 claim never uses access.site_flags except [thresholds.ChangedFlags.save]
 claim never uses access.trap_flags except [thresholds.ChangedFlags.save]
+
+// Only a correction may move the date that a trap was set.
+claim never uses flags.update_with_dates except [traps.correct_trap]
 
 const max_body = 65_536
 
