@@ -166,16 +166,21 @@ fn close_gap(edit tx: Tx, at: AtSite, trap: FoundTrap, day: Date) {
 
 // ## Moving the date that a trap was set
 
-// Returns the date of the trap's first check, if it has one.
-pub fn first_date(edit tx: Tx, at: AtSite, trap: FoundTrap) -> Date? {
-  tx.one<Date>(
+// Call this once the date that the trap was set has been moved to `set_on`. Its first check, if it
+// has one, then counts from that date, and its alarms and the site's flags follow.
+pub fn recount_first(edit tx: Tx, at: AtSite, trap: FoundTrap, set_on: Date) {
+  first_day = tx.one<Date>(
     "select checked_on from {at.checks()} where trap_id = {trap.id} order by checked_on limit 1"
   )
+  if first_day is some(day) {
+    count_from(edit tx, at, trap, day, set_on)
+    _ = alarms.reassess_trap(at, edit tx, trap.id, species_ids: [])
+  }
 }
 
-// Has the trap's first check, which is on `day`, count its nights from `set_on`. Fails with 409 if
-// that would leave it none.
-pub fn recount_first(edit tx: Tx, at: AtSite, trap: FoundTrap, day: Date, set_on: Date) {
+// Has the check on `day` count its nights from `set_on`. Fails with 409 if that would leave it
+// none.
+fn count_from(edit tx: Tx, at: AtSite, trap: FoundTrap, day: Date, set_on: Date) {
   // It gets exactly the nights since that date, and is never left with none.
   claim before set_nights(_, _, of, on, nights) {
     of == trap and on == day and nights == day.day_number() - set_on.day_number()

@@ -10,7 +10,6 @@ import server/row
 import server/row_ids { Id }
 import server/verbs { Verbs }
 import ./access { AtSite, Login, Manager, Traps }
-import ./alarms
 import ./calendar
 import ./checks
 import ./flags { SiteWithTraps, Trap }
@@ -101,7 +100,7 @@ fn correct_trap(
   body: http.Later<Correction>,
 ) -> ShownTrap {
   at = manager.at_site(edit tx, site_id)
-  stored = find_in_use(edit tx, at, trap_id)
+  trap = find_in_use(edit tx, at, trap_id)
   correction = body.read()
   if correction.set_on is some(day) { calendar.refuse_impossible("set_on", day) }
 
@@ -109,11 +108,7 @@ fn correct_trap(
     correct(edit group, trap_id, correction.label, correction.set_on)
   })
 
-  if correction.set_on is some(set_on) and checks.first_date(edit tx, at, stored) is some(day) {
-    checks.recount_first(edit tx, at, stored, day, set_on)
-    _ = alarms.reassess_trap(at, edit tx, trap_id, [])
-  }
-
+  if correction.set_on is some(day) { checks.recount_first(edit tx, at, trap, day) }
   row.required(tx.find<ShownTrap>(at.traps(), trap_id))
 }
 
