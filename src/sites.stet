@@ -23,7 +23,7 @@ pub fn add_routes(edit router: http.Router<Login>) {
   router.change("DELETE /sites/:site_id/technicians/:account_id", unassign)
 }
 
-data Site is Json, Row {
+data ShownSite is Json, Row {
   id: Id<Sites>,
   name: Text,
   trigger_level: Int,
@@ -41,7 +41,7 @@ fn list_sites(
   keys: KnownKeys<SiteFilter>,
   filter: SiteFilter,
   paging: Paging,
-) -> Page<Site> {
+) -> Page<ShownSite> {
   claim if succeeds {
     every site in result.items { access.may_see(user, site.id.value) }
   }
@@ -49,27 +49,34 @@ fn list_sites(
   var sites = access.visible_sites(user)
   if filter.is_flagged is some(is_flagged) { sites = sites.where("is_flagged = {is_flagged}") }
   if filter.needs_treatment is some(needs) { sites = sites.where("needs_treatment = {needs}") }
-  page = tx.page<Site>(sites, "id", keys.page(paging))
+  page = tx.page<ShownSite>(sites, "id", keys.page(paging))
   access.confirm_visible(user, edit tx, page.items.map(site => site.id.value))
   page
 }
 
-fn show_site(at: AtSite, edit tx: Tx) -> Site { row.required(tx.find<Site>(at.site(), at.site_id)) }
+fn show_site(at: AtSite, edit tx: Tx) -> ShownSite {
+  row.required(tx.find<ShownSite>(at.site(), at.site_id))
+}
 
 data NewSite is Json { name: Name, trigger_level: TriggerLevel }
 
-fn add_site(manager: Manager, edit tx: Tx, new: NewSite) -> Created<Site> {
+fn add_site(manager: Manager, edit tx: Tx, new: NewSite) -> Created<ShownSite> {
   id = access.insert_site(manager, edit tx, new.name, new.trigger_level)
-  Created(row.required(tx.find<Site>(access.all_sites(manager), id)))
+  Created(row.required(tx.find<ShownSite>(access.all_sites(manager), id)))
 }
 
 // A field that's left out stays as it is, even if it couldn't be sent now.
 data Changes { name: Name?, trigger_level: TriggerLevel? }
 Changes is Json { null_is_none = false }
 
-fn change_site(manager: Manager, edit tx: Tx, site_id: Int, body: http.Later<Changes>) -> Site {
+fn change_site(
+  manager: Manager,
+  edit tx: Tx,
+  site_id: Int,
+  body: http.Later<Changes>,
+) -> ShownSite {
   at = manager.at_site(edit tx, site_id)
-  _ = error.found(tx.find<Site>(at.site(), site_id))
+  _ = error.found(tx.find<ShownSite>(at.site(), site_id))
   changes = body.read()
   _ = flags.update(manager, at, edit tx, group => {
     if changes.name is some(name) { group.site.name = name }
@@ -88,7 +95,7 @@ fn list_technicians(
   keys: KnownKeys<NoFilter>,
   paging: Paging,
 ) -> Page<Account> {
-  _ = error.found(tx.find<Site>(access.all_sites(manager), site_id))
+  _ = error.found(tx.find<ShownSite>(access.all_sites(manager), site_id))
   assigned = access.accounts(manager).where("""
     id in (
       select assignment.account_id from {access.assignments(manager)}
@@ -98,7 +105,7 @@ fn list_technicians(
 }
 
 fn assign(manager: Manager, edit tx: Tx, site_id: Int, account_id: Int) {
-  _ = error.found(tx.find<Site>(access.all_sites(manager), site_id))
+  _ = error.found(tx.find<ShownSite>(access.all_sites(manager), site_id))
   account = error.found(tx.find<Account>(access.accounts(manager), account_id))
   if account.role != Role.technician {
     fail error.conflict("A manager sees every site already.", code: "not_a_technician")
