@@ -49,11 +49,12 @@ fn record_check(at: AtSite, edit tx: Tx, trap_id: Int, new: NewCheck) -> Created
 
   trap = traps.find_in_use(edit tx, at, trap_id)
   calendar.refuse_impossible("checked_on", new.checked_on)
-  refuse_bad_species(edit tx, new.counts)
+  species_ids = new.counts.map(count => count.species_id)
+  species.refuse_repeated_or_unknown(edit tx, species_ids, "A species is counted twice.")
 
   nights = make_room(edit tx, at, trap, new.checked_on)
   check = insert_check(edit tx, at, trap_id, new, nights)
-  site = alarms.reassess_trap(at, edit tx, trap_id, new.counts.map(count => count.species_id))
+  site = alarms.reassess_trap(at, edit tx, trap_id, species_ids)
 
   shown = catches.add_to(edit tx, [check], at.counts().read_only())[0]
   Created(Recorded {
@@ -61,15 +62,6 @@ fn record_check(at: AtSite, edit tx: Tx, trap_id: Int, new: NewCheck) -> Created
     is_site_flagged: site.is_flagged,
     site_needs_treatment: site.needs_treatment,
   })
-}
-
-fn refuse_bad_species(edit tx: Tx, counts: [SpeciesCount]) {
-  ids = counts.map(count => count.species_id)
-  if Set.of(ids).size < ids.size {
-    fail error.bad_request("A species is counted twice.", code: "repeated_species")
-  }
-
-  species.refuse_unknown(edit tx, ids)
 }
 
 fn neighbors(edit tx: Tx, at: AtSite, trap: FoundTrap, day: Date) -> intervals.Neighbors {

@@ -22,8 +22,13 @@ fn list_species(_: User, edit tx: Tx, keys: KnownKeys<NoFilter>, paging: Paging)
   tx.page<Species>(access.species(), "id", keys.page(paging))
 }
 
-// Fails with 400 unless each of these ids, which are all different, is a species'.
-pub fn refuse_unknown(edit tx: Tx, ids: [Int]) {
+// Fails with 400 if one of these ids is there twice, or else if one isn't a species'. `if_repeated`
+// is the message for the first of those.
+pub fn refuse_repeated_or_unknown(edit tx: Tx, ids: [Int], if_repeated: error.Sentence) {
+  if Set.of(ids).size < ids.size {
+    fail error.bad_request(if_repeated, code: "repeated_species")
+  }
+
   known = tx.all<Int>("select id from {access.species()} where id = any({ids})")
   if known.size < ids.size {
     fail error.bad_request("There's no such species.", code: "unknown_species")

@@ -80,11 +80,7 @@ fn record_treatment(at: AtSite, edit tx: Tx, new: NewTreatment) -> Created<Recor
   }
 
   calendar.refuse_impossible("treated_on", new.treated_on)
-  if Set.of(new.species_ids).size < new.species_ids.size {
-    fail error.bad_request("A species is listed twice.", code: "repeated_species")
-  }
-
-  species.refuse_unknown(edit tx, new.species_ids)
+  species.refuse_repeated_or_unknown(edit tx, new.species_ids, "A species is listed twice.")
 
   id = insert_treatment(edit tx, at, new)
   site = alarms.reassess_treated(at, edit tx, new.species_ids)
