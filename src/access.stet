@@ -135,7 +135,8 @@ pub fn editable_species(_: Manager) -> sql.Writable<AllSpecies, sql.Everyone> { 
 
 pub type Sites {}
 
-// No statement may update these columns, and only flags.stet can get at the others to do so.
+// A statement can't update the fixed columns through these rows. A manager changes them by
+// `flags.update`, so that the flags follow.
 Sites is tables.Shared {
   name = "site"
   fixed = ["name", "trigger_level"]
@@ -206,8 +207,9 @@ pub fn assignments(manager: Manager) -> sql.Writable<Assignments, sql.Everyone> 
   Assignments.whole().for_staff(manager.staff)
 }
 
-// A caller who may see the site in the path. Any other gets 404, as if the site didn't exist. In a
-// change, having one means that it's this transaction's turn at that site.
+// A caller who may see this site. In a change, having one means that it's this transaction's turn
+// there. As a handler's first parameter, it gives 404 if the site in the path doesn't exist, or the
+// caller may not see it. One from `Manager.at_site` may be for a site that doesn't exist.
 pub check AtSite { pub readonly site_id: Int, pub readonly account_id: Int }
 
 pub data SiteInPath { site_id: Int, request: http.Request }
@@ -258,7 +260,8 @@ pub AtSite is verbs.Caller<Login> {
   }
 }
 
-// Waits for a turn to change any site. If there's no such site, it has no rows.
+// Waits for a turn to change this site, without looking it up. If there's no such site, the result
+// has no rows, and the caller has to give the 404.
 pub fn Manager.at_site(self, edit tx: Tx, site_id: Int) -> AtSite {
   claim if succeeds { turns.take_site(site_id: result.site_id) returned _ }
 
@@ -273,10 +276,10 @@ fn site_exists(_: Staff<Login>, edit tx: Tx, site_id: Int) -> Bool {
 pub fn AtSite.site(self) -> sql.Rows<Sites> { Sites.rows().where("id = {@site_id}").read_only() }
 
 // ## Traps
-// Only flags.stet writes them.
 
 pub type Traps {}
 
+// As with a site, a manager's changes to the fixed columns go through flags.stet.
 Traps is tables.Shared {
   name = "trap"
   fixed = ["site_id", "label", "set_on", "is_retired"]
@@ -305,7 +308,8 @@ pub fn trap_flags(_: Manager) -> sql.Writable<Traps, sql.Everyone> { Traps.rows(
 
 pub type Checks {}
 
-// Only a check's nights can change, when an earlier one is entered late or withdrawn.
+// Only a check's nights can change, when an earlier one is entered late or withdrawn, or when the
+// date that its trap was set is corrected.
 Checks is tables.Shared {
   name = "trap_check"
   fixed = ["site_id", "trap_id", "checked_on", "lure_replaced", "recorded_by"]

@@ -104,7 +104,7 @@ pub fn keep_rules(
   // level, and needs treatment exactly when the number with an untreated alarm does.
   claim if succeeds { group.has_right_flags() }
 
-  // Nobody is sent to treat a site where no trap in use is over threshold.
+  // A site is never flagged unless one of its traps in use is over threshold.
   claim if succeeds and group.site.is_flagged {
     any _, trap in group.traps { trap.is_over_threshold and not trap.is_retired }
   }
