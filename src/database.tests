@@ -190,13 +190,21 @@ test "a treatment can't be saved or deleted without what it changes, nor that wi
   })
 }
 
+// ## Upgrades
+
+// The migrations that each older release had run.
+const before_admin_token = first_steps
+const before_latest_counts = before_admin_token + admin_token_steps
+const before_treatments = before_latest_counts + latest_count_steps
+const before_name_keys = before_treatments + treatment_steps
+
 test "an upgrade ends a token that was stored for the admin, and no other" {
   stored: Sql = """
     update account set token_hash = sha256('a token that the admin was given');
     insert into account (name, role, token_hash)
     values ('cy', 'manager', sha256('a token that cy was given'))
     """
-  test_db.run(main.main, Migrations.steps[..15], inserts: [stored], () => {
+  test_db.run(main.main, before_admin_token, inserts: [stored], () => {
     expect with_token("old", "a token that the admin was given").get("/sites").status() == 401
     expect with_token("cy", "a token that cy was given").get("/sites").status() == 200
     expect manager().get("/sites").status() == 200
@@ -223,7 +231,7 @@ test "an upgrade restores each alarm that was cleared by a check that left its s
     values (1, 1, 100), (3, 1, 100), (4, 2, 0), (5, 1, 0), (6, 1, 100), (7, 2, 3);
     end $$
     """
-  test_db.run(main.main, Migrations.steps[..16], inserts: [stored], () => {
+  test_db.run(main.main, before_latest_counts, inserts: [stored], () => {
     expect standing(1) == (1, true) and standing(2) == (1, false)
     expect manager().get("/sites/1/traps").json_at("items.0.is_over_threshold") == "true"
     expect test_db.rows("select is_over_threshold from trap order by id")
@@ -257,7 +265,7 @@ test "after an upgrade, every stored alarm is untreated" {
     insert into latest_count select check_id, species_id, '2026-06-05', count from species_count;
     end $$
     """
-  test_db.run(main.main, Migrations.steps[..30], inserts: [stored], () => {
+  test_db.run(main.main, before_treatments, inserts: [stored], () => {
     expect standing(1) == (2, true) and untreated(1) == (2, true)
     expect standing(2) == (1, false) and untreated(2) == (1, false)
     expect pests_at(1) == [
@@ -291,7 +299,7 @@ const odd_names_and_dates: Sql = """
   """
 
 fn with_odd_names_and_dates(scene: fn()) {
-  test_db.run(main.main, Migrations.steps[..37], inserts: [odd_names_and_dates], scene)
+  test_db.run(main.main, before_name_keys, inserts: [odd_names_and_dates], scene)
 }
 
 fn shown(path: Str, field: Str) -> List<Text> {
