@@ -2,7 +2,7 @@ import keys
 import server/scenarios
 import server/test_db
 import ./helpers {
-  add_account, assign_to, check_body, manager, new_site, new_species, new_trap, standing, test_keys,
+  new_account, assign_to, check_body, manager, new_site, new_species, new_trap, standing, test_keys,
   with_server, with_june_trap, moths, flies, nights_and_catch, TestTrap, trap_body,
 }
 
@@ -11,7 +11,7 @@ with scenarios, Keys, keys.KeyChecks = test_keys()
 test "a catch is over the nights since that trap's previous check, or since it was set" {
   with_server(() => {
     (moth, fly, north) = (new_species("Moth", "2"), new_species("Fly", "0.5"), new_site("North"))
-    (a, b, ann) = (new_trap(north, "A"), new_trap(north, "B"), add_account("ann"))
+    (a, b, ann) = (new_trap(north, "A"), new_trap(north, "B"), new_account("ann"))
     assign_to(ann, north)
 
     body = check_body("2027-02-05", [(fly, 3), (moth, 8)], lure_replaced: true)
@@ -58,7 +58,7 @@ test "a check counts known species, each once, and within range" {
 
 test "a check is refused at another's site, and at a retired trap" {
   with_server(() => {
-    (ann, north, south) = (add_account("ann"), new_site("North"), new_site("South"))
+    (ann, north, south) = (new_account("ann"), new_site("North"), new_site("South"))
     (own, other, body) = (new_trap(north, "A"), new_trap(south, "A"), check_body("2027-02-02", []))
     assign_to(ann, north)
     expect ann.client.post("{other.path()}/checks", body).status() == 404
@@ -222,7 +222,7 @@ test "a withdrawn check gives its nights to the next, and an earlier count can s
 test "only a manager withdraws a check, by its own path, and not from a retired trap" {
   with_june_trap(trap => {
     (ann, beside, elsewhere) =
-      (add_account("ann"), new_trap(1, "B"), new_trap(new_site("South"), "A"))
+      (new_account("ann"), new_trap(1, "B"), new_trap(new_site("South"), "A"))
     assign_to(ann, 1)
     id = ann.client.post("{trap.path()}/checks", check_body("2026-06-05", [(moths, 40)]))
       .int_at("id")

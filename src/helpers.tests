@@ -2,8 +2,9 @@
 // clock. That clock starts on 2027-03-01, just after 09:00 UTC.
 import json
 import keys { FakeKeys }
+import sql
 import server/db { Schema }
-import server/scenarios { Reply, TestClient, as_user }
+import server/scenarios { Reply, TestClient, as_user, wait }
 import server/test_db
 import ./database
 import ./main
@@ -23,13 +24,13 @@ pub fn with_token(name: Str, token: Str) -> TestClient {
 
 pub fn manager() -> TestClient { with_token("admin", admin_token) }
 
-pub data Account { id: Int, client: TestClient }
+pub data TestAccount { id: Int, client: TestClient }
 
-pub fn add_account(name: Str, role: Str = "technician") -> Account {
+pub fn new_account(name: Str, role: Str = "technician") -> TestAccount {
   body = json.object().text("name", name).text("role", role).finish()
   id = manager().post("/accounts", body).int_at("id")
   token = manager().post("/accounts/{id}/token", "").text_at("token")
-  Account { id, client: with_token(name, token) }
+  TestAccount { id, client: with_token(name, token) }
 }
 
 pub fn species_body(name: Str, threshold: Str) -> Text {
@@ -45,7 +46,7 @@ pub fn new_site(name: Str, trigger_level: Int = 1) -> Int {
   manager().post("/sites", body).int_at("id")
 }
 
-pub fn assign_to(technician: Account, site_id: Int) {
+pub fn assign_to(technician: TestAccount, site_id: Int) {
   expect manager().put("/sites/{site_id}/technicians/{technician.id}", "").status() == 204
 }
 
@@ -106,6 +107,14 @@ pub fn with_june_trap(scene: fn(TestTrap)) {
   })
 }
 
+// Moths and flies both have a threshold of 1, and there are no sites.
+pub fn with_two_species(scene: fn()) {
+  with_server(() => {
+    _ = [new_species("Moth", "1"), new_species("Fly", "1")]
+    scene()
+  })
+}
+
 pub const moths = 1
 pub const flies = 2
 
@@ -127,6 +136,14 @@ pub fn with_june_catches(scene: fn(TestTrap, TestTrap)) {
     expect needs_treatment(b.check("2026-06-05", [(moths, 10), (flies, 2)]))
     scene(a, b)
   })
+}
+
+// Returns the only trap's label and date, its only check's nights, and its site's two flags. This
+// is one statement, since a request whose client has gone may commit between two.
+pub fn stored_trap() -> List<Text?> {
+  test_db.rows("""
+    select label, set_on, nights, is_flagged, needs_treatment from trap, trap_check, site
+    """)[0]
 }
 
 pub fn treatment_body(day: Str, species_ids: List<Int>, days_protected: Int) -> Text {
@@ -184,4 +201,18 @@ pub fn bad_field(reply: Reply) -> Text? {
 pub fn all_lists() -> List<Text> {
   paths = ["/accounts", "/species", "/sites", "/sites/1/traps", "/sites/1/treatments", "/checks"]
   paths.map(path => manager().get(path).json_at("items"))
+}
+
+// Keeps the statement's locks for this long.
+pub fn hold(statement: sql.Statement, time: Duration) {
+  with db.Pool = db.new_pool() {
+    var database = test_db.of_scene()
+    database.idle_transaction_timeout = none
+    with db.Db = database {
+      db.transaction_no_retry(tx => {
+        _ = tx.execute_and_count(statement)
+        wait(time)
+      })
+    }
+  }
 }

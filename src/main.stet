@@ -35,7 +35,7 @@ claim never uses access.trap_flags except [thresholds.ChangedFlags.save]
 // Only a correction may move the date that a trap was set.
 claim never uses flags.update_with_dates except [traps.correct_trap]
 
-const max_body = 65_536
+pub const max_body = 65_536
 
 fn add_routes(edit router: http.Router<Login>) {
   accounts.add_routes(edit router)

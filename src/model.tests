@@ -4,8 +4,8 @@ import json
 import keys
 import server/scenarios { Reply }
 import ./helpers {
-  Account, TestTrap, add_account, assign_to, check_body, manager, new_site, new_species, new_trap,
-  test_keys, with_server, needs_treatment, treatment_body, withdraw_at,
+  TestAccount, TestTrap, new_account, assign_to, check_body, manager, new_site, new_species,
+  new_trap, test_keys, with_server, needs_treatment, treatment_body, withdraw_at,
 }
 
 with scenarios, Keys, keys.KeyChecks = test_keys()
@@ -261,7 +261,7 @@ fn expect_treatment(reply: Reply, at: Str, treatment: Sprayed) {
   expect reply.int_at("{at}recorded_by") == spray.sender
 }
 
-fn Model.expect_treatments(self, viewer: Account, site: Int) {
+fn Model.expect_treatments(self, viewer: TestAccount, site: Int) {
   reply = viewer.client.get("/sites/{site}/treatments")
   expect reply.status() == if @sees(viewer.id, site) { 200 } else { 404 }
   if reply.status() != 200 { return }
@@ -273,7 +273,7 @@ fn Model.expect_treatments(self, viewer: Account, site: Int) {
 
 fn date_json(day: Int?) -> Text { day.map(known => json.quote(date_of(known))) else "null" }
 
-fn Model.expect_pests(self, viewer: Account, site: Int) {
+fn Model.expect_pests(self, viewer: TestAccount, site: Int) {
   reply = viewer.client.get("/sites/{site}/pests")
   expect reply.status() == if @sees(viewer.id, site) { 200 } else { 404 }
   if reply.status() != 200 { return }
@@ -292,7 +292,7 @@ fn Model.expect_pests(self, viewer: Account, site: Int) {
   }
 }
 
-fn Model.expect_sites(self, viewer: Account) {
+fn Model.expect_sites(self, viewer: TestAccount) {
   (listed, seen) = (viewer.client.get("/sites"), [1, 2].filter(site => @sees(viewer.id, site)))
   expect listed.int_at("items.size") == seen.size
   for i, site in seen { @expect_site(listed, "items.{i}.", site) }
@@ -306,7 +306,7 @@ fn Model.expect_trap(self, reply: Reply, at: Str, trap: TrapId) {
   expect reply.json_at("{at}is_retired") == "{@retired.has(trap)}"
 }
 
-fn Model.expect_site_and_traps(self, viewer: Account, site: Int) {
+fn Model.expect_site_and_traps(self, viewer: TestAccount, site: Int) {
   (shown, traps) = (viewer.client.get("/sites/{site}"), viewer.client.get("/sites/{site}/traps"))
   if not @sees(viewer.id, site) {
     expect shown.status() == 404 and traps.status() == 404
@@ -329,7 +329,7 @@ fn Search.query(self) -> Text {
   terms.filter_map(term => term).join("&")
 }
 
-fn Model.expect_search(self, viewer: Account, search: Search) {
+fn Model.expect_search(self, viewer: TestAccount, search: Search) {
   reply = viewer.client.get("/checks?{search.query()}")
   if (search.to else 7) < (search.from else 1) {
     expect reply.status() == 400
@@ -353,7 +353,7 @@ fn Model.expect_search(self, viewer: Account, search: Search) {
 
 fn path_of(trap: TrapId) -> Text { TestTrap { site_id: site_of(trap), id: trap }.path() }
 
-fn Model.enter(edit self, sender: Account, entry: Entry) {
+fn Model.enter(edit self, sender: TestAccount, entry: Entry) {
   body = check_body(date_of(entry.day), entry.counted(), entry.lure_replaced)
   reply = sender.client.post("{path_of(entry.trap)}/checks", body)
   expect reply.status() == @status_of(entry)
@@ -381,7 +381,7 @@ fn Model.withdraw(edit self, before_last: Few) {
   expect needs_treatment(reply) == @needs_treatment(site_of(trap))
 }
 
-fn Model.treat(edit self, sender: Account, spray: Spray) {
+fn Model.treat(edit self, sender: TestAccount, spray: Spray) {
   body = treatment_body(date_of(spray.day), listed(spray.pests), spray.days)
   reply = sender.client.post("/sites/{spray.site}/treatments", body)
   expect reply.status() == if @sees(spray.sender, spray.site) { 201 } else { 404 }
@@ -448,16 +448,16 @@ fn Model.change(edit self, setting: Setting) {
 }
 
 // Gives the server what a new Model has, and returns the accounts in the order of their ids.
-fn set_up() -> List<Account> {
+fn set_up() -> List<TestAccount> {
   _ = [new_species("Moth", "1"), new_species("Fly", "0.5"), new_site("North", 2), new_site("South")]
   for site in [1, 2] {
     for trap in traps_at(site) { expect new_trap(site, "Trap {trap}").id == trap }
   }
 
-  accounts: List<Account> = [
-    Account { id: 1, client: manager() },
-    add_account("ann"),
-    add_account("bo"),
+  accounts: List<TestAccount> = [
+    TestAccount { id: 1, client: manager() },
+    new_account("ann"),
+    new_account("bo"),
   ]
   for (account, site) in (Model {}).assignments { assign_to(accounts[account - 1], site) }
   accounts

@@ -1,7 +1,7 @@
 import keys
 import server/scenarios
 import ./helpers {
-  add_account, assign_to, flies, manager, moths, new_site, pests_at, test_keys, treat,
+  new_account, assign_to, flies, manager, moths, new_site, pests_at, test_keys, treat,
   with_june_catches, withdraw_at,
 }
 
@@ -57,7 +57,7 @@ test "a retired trap has no alarms" {
 
 test "each site has its own pests, which a technician sees only if they're assigned to it" {
   with_june_catches((_, _) => {
-    (ann, south) = (add_account("ann"), new_site("South"))
+    (ann, south) = (new_account("ann"), new_site("South"))
     assign_to(ann, 1)
     _ = treat(south, "2026-06-06", [moths, flies], 14)
     expect pests_at(south).is_empty()

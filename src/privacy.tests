@@ -5,7 +5,7 @@ import keys
 import server/scenarios { TestClient, anonymous }
 import server/two_worlds
 import ./helpers {
-  TestTrap, add_account, assign_to, check_body, manager, new_site, new_species, new_trap, test_keys,
+  TestTrap, new_account, assign_to, check_body, manager, new_site, new_species, new_trap, test_keys,
   trap_body, with_server, treat,
 }
 
@@ -17,7 +17,7 @@ data Crews { ann: TestClient, bo: TestClient, own: TestTrap, hidden: TestTrap }
 fn set_up(edit worlds: two_worlds.Worlds) -> Crews {
   _ = [new_species("Moth", "1"), new_species("Fly", "1")]
   (ann, bo, north, south) =
-    (add_account("ann"), add_account("bo"), new_site("North"), new_site("South"))
+    (new_account("ann"), new_account("bo"), new_site("North"), new_site("South"))
   for site in [north, south] {
     for technician in [ann, bo] { assign_to(technician, site) }
   }

@@ -1,7 +1,7 @@
 import keys
 import server/scenarios { Reply }
 import ./helpers {
-  add_account, assign_to, manager, new_site, new_species, new_trap, test_keys, with_server,
+  new_account, assign_to, manager, new_site, new_species, new_trap, test_keys, with_server,
 }
 
 with scenarios, Keys, keys.KeyChecks = test_keys()
@@ -65,7 +65,7 @@ test "pages go on between two checks of one date" {
 test "a technician finds only the checks at their own sites" {
   with_server(() => {
     record_five_checks()
-    ann = add_account("ann")
+    ann = new_account("ann")
     expect ids(ann.client.get("/checks")).is_empty()
     assign_to(ann, 2)
     expect ids(ann.client.get("/checks")) == [3, 5]

@@ -1,7 +1,7 @@
 import keys
 import server/scenarios
 import ./helpers {
-  add_account, new_site, new_species, new_trap, standing, assign_to, manager, test_keys,
+  new_account, new_site, new_species, new_trap, standing, assign_to, manager, test_keys,
   with_server,
 }
 
@@ -10,7 +10,7 @@ with scenarios, Keys, keys.KeyChecks = test_keys()
 test "only a manager adds a site, and its trigger level is at least 1" {
   with_server(() => {
     body = `{"name":"North","trigger_level":1}`
-    expect add_account("ann").client.post("/sites", body).status() == 403
+    expect new_account("ann").client.post("/sites", body).status() == 403
     expect manager().post("/sites", body.replace("1", "0")).status() == 400
     expect manager().post("/sites", body).status() == 201
     expect manager().get("/sites/1").text_at("name") == "North"
@@ -20,7 +20,7 @@ test "only a manager adds a site, and its trigger level is at least 1" {
 
 test "a technician sees a site only while they're assigned to it" {
   with_server(() => {
-    (ann, bo) = (add_account("ann"), add_account("bo"))
+    (ann, bo) = (new_account("ann"), new_account("bo"))
     (north, south) = (new_site("North"), new_site("South"))
     assign_to(ann, north)
     assign_to(bo, south)
@@ -40,7 +40,7 @@ test "a technician sees a site only while they're assigned to it" {
 
 test "unassigning a technician from a site leaves every other assignment" {
   with_server(() => {
-    crew = [add_account("ann"), add_account("bo"), add_account("cy")]
+    crew = [new_account("ann"), new_account("bo"), new_account("cy")]
     for site in [new_site("North"), new_site("South"), new_site("East")] {
       for technician in crew { assign_to(technician, site) }
     }
@@ -53,7 +53,7 @@ test "unassigning a technician from a site leaves every other assignment" {
 
 test "only a manager assigns, and only a technician to a site that exists" {
   with_server(() => {
-    (ann, cy, north) = (add_account("ann"), add_account("cy", "manager"), new_site("North"))
+    (ann, cy, north) = (new_account("ann"), new_account("cy", "manager"), new_site("North"))
     expect ann.client.put("/sites/{north}/technicians/{ann.id}", "").status() == 403
     expect cy.client.put("/sites/{north}/technicians/{cy.id}", "").status() == 409
     expect cy.client.put("/sites/{north}/technicians/99", "").status() == 404
@@ -61,7 +61,7 @@ test "only a manager assigns, and only a technician to a site that exists" {
 
     assign_to(ann, north)
     assign_to(ann, north)
-    assign_to(add_account("bo"), new_site("South"))
+    assign_to(new_account("bo"), new_site("South"))
     listed = cy.client.get("/sites/{north}/technicians")
     expect listed.int_at("items.size") == 1 and listed.text_at("items.0.name") == "ann"
   })
@@ -69,7 +69,7 @@ test "only a manager assigns, and only a technician to a site that exists" {
 
 test "a new trigger level applies at once, and sites can be listed by their flag" {
   with_server(() => {
-    (ann, moth) = (add_account("ann"), new_species("Moth", "1"))
+    (ann, moth) = (new_account("ann"), new_species("Moth", "1"))
     (north, south) = (new_site("North", trigger_level: 2), new_site("South"))
     assign_to(ann, north)
     _ = new_trap(north, "A").check("2027-02-02", [(moth, 2)])

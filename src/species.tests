@@ -1,7 +1,7 @@
 import keys
 import server/scenarios { Reply }
 import ./helpers {
-  add_account, manager, new_site, new_species, new_trap, species_body, standing, test_keys,
+  new_account, manager, new_site, new_species, new_trap, species_body, standing, test_keys,
   with_server, TestTrap, bad_field, moths, trap_body, treat, untreated, with_row_five,
 }
 
@@ -10,7 +10,7 @@ with scenarios, Keys, keys.KeyChecks = test_keys()
 test "only a manager adds a species, and each only once" {
   with_server(() => {
     body = species_body("Codling moth", "0.5")
-    expect add_account("ann").client.post("/species", body).status() == 403
+    expect new_account("ann").client.post("/species", body).status() == 403
     expect manager().post("/species", body).body
       == `{"id":1,"name":"Codling moth","threshold":0.500}`
     expect manager().post("/species", species_body(" codling MOTH", "2")).status() == 409
@@ -35,7 +35,7 @@ test "a species needs a name, and a threshold that can be stored exactly" {
 test "a technician can look up the species to count" {
   with_server(() => {
     moth = new_species("Moth", "2")
-    expect add_account("ann").client.get("/species").int_at("items.0.id") == moth
+    expect new_account("ann").client.get("/species").int_at("items.0.id") == moth
   })
 }
 

@@ -1,7 +1,7 @@
 import keys
 import server/scenarios
 import ./helpers {
-  TestTrap, add_account, manager, moths, new_site, new_species, new_trap, standing, test_keys,
+  TestTrap, new_account, manager, moths, new_site, new_species, new_trap, standing, test_keys,
   trap_body, treat, untreated, with_row_five, with_server,
 }
 
@@ -16,7 +16,7 @@ test "a new threshold applies at once to every site's flag" {
     _ = new_trap(south, "B").check("2027-02-03", [(moth, 8), (fly, 3)])
     expect standing(north) == (0, false) and standing(south) == (1, true)
 
-    expect add_account("ann").client.patch("/species/{moth}", `{"threshold":0}`).status() == 403
+    expect new_account("ann").client.patch("/species/{moth}", `{"threshold":0}`).status() == 403
     expect manager().patch("/species/99", `{"threshold":0}`).status() == 404
     expect manager().patch("/species/{moth}", `{"threshold":2.999}`).status() == 200
     expect standing(north) == (1, true) and standing(south) == (2, true)

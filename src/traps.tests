@@ -5,7 +5,7 @@ import server/db
 import server/scenarios { Reply, wait }
 import server/test_db
 import ./helpers {
-  add_account, assign_to, manager, new_site, new_trap, test_keys, trap_body, with_server, TestTrap,
+  new_account, assign_to, manager, new_site, new_trap, test_keys, trap_body, with_server, TestTrap,
   moths, new_species, standing, nights_and_catch, treat, untreated, pests_at, bad_field,
   with_row_five,
 }
@@ -14,7 +14,7 @@ with scenarios, Keys, keys.KeyChecks = test_keys()
 
 test "a manager adds and retires traps, and an assigned technician sees them" {
   with_server(() => {
-    (ann, north, south) = (add_account("ann"), new_site("North"), new_site("South"))
+    (ann, north, south) = (new_account("ann"), new_site("North"), new_site("South"))
     assign_to(ann, north)
     (first, elsewhere) = (new_trap(north, "A"), new_trap(south, "A"))
     expect ann.client.post("/sites/{north}/traps", trap_body("B")).status() == 403
@@ -175,7 +175,7 @@ test "a bad correction is refused by its field's name, and changes nothing" {
 
 test "only a manager corrects a trap, by its own site's path, whatever another site's are called" {
   with_two_rows((four, _) => {
-    (ann, south, body) = (add_account("ann"), new_site("South"), `{"label":"Row 9"}`)
+    (ann, south, body) = (new_account("ann"), new_site("South"), `{"label":"Row 9"}`)
     assign_to(ann, 1)
     _ = add_at(south, "Row 9")
     expect ann.client.patch(four.path(), body).status() == 403

@@ -1,7 +1,7 @@
 import keys
 import server/scenarios { Reply }
 import ./helpers {
-  add_account, assign_to, flies, manager, moths, new_site, test_keys, treat, treatment_body,
+  new_account, assign_to, flies, manager, moths, new_site, test_keys, treat, treatment_body,
   with_june_catches, needs_treatment, standing, untreated, withdraw_at,
 }
 
@@ -13,7 +13,7 @@ fn ids(page: Reply) -> List<Int> {
 
 test "an assigned technician records a treatment in their own name, and can list it" {
   with_june_catches((_, _) => {
-    ann = add_account("ann")
+    ann = new_account("ann")
     assign_to(ann, 1)
     recorded =
       ann.client.post("/sites/1/treatments", treatment_body("2026-06-06", [flies, moths], 365))
@@ -66,7 +66,7 @@ test "treatments are listed by newest date and then highest id, across pages too
 
 test "treatments get 404 at a site that doesn't exist, or isn't the technician's" {
   with_june_catches((_, _) => {
-    (ann, south) = (add_account("ann"), new_site("South"))
+    (ann, south) = (new_account("ann"), new_site("South"))
     assign_to(ann, 1)
     for (client, site_id) in [(ann.client, south), (ann.client, 9), (manager(), 9)] {
       path = "/sites/{site_id}/treatments"
@@ -82,7 +82,7 @@ test "treatments get 404 at a site that doesn't exist, or isn't the technician's
 
 test "a treatment answers only the species that it lists, and settings apply at once" {
   with_june_catches((_, _) => {
-    ann = add_account("ann")
+    ann = new_account("ann")
     assign_to(ann, 1)
     expect standing(1) == (2, true) and untreated(1) == (2, true)
     expect ids(manager().get("/sites?needs_treatment=true")) == [1]
@@ -182,7 +182,7 @@ test "no treatment changes a check or a flag, and withdrawing it leaves no trace
 
 test "only a manager withdraws a treatment, and by its own site's path" {
   with_june_catches((_, _) => {
-    (ann, south) = (add_account("ann"), new_site("South"))
+    (ann, south) = (new_account("ann"), new_site("South"))
     assign_to(ann, 1)
     _ = [treat(1, "2026-06-06", [moths], 14), treat(south, "2026-06-06", [moths, flies], 14)]
 
