@@ -4,7 +4,7 @@ import server/access_test { Customer }
 import server/request_search
 import server/scenarios
 import ./helpers {
-  new_account, assign_to, check_body, manager, new_site, new_trap, test_keys, treatment_body,
+  assign_to, check_body, manager, new_account, new_site, new_trap, test_keys, treatment_body,
   with_server, with_two_species,
 }
 

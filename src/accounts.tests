@@ -2,7 +2,7 @@ import keys
 import tasks
 import server/scenarios { Reply, TestClient, anonymous, fill_in_path, served_routes, wait }
 import ./helpers {
-  TestAccount, new_account, assign_to, hold, manager, new_site, new_trap, test_keys, with_server,
+  TestAccount, assign_to, hold, manager, new_account, new_site, new_trap, test_keys, with_server,
   with_token, with_two_species,
 }
 

@@ -3,8 +3,8 @@ import keys
 import time { Date }
 import server/scenarios { Reply }
 import ./helpers {
-  TestTrap, add_trap, all_lists, bad_field, manager, moths, nights_and_catch, test_keys, treat,
-  with_row_five,
+  TestTrap, all_lists, bad_field, manager, moths, new_trap, nights_and_catch, post_trap, test_keys,
+  treat, with_june_trap,
 }
 
 with scenarios, Keys, keys.KeyChecks = test_keys()
@@ -13,7 +13,7 @@ with scenarios, Keys, keys.KeyChecks = test_keys()
 // field.
 fn send_everywhere(trap: TestTrap, day: Str) -> List<(Text, Reply)> {
   [
-    ("set_on", add_trap("Set on {day}", day)),
+    ("set_on", post_trap(1, "Set on {day}", day)),
     ("set_on", trap.correct(json.object().text("set_on", day).finish())),
     ("checked_on", trap.check(day, [(moths, 500)])),
     ("treated_on", treat(1, day, [moths], 14)),
@@ -21,7 +21,7 @@ fn send_everywhere(trap: TestTrap, day: Str) -> List<(Text, Reply)> {
 }
 
 test "a date before 2000 is refused by its field's name, and changes nothing" {
-  with_row_five(trap => {
+  with_june_trap(trap => {
     before = all_lists()
     for day in ["0000-01-01", "0026-06-01", "1999-12-31"] {
       for (field, reply) in send_everywhere(trap, day) {
@@ -34,8 +34,8 @@ test "a date before 2000 is refused by its field's name, and changes nothing" {
 }
 
 test "dates begin with 2000, and a search may begin earlier, but not in year 0" {
-  with_row_five(_ => {
-    oldest = TestTrap { site_id: 1, id: add_trap("Oldest", "2000-01-01").int_at("id") }
+  with_june_trap(_ => {
+    oldest = new_trap(1, "Oldest", "2000-01-01")
     expect oldest.check("2000-01-05", [(moths, 10)]).status() == 201
     expect nights_and_catch("2000-01-05") == (4, "2.500")
 
@@ -70,7 +70,7 @@ test "a date is refused by name exactly when it's outside 2000 to today, or a se
   sent: [Sent; 4],
 ) {
   set_time_limit(5m)
-  with_row_five(trap => {
+  with_june_trap(trap => {
     for day in sent.map(one => one.spelled()) {
       is_possible = "2000-01-01" <= day <= "{today}"
       for (field, reply) in send_everywhere(trap, day) {

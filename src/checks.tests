@@ -2,8 +2,8 @@ import keys
 import server/scenarios
 import server/test_db
 import ./helpers {
-  new_account, assign_to, check_body, manager, new_site, new_species, new_trap, standing, test_keys,
-  with_server, with_june_trap, moths, flies, nights_and_catch, TestTrap, trap_body,
+  TestTrap, assign_to, check_body, flies, june_1, manager, moths, new_account, new_site,
+  new_species, new_trap, nights_and_catch, standing, test_keys, with_june_trap, with_server,
 }
 
 with scenarios, Keys, keys.KeyChecks = test_keys()
@@ -286,8 +286,7 @@ test "whichever checks are withdrawn, a trap ends up like one where they were ne
   is_mistake = [each(false, true), each(false, true), each(false, true), each(false, true)]
   order: List<Int> = each([0, 1, 2, 3], [3, 2, 1, 0])
   with_june_trap(trap => {
-    added = manager().post("/sites/{new_site("South")}/traps", trap_body("A", "2026-06-01"))
-    twin = TestTrap { site_id: 2, id: added.int_at("id") }
+    twin = new_trap(new_site("South"), "Row 5", june_1)
     ids = june_checks.map(((day, counts)) => trap.check(day, counts).int_at("id"))
     for i in order {
       if is_mistake[i] {

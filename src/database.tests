@@ -7,9 +7,9 @@ import server/db { Db }
 import server/scenarios
 import server/test_db
 import ./helpers {
-  check_body, manager, new_site, new_species, new_trap, standing, test_keys, trap_body, with_server,
-  with_token, with_june_trap, moths, pests_at, treat, untreated, TestTrap, add_trap,
-  nights_and_catch, species_body, withdraw_at,
+  TestTrap, manager, moths, new_site, new_species, new_trap, nights_and_catch, pests_at, post_trap,
+  species_body, standing, test_keys, treat, untreated, with_june_trap, with_server, with_token,
+  withdraw_at,
 }
 import ./main
 
@@ -330,7 +330,8 @@ test "after an upgrade, those can still be used, and new names are compared with
 
     pear = manager().post("/species", species_body("Pear psylla", "2"))
     expect pear.status() == 409 and pear.text_at("code") == "name_taken"
-    expect add_trap("a b").text_at("code") == "label_taken" and add_trap("Row 7").status() == 201
+    expect post_trap(1, "a b").text_at("code") == "label_taken"
+      and post_trap(1, "Row 7").status() == 201
 
     expect manager().patch("/sites/1", `{"trigger_level":1}`).text_at("name") == "North\torchard"
     expect manager().patch("/species/2", `{"threshold":3}`).status() == 200
@@ -364,11 +365,8 @@ test "after an upgrade, a trap can't be sent its own label while another's clash
 // One trap, set on February 2 and checked on the 4th, the 6th and the 8th. It caught nothing.
 fn with_three_checks(scene: fn()) {
   with_server(() => {
-    path = "/sites/{new_site("North")}/traps"
-    expect manager().post(path, trap_body("A", "2027-02-02")).status() == 201
-    for day in [4, 6, 8] {
-      expect manager().post("{path}/1/checks", check_body("2027-02-0{day}", [])).status() == 201
-    }
+    trap = new_trap(new_site("North"), "A", "2027-02-02")
+    for day in [4, 6, 8] { expect trap.check("2027-02-0{day}", []).status() == 201 }
 
     scene()
   })

@@ -55,7 +55,7 @@ test "whatever fails, a correction, the first check's nights and the flags are s
   with_june_trap(trap => {
     _ = trap.check("2026-06-05", [(moths, 8)])
     (client, body) = (manager().with_header("idempotency-key", "k"), trap_body("B", "2026-06-03"))
-    before: List<Text?> = ["A", "2026-06-01", "4", "f", "f"]
+    before: List<Text?> = ["Row 5", "2026-06-01", "4", "f", "f"]
     after: List<Text?> = ["B", "2026-06-03", "2", "t", "t"]
 
     reply = simulate(() => client.patch(trap.path(), body))

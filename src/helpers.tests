@@ -54,13 +54,23 @@ pub data TestTrap { site_id: Int, id: Int }
 
 pub fn TestTrap.path(self) -> Text { "/sites/{@site_id}/traps/{@id}" }
 
-pub fn trap_body(label: Str, set_on: Str = "2027-02-01") -> Text {
+// A trap is set on February 1, a month before the clock starts, unless a test gives another date.
+const february_1: Str = "2027-02-01"
+pub const june_1: Str = "2026-06-01"
+
+pub fn trap_body(label: Str, set_on: Str = february_1) -> Text {
   json.object().text("label", label).text("set_on", set_on).finish()
 }
 
-// It was set on February 1.
-pub fn new_trap(site_id: Int, label: Str) -> TestTrap {
-  TestTrap { site_id, id: manager().post("/sites/{site_id}/traps", trap_body(label)).int_at("id") }
+pub fn post_trap(site_id: Int, label: Str, set_on: Str = february_1) -> Reply {
+  manager().post("/sites/{site_id}/traps", trap_body(label, set_on))
+}
+
+// Like `post_trap`, for a trap that has to be accepted.
+pub fn new_trap(site_id: Int, label: Str, set_on: Str = february_1) -> TestTrap {
+  added = post_trap(site_id, label, set_on)
+  expect added.status() == 201
+  TestTrap { site_id, id: added.int_at("id") }
 }
 
 pub fn TestTrap.correct(self, body: Str) -> Reply { manager().patch(@path(), body) }
@@ -97,13 +107,11 @@ pub fn untreated(site_id: Int) -> (Int, Bool) {
 }
 
 // Moths have a threshold of 2, and flies 0.5. The one site has a trigger level of 1, and the scene
-// is given its one trap, which was set on 2026-06-01.
+// is given its one trap, "Row 5", which was set on 2026-06-01.
 pub fn with_june_trap(scene: fn(TestTrap)) {
   with_server(() => {
-    expect [new_species("Moth", "2"), new_species("Fly", "0.5")] == [moths, flies]
-    site_id = new_site("North")
-    added = manager().post("/sites/{site_id}/traps", trap_body("A", "2026-06-01"))
-    scene(TestTrap { site_id, id: added.int_at("id") })
+    expect [new_species("Codling moth", "2"), new_species("Fly", "0.5")] == [moths, flies]
+    scene(new_trap(new_site("North"), "Row 5", june_1))
   })
 }
 
@@ -130,8 +138,7 @@ pub fn nights_and_catch(day: Str) -> (Int, Text) {
 pub fn with_june_catches(scene: fn(TestTrap, TestTrap)) {
   with_june_trap(a => {
     expect manager().patch("/sites/1", `{"trigger_level":2}`).status() == 200
-    added = manager().post("/sites/1/traps", trap_body("B", "2026-06-01"))
-    b = TestTrap { site_id: 1, id: added.int_at("id") }
+    b = new_trap(1, "Row 6", june_1)
     expect not needs_treatment(a.check("2026-06-05", [(moths, 12), (flies, 4)]))
     expect needs_treatment(b.check("2026-06-05", [(moths, 10), (flies, 2)]))
     scene(a, b)
@@ -175,21 +182,6 @@ pub fn pests_at(site_id: Int) -> List<Text> {
       + "latest {page.json_at("items.{i}.latest_alarm_on")}, "
       + "until {page.json_at("items.{i}.protected_until")}"
   })
-}
-
-// "Codling moth" has a threshold of 2. The one site has a trigger level of 1, and the scene is
-// given its one trap, "Row 5", which was set on 2026-06-01.
-pub fn with_row_five(scene: fn(TestTrap)) {
-  with_server(() => {
-    expect new_species("Codling moth", "2") == moths
-    site_id = new_site("North")
-    scene(TestTrap { site_id, id: add_trap("Row 5").int_at("id") })
-  })
-}
-
-// At the first site.
-pub fn add_trap(label: Str, set_on: Str = "2026-06-01") -> Reply {
-  manager().post("/sites/1/traps", trap_body(label, set_on))
 }
 
 // Returns the field that the reply refuses with 400, if it does.

@@ -4,8 +4,8 @@ import json
 import keys
 import server/scenarios { Reply }
 import ./helpers {
-  TestAccount, TestTrap, new_account, assign_to, check_body, manager, new_site, new_species,
-  new_trap, test_keys, with_server, needs_treatment, treatment_body, withdraw_at,
+  TestAccount, TestTrap, assign_to, check_body, flies, manager, moths, needs_treatment, new_account,
+  new_site, new_species, new_trap, test_keys, treatment_body, with_server, withdraw_at,
 }
 
 with scenarios, Keys, keys.KeyChecks = test_keys()

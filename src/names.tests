@@ -2,8 +2,8 @@ import json
 import keys
 import server/scenarios { Reply }
 import ./helpers {
-  TestTrap, add_trap, all_lists, bad_field, manager, moths, species_body, test_keys, treatment_body,
-  with_row_five,
+  TestTrap, all_lists, bad_field, manager, moths, new_trap, post_trap, species_body, test_keys,
+  treatment_body, with_june_trap,
 }
 
 with scenarios, Keys, keys.KeyChecks = test_keys()
@@ -28,31 +28,31 @@ fn send_everywhere(trap: TestTrap, name: Str) -> List<(Text, Reply)> {
     ("name", add_species(name)),
     ("name", manager().post("/sites", named.int("trigger_level", 1).finish())),
     ("name", manager().patch("/sites/1", named.finish())),
-    ("label", add_trap(name)),
+    ("label", post_trap(1, name)),
     ("label", relabel(trap, name)),
     ("product", manager().post("/sites/1/treatments", treatment)),
   ]
 }
 
 test "invisible characters, and more or other spaces, don't make another name" {
-  with_row_five(five => {
+  with_june_trap(five => {
     for label in ["Row 5\u{200b}", "Row\u{a0}5", "row  5", "Row \u{200b} 5"] {
-      expect (label, conflict(add_trap(label))) == (label, "label_taken")
+      expect (label, conflict(post_trap(1, label))) == (label, "label_taken")
     }
 
     expect conflict(add_species("Codling\u{a0}moth")) == "name_taken"
-    expect add_trap("Row5").status() == 201
-    expect add_trap("a\u{200c}b").text_at("label") == "a\u{200c}b"
-    expect conflict(add_trap("ab")) == "label_taken"
+    expect post_trap(1, "Row5").status() == 201
+    expect post_trap(1, "a\u{200c}b").text_at("label") == "a\u{200c}b"
+    expect conflict(post_trap(1, "ab")) == "label_taken"
     expect relabel(five, "Row  5").text_at("label") == "Row  5"
 
     // This has a Cyrillic o.
-    expect add_trap("R\u{43e}w 5").status() == 201
+    expect post_trap(1, "R\u{43e}w 5").status() == 201
   })
 }
 
 test "a name that's blank or has a control character is refused by its field's name" {
-  with_row_five(trap => {
+  with_june_trap(trap => {
     before = all_lists()
     for name in ["\u{200b}", "\u{feff} ", "a\u{0}", "a\nb"] {
       for (field, reply) in send_everywhere(trap, name) {
@@ -132,11 +132,11 @@ test "every route refuses the same names, and a species or a label is taken if i
   sent: [Pieces; 4],
 ) {
   set_time_limit(5m)
-  with_row_five(_ => {
+  with_june_trap(_ => {
     var taken = Set<Text>()
     for i, pieces in sent {
       name = typed(pieces)
-      spare = TestTrap { site_id: 1, id: add_trap("Spare {i}").int_at("id") }
+      spare = new_trap(1, "Spare {i}")
       replies = send_everywhere(spare, name)
       if seen(pieces).is_empty() or pieces.has(:tab) {
         for (field, reply) in replies { expect (name, bad_field(reply)) == (name, some(field)) }

@@ -1,7 +1,7 @@
 import keys
 import server/scenarios
 import ./helpers {
-  new_account, assign_to, flies, manager, moths, new_site, pests_at, test_keys, treat,
+  assign_to, flies, manager, moths, new_account, new_site, pests_at, test_keys, treat,
   with_june_catches, withdraw_at,
 }
 

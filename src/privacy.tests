@@ -5,8 +5,8 @@ import keys
 import server/scenarios { TestClient, anonymous }
 import server/two_worlds
 import ./helpers {
-  TestTrap, new_account, assign_to, check_body, manager, new_site, new_species, new_trap, test_keys,
-  trap_body, with_server, treat,
+  TestTrap, assign_to, check_body, manager, new_account, new_site, new_species, new_trap, test_keys,
+  treat, with_server,
 }
 
 with scenarios, Keys, keys.KeyChecks = test_keys()

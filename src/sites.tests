@@ -1,7 +1,7 @@
 import keys
 import server/scenarios
 import ./helpers {
-  new_account, new_site, new_species, new_trap, standing, assign_to, manager, test_keys,
+  assign_to, manager, new_account, new_site, new_species, new_trap, standing, test_keys,
   with_server,
 }
 

@@ -1,8 +1,8 @@
 import keys
 import server/scenarios { Reply }
 import ./helpers {
-  new_account, manager, new_site, new_species, new_trap, species_body, standing, test_keys,
-  with_server, TestTrap, bad_field, moths, trap_body, treat, untreated, with_row_five,
+  bad_field, manager, moths, new_account, new_species, species_body, test_keys, treat,
+  with_june_trap, with_server,
 }
 
 with scenarios, Keys, keys.KeyChecks = test_keys()
@@ -44,7 +44,7 @@ test "a technician can look up the species to count" {
 fn refusal(reply: Reply) -> (Int, Text) { (reply.status(), reply.text_at("code")) }
 
 test "a species that's listed twice is refused as that, even if it's unknown" {
-  with_row_five(trap => {
+  with_june_trap(trap => {
     counted = trap.check("2026-06-05", [(99, 1), (99, 1)])
     expect refusal(counted) == (400, "repeated_species")
     expect counted.text_at("error") == "A species is counted twice."
@@ -59,7 +59,7 @@ test "a species that's listed twice is refused as that, even if it's unknown" {
 }
 
 test "a repeated species is refused after an impossible date, and before a date with no nights" {
-  with_row_five(trap => {
+  with_june_trap(trap => {
     expect bad_field(trap.check("1999-12-31", [(99, 1), (99, 1)])) == "checked_on"
     expect bad_field(treat(1, "1999-12-31", [99, 99], 14)) == "treated_on"
     expect refusal(trap.check("2026-06-01", [(moths, 1), (moths, 1)])) == (400, "repeated_species")

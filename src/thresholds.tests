@@ -1,8 +1,8 @@
 import keys
 import server/scenarios
 import ./helpers {
-  TestTrap, new_account, manager, moths, new_site, new_species, new_trap, standing, test_keys,
-  trap_body, treat, untreated, with_row_five, with_server,
+  june_1, manager, moths, new_account, new_site, new_species, new_trap, standing, test_keys, treat,
+  untreated, with_june_trap, with_server,
 }
 
 with scenarios, Keys, keys.KeyChecks = test_keys()
@@ -28,9 +28,8 @@ test "a new threshold applies at once to every site's flag" {
 }
 
 test "a new threshold takes account of each site's own treatments, and can be sent again or undone" {
-  with_row_five(north => {
-    added = manager().post("/sites/{new_site("South")}/traps", trap_body("Row 5", "2026-06-01"))
-    south = TestTrap { site_id: 2, id: added.int_at("id") }
+  with_june_trap(north => {
+    south = new_trap(new_site("South"), "Row 5", june_1)
     for trap in [north, south] { _ = trap.check("2026-06-05", [(moths, 8)]) }
     _ = treat(1, "2026-06-06", [moths], 14)
 

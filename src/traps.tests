@@ -5,9 +5,9 @@ import server/db
 import server/scenarios { Reply, wait }
 import server/test_db
 import ./helpers {
-  new_account, assign_to, manager, new_site, new_trap, test_keys, trap_body, with_server, TestTrap,
-  moths, new_species, standing, nights_and_catch, treat, untreated, pests_at, bad_field,
-  with_row_five,
+  TestTrap, assign_to, bad_field, june_1, manager, moths, new_account, new_site, new_trap,
+  nights_and_catch, pests_at, post_trap, standing, test_keys, trap_body, treat, untreated,
+  with_june_trap, with_server,
 }
 
 with scenarios, Keys, keys.KeyChecks = test_keys()
@@ -19,7 +19,7 @@ test "a manager adds and retires traps, and an assigned technician sees them" {
     (first, elsewhere) = (new_trap(north, "A"), new_trap(south, "A"))
     expect ann.client.post("/sites/{north}/traps", trap_body("B")).status() == 403
     expect ann.client.post("{first.path()}/retire", "").status() == 403
-    expect manager().post("/sites/99/traps", trap_body("B")).status() == 404
+    expect post_trap(99, "B").status() == 404
     expect manager().post("/sites/{north}/traps/{elsewhere.id}/retire", "").status() == 404
     expect manager().post("{first.path()}/retire", "").status() == 204
 
@@ -33,7 +33,7 @@ test "a label is free again once its trap is retired" {
   with_server(() => {
     north = new_site("North")
     first = new_trap(north, "A")
-    expect manager().post("/sites/{north}/traps", trap_body("a ")).status() == 409
+    expect post_trap(north, "a ").status() == 409
     expect manager().post("{first.path()}/retire", "").status() == 204
     expect new_trap(north, "A").id != first.id
   })
@@ -41,19 +41,19 @@ test "a label is free again once its trap is retired" {
 
 test "a trap can't be set on a date that hasn't begun anywhere" {
   with_server(() => {
-    path = "/sites/{new_site("North")}/traps"
-    expect manager().post(path, trap_body("A", "2027-03-02")).status() == 400
-    expect manager().post(path, trap_body("A", "0000-01-01")).status() == 400
+    north = new_site("North")
+    expect post_trap(north, "A", "2027-03-02").status() == 400
+    expect post_trap(north, "A", "0000-01-01").status() == 400
     wait(1h)  // It's now past midnight at UTC+14.
-    expect manager().post(path, trap_body("A", "2027-03-02")).status() == 201
-    expect manager().post(path, trap_body("B", "2027-03-03")).status() == 400
+    expect post_trap(north, "A", "2027-03-02").status() == 201
+    expect post_trap(north, "B", "2027-03-03").status() == 400
   })
 }
 
 test "at a missing site, a new trap's impossible date gets 400, but a correction's gets 404" {
-  with_row_five(trap => {
-    expect bad_field(manager().post("/sites/99/traps", trap_body("A", "1999-12-31"))) == "set_on"
-    expect manager().post("/sites/99/traps", trap_body("A", "2026-06-01")).status() == 404
+  with_june_trap(trap => {
+    expect bad_field(post_trap(99, "A", "1999-12-31")) == "set_on"
+    expect post_trap(99, "A", "2026-06-01").status() == 404
     for day in ["1999-12-31", "2026-06-01"] {
       expect set_on(TestTrap { ..trap, site_id: 99 }, day).status() == 404
     }
@@ -61,7 +61,7 @@ test "at a missing site, a new trap's impossible date gets 400, but a correction
 }
 
 test "a retired trap takes no check, and follows a new threshold without counting toward the flag" {
-  with_row_five(trap => {
+  with_june_trap(trap => {
     _ = trap.check("2026-06-05", [(moths, 8)])
     for _ in 0..2 {
       expect manager().post("{trap.path()}/retire", "").status() == 204
@@ -76,7 +76,7 @@ test "a retired trap takes no check, and follows a new threshold without countin
 }
 
 test "a full site takes no more traps, whatever their label, and even once one is retired" {
-  with_row_five(trap => {
+  with_june_trap(trap => {
     with db.Pool = db.new_pool(), db.Db = test_db.of_scene() {
       _ = db.execute("""
         insert into trap (site_id, label, set_on, is_over_threshold, is_retired)
@@ -84,28 +84,18 @@ test "a full site takes no more traps, whatever their label, and even once one i
         """)
     }
 
-    expect refusal(helpers.add_trap("Row 5")) == (409, "too_many_traps")
+    expect refusal(post_trap(1, "Row 5")) == (409, "too_many_traps")
     expect manager().post("{trap.path()}/retire", "").status() == 204
-    expect refusal(helpers.add_trap("New")) == (409, "too_many_traps")
+    expect refusal(post_trap(1, "New")) == (409, "too_many_traps")
   })
 }
 
 // ## Corrections
 
-fn add_at(site_id: Int, label: Str, set_on: Str = "2026-06-01") -> TestTrap {
-  added = manager().post("/sites/{site_id}/traps", trap_body(label, set_on))
-  expect added.status() == 201
-  TestTrap { site_id, id: added.int_at("id") }
-}
-
-// Moths have a threshold of 2. The one site has a trigger level of 1, and the scene is given its
-// traps, "Row 4" and "Row 5", which were set on 2026-06-01.
+// `with_june_trap`, with a second trap that was set on the same day. The scene is given "Row 4" and
+// "Row 5".
 fn with_two_rows(scene: fn(TestTrap, TestTrap)) {
-  with_server(() => {
-    expect new_species("Moth", "2") == moths
-    site_id = new_site("North")
-    scene(add_at(site_id, "Row 4"), add_at(site_id, "Row 5"))
-  })
+  with_june_trap(five => scene(new_trap(1, "Row 4", june_1), five))
 }
 
 // The trap's JSON in the list of the first site's, whose ids count from 1.
@@ -123,9 +113,9 @@ test "a corrected label keeps the trap's id, check and flag, and frees the old o
     reply = four.correct(`{"label":"Row 14"}`)
     expect reply.status() == 200 and reply.body == listed(four)
     expect listed(four)
-      == `{"id":1,"label":"Row 14","set_on":"2026-06-01","is_over_threshold":true,"is_retired":false}`
+      == `{"id":2,"label":"Row 14","set_on":"2026-06-01","is_over_threshold":true,"is_retired":false}`
     expect manager().get("/checks").json_at("items") == checks and standing(1) == (1, true)
-    expect add_at(1, "Row 4").id == 3
+    expect new_trap(1, "Row 4").id == 3
   })
 }
 
@@ -162,7 +152,7 @@ test "a bad correction is refused by its field's name, and changes nothing" {
       (`{"label":"Row 8","set_on":"9999-12-31"}`, "set_on"),
       (`{"is_retired":true}`, "is_retired"),
       (`{"is_retired":null}`, "is_retired"),
-      (`{"label":"Row 8","id":2}`, "id"),
+      (`{"label":"Row 8","id":1}`, "id"),
     ] {
       reply = four.correct(body)
       expect (body, reply.status(), reply.text_at("field")) == (body, 400, field)
@@ -177,7 +167,7 @@ test "only a manager corrects a trap, by its own site's path, whatever another s
   with_two_rows((four, _) => {
     (ann, south, body) = (new_account("ann"), new_site("South"), `{"label":"Row 9"}`)
     assign_to(ann, 1)
-    _ = add_at(south, "Row 9")
+    _ = new_trap(south, "Row 9")
     expect ann.client.patch(four.path(), body).status() == 403
     for (site_id, id) in [(1, 99), (south, four.id), (99, four.id)] {
       expect (TestTrap { site_id, id }).correct(body).status() == 404
@@ -192,7 +182,7 @@ test "when two traps are given one label at once, only one gets it" {
   with_two_rows((four, five) => {
     replies = simulate(only: [], () => tasks.map_index(2, i => {
       if i == 0 { return four.correct(`{"label":"Row 9"}`) }
-      if is_added { return manager().post("/sites/1/traps", trap_body("Row 9")) }
+      if is_added { return post_trap(1, "Row 9") }
       five.correct(`{"label":"Row 9"}`)
     }))
 
@@ -211,7 +201,7 @@ fn set_on(trap: TestTrap, day: Str) -> Reply {
 
 test "a first check counts from the corrected date" {
   with_two_rows((_, _) => {
-    six = add_at(1, "Row 6", "2025-06-01")
+    six = new_trap(1, "Row 6", "2025-06-01")
     reply = set_on(six, "2026-06-01")
     expect (reply.text_at("label"), reply.text_at("set_on")) == ("Row 6", "2026-06-01")
 
@@ -234,7 +224,7 @@ test "a correction may have both fields or neither, and changes no other trap" {
 
 test "a date that's corrected weeks later moves the first check's catch, and the flags with it" {
   with_two_rows((four, _) => {
-    six = add_at(1, "Row 6", "2025-06-01")
+    six = new_trap(1, "Row 6", "2025-06-01")
     _ = [six.check("2026-06-19", []), six.check("2026-06-05", [(moths, 10)])]
     _ = four.check("2026-06-03", [(moths, 1)])
     expect nights_and_catch("2026-06-05") == (369, "0.027") and standing(1) == (0, false)

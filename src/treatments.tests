@@ -1,8 +1,8 @@
 import keys
 import server/scenarios { Reply }
 import ./helpers {
-  new_account, assign_to, flies, manager, moths, new_site, test_keys, treat, treatment_body,
-  with_june_catches, needs_treatment, standing, untreated, withdraw_at,
+  assign_to, flies, manager, moths, needs_treatment, new_account, new_site, standing, test_keys,
+  treat, treatment_body, untreated, with_june_catches, withdraw_at,
 }
 
 with scenarios, Keys, keys.KeyChecks = test_keys()

@@ -5,9 +5,10 @@ import tasks
 import server/scenarios { Reply }
 import server/test_db
 import ./helpers {
-  TestTrap, new_account, add_trap, assign_to, check_body, flies, manager, moths, needs_treatment,
-  new_site, new_species, new_trap, nights_and_catch, species_body, standing, stored_trap, test_keys,
-  trap_body, treat, untreated, with_june_catches, with_june_trap, with_server, withdraw_at,
+  TestTrap, assign_to, check_body, flies, manager, moths, needs_treatment, new_account, new_site,
+  new_species, new_trap, nights_and_catch, post_trap, species_body, standing, stored_trap,
+  test_keys, trap_body, treat, untreated, with_june_catches, with_june_trap, with_server,
+  withdraw_at,
 }
 
 with scenarios, Keys, keys.KeyChecks = test_keys()
@@ -234,7 +235,7 @@ pub fn Change.send(self) -> Reply {
     :treat(day) => treat(1, "2026-06-0{day}", [moths, flies], 1)
     :withdraw_treatment(id) => withdraw_at(1, id)
     :correct(id, day) => (TestTrap { site_id: 1, id }).correct(trap_body("{day}", "2026-05-2{day}"))
-    :add_trap(label) => add_trap("{label + 1}")
+    :add_trap(label) => post_trap(1, "{label + 1}")
     :retire => manager().post("/sites/1/traps/2/retire", "")
     :trigger_level(level) => manager().patch("/sites/1", "\{\"trigger_level\":{level}}")
     :threshold(n) => manager().patch("/species/{moths}", "\{\"threshold\":{4 * n - 3}}")
