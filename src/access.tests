@@ -4,8 +4,8 @@ import server/access_test { Customer }
 import server/request_search
 import server/scenarios
 import ./helpers {
-  assign_to, check_body, manager, new_account, new_site, new_trap, test_keys, treatment_body,
-  with_server, with_two_species,
+  assign_to, check_body, manager, new_account, new_site, new_trap, refusal, test_keys,
+  treatment_body, with_server, with_two_species,
 }
 
 with scenarios, Keys, keys.KeyChecks = test_keys()
@@ -19,7 +19,7 @@ test "a technician who's been unassigned can't get a check's reply again" {
     expect client.post(path, body).status() == 201
     expect manager().delete("/sites/{north}/technicians/{ann.id}").status() == 204
     repeat = client.post(path, body)
-    expect repeat.status() == 409 and repeat.text_at("code") == "already_done"
+    expect refusal(repeat) == (409, "already_done")
     expect ann.client.post(path, check_body("2027-02-03", [])).status() == 404
   })
 }

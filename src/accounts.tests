@@ -2,8 +2,8 @@ import keys
 import tasks
 import server/scenarios { Reply, TestClient, anonymous, fill_in_path, served_routes, wait }
 import ./helpers {
-  TestAccount, assign_to, hold, manager, new_account, new_site, new_trap, test_keys, with_server,
-  with_token, with_two_species,
+  TestAccount, assign_to, hold, manager, new_account, new_site, new_trap, refusal, test_keys,
+  with_server, with_token, with_two_species,
 }
 
 with scenarios, Keys, keys.KeyChecks = test_keys()
@@ -32,7 +32,7 @@ test "only managers list the accounts" {
 test "the admin can't be given a token that would outlast ADMIN_TOKEN" {
   with_server(() => {
     reply = new_account("cy", "manager").client.post("/accounts/1/token", "")
-    expect reply.status() == 409 and reply.text_at("code") == "token_is_a_setting"
+    expect refusal(reply) == (409, "token_is_a_setting")
     expect manager().get("/accounts").status() == 200
   })
 }

@@ -3,7 +3,8 @@ import server/scenarios
 import server/test_db
 import ./helpers {
   TestTrap, assign_to, check_body, flies, june_1, manager, moths, new_account, new_site,
-  new_species, new_trap, nights_and_catch, standing, test_keys, with_june_trap, with_server,
+  new_species, new_trap, nights_and_catch, refusal, standing, test_keys, with_june_trap,
+  with_server,
 }
 
 with scenarios, Keys, keys.KeyChecks = test_keys()
@@ -242,7 +243,7 @@ test "only a manager withdraws a check, by its own path, and not from a retired 
     }
 
     refused = trap.withdraw(id)
-    expect refused.status() == 409 and refused.text_at("code") == "trap_retired"
+    expect refusal(refused) == (409, "trap_retired")
     for other in wrong_paths { expect other.withdraw(id).status() == 404 }
     expect trap.withdraw(id + 1).status() == 404
     expect nights_and_catch("2026-06-05") == (4, "10.000")
@@ -256,7 +257,7 @@ test "a retry neither brings back a withdrawn check nor says that it's recorded"
     expect trap.withdraw(client.post(path, body).int_at("id")).status() == 200
 
     repeat = client.post(path, body)
-    expect repeat.status() == 409 and repeat.text_at("code") == "already_done"
+    expect refusal(repeat) == (409, "already_done")
     expect standing(1) == (0, false) and manager().get("/checks").int_at("items.size") == 0
   })
 }

@@ -8,8 +8,8 @@ import server/scenarios
 import server/test_db
 import ./helpers {
   TestTrap, manager, moths, new_site, new_species, new_trap, nights_and_catch, pests_at, post_trap,
-  species_body, standing, test_keys, treat, untreated, with_june_trap, with_server, with_token,
-  withdraw_at,
+  refusal, species_body, standing, test_keys, treat, untreated, with_june_trap, with_server,
+  with_token, withdraw_treatment_at,
 }
 import ./main
 
@@ -329,7 +329,7 @@ test "after an upgrade, those can still be used, and new names are compared with
     }
 
     pear = manager().post("/species", species_body("Pear psylla", "2"))
-    expect pear.status() == 409 and pear.text_at("code") == "name_taken"
+    expect refusal(pear) == (409, "name_taken")
     expect post_trap(1, "a b").text_at("code") == "label_taken"
       and post_trap(1, "Row 7").status() == 201
 
@@ -344,7 +344,7 @@ test "after an upgrade, those can still be used, and new names are compared with
     expect found.int_at("items.0.nights") == 4
     expect found.json_at("items.0.catches.0.per_trap_night") == "125.000"
     expect standing(1) == (1, true) and untreated(1) == (1, true)
-    expect withdraw_at(1, 1).status() == 200
+    expect withdraw_treatment_at(1, 1).status() == 200
   })
 }
 
@@ -352,7 +352,7 @@ test "after an upgrade, a trap can't be sent its own label while another's clash
   with_odd_names_and_dates(() => {
     (five, twin) = (TestTrap { site_id: 1, id: 1 }, TestTrap { site_id: 1, id: 3 })
     for reply in [five.correct(`{"label":"Row 5"}`), twin.correct(`{"label":"Row\u00a05"}`)] {
-      expect reply.status() == 409 and reply.text_at("code") == "label_taken"
+      expect refusal(reply) == (409, "label_taken")
     }
 
     expect twin.correct(`{"label":"Row 6"}`).status() == 200

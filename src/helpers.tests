@@ -166,7 +166,7 @@ pub fn treat(site_id: Int, day: Str, species_ids: List<Int>, days_protected: Int
   manager().post("/sites/{site_id}/treatments", treatment_body(day, species_ids, days_protected))
 }
 
-pub fn withdraw_at(site_id: Int, id: Int) -> Reply {
+pub fn withdraw_treatment_at(site_id: Int, id: Int) -> Reply {
   manager().delete("/sites/{site_id}/treatments/{id}")
 }
 
@@ -183,6 +183,14 @@ pub fn pests_at(site_id: Int) -> List<Text> {
       + "until {page.json_at("items.{i}.protected_until")}"
   })
 }
+
+// The ids of a page's items.
+pub fn ids(page: Reply) -> List<Int> {
+  List.filled_by(Size(page.int_at("items.size")), i => page.int_at("items.{i}.id"))
+}
+
+// Returns the status and the code that the reply refuses with.
+pub fn refusal(reply: Reply) -> (Int, Text) { (reply.status(), reply.text_at("code")) }
 
 // Returns the field that the reply refuses with 400, if it does.
 pub fn bad_field(reply: Reply) -> Text? {

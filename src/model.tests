@@ -5,7 +5,8 @@ import keys
 import server/scenarios { Reply }
 import ./helpers {
   TestAccount, TestTrap, assign_to, check_body, flies, manager, moths, needs_treatment, new_account,
-  new_site, new_species, new_trap, test_keys, treatment_body, with_server, withdraw_at,
+  new_site, new_species, new_trap, refusal, test_keys, treatment_body, with_server,
+  withdraw_treatment_at,
 }
 
 with scenarios, Keys, keys.KeyChecks = test_keys()
@@ -398,7 +399,7 @@ fn Model.withdraw_treatment(edit self, before_last: Few) {
   if before_last >= @sprayed.size { return }
   at = @sprayed.size - 1 - before_last
   site = @sprayed[at].spray.site
-  reply = withdraw_at(site, @sprayed[at].id)
+  reply = withdraw_treatment_at(site, @sprayed[at].id)
   expect reply.status() == if @sprayed[at].is_withdrawn { 404 } else { 200 }
   if reply.status() != 200 { return }
 
@@ -412,7 +413,7 @@ fn Model.correct(edit self, correction: Correction) {
   if correction.set_on is some(day) { body = body.text("set_on", date_of(day)) }
   reply = manager().patch(path_of(correction.trap), body.finish())
   if @conflict_of(correction) is some(code) {
-    expect reply.status() == 409 and reply.text_at("code") == code
+    expect refusal(reply) == (409, code)
     return
   }
 

@@ -2,8 +2,8 @@ import json
 import keys
 import server/scenarios { Reply }
 import ./helpers {
-  TestTrap, all_lists, bad_field, manager, moths, new_trap, post_trap, species_body, test_keys,
-  treatment_body, with_june_trap,
+  TestTrap, all_lists, bad_field, manager, moths, new_trap, post_trap, refusal, species_body,
+  test_keys, treatment_body, with_june_trap,
 }
 
 with scenarios, Keys, keys.KeyChecks = test_keys()
@@ -13,11 +13,6 @@ fn relabel(trap: TestTrap, label: Str) -> Reply {
 }
 
 fn add_species(name: Str) -> Reply { manager().post("/species", species_body(name, "2")) }
-
-// Returns the code that the reply refuses with 409, if it does.
-fn conflict(reply: Reply) -> Text? {
-  if reply.status() == 409 { reply.text_at("code") } else { none }
-}
 
 // Sends the name to each route that saves one. Returns each reply, after the name's field.
 fn send_everywhere(trap: TestTrap, name: Str) -> List<(Text, Reply)> {
@@ -37,13 +32,13 @@ fn send_everywhere(trap: TestTrap, name: Str) -> List<(Text, Reply)> {
 test "invisible characters, and more or other spaces, don't make another name" {
   with_june_trap(five => {
     for label in ["Row 5\u{200b}", "Row\u{a0}5", "row  5", "Row \u{200b} 5"] {
-      expect (label, conflict(post_trap(1, label))) == (label, "label_taken")
+      expect (label, refusal(post_trap(1, label))) == (label, (409, "label_taken"))
     }
 
-    expect conflict(add_species("Codling\u{a0}moth")) == "name_taken"
+    expect refusal(add_species("Codling\u{a0}moth")) == (409, "name_taken")
     expect post_trap(1, "Row5").status() == 201
     expect post_trap(1, "a\u{200c}b").text_at("label") == "a\u{200c}b"
-    expect conflict(post_trap(1, "ab")) == "label_taken"
+    expect refusal(post_trap(1, "ab")) == (409, "label_taken")
     expect relabel(five, "Row  5").text_at("label") == "Row  5"
 
     // This has a Cyrillic o.

@@ -2,7 +2,7 @@ import keys
 import server/scenarios
 import ./helpers {
   assign_to, flies, manager, moths, new_account, new_site, pests_at, test_keys, treat,
-  with_june_catches, withdraw_at,
+  with_june_catches, withdraw_treatment_at,
 }
 
 with scenarios, Keys, keys.KeyChecks = test_keys()
@@ -38,7 +38,7 @@ test "a pest is protected until the last day of any treatment that lists it" {
     for days in [2, 3] { _ = treat(1, "2026-06-02", [moths, flies], days) }
     _ = treat(1, "2026-06-03", [moths], 0)
     expect pests_at(1)[0] == `1: 2 over, 0 untreated, latest "2026-06-05", until "2026-06-05"`
-    _ = withdraw_at(1, 2)
+    _ = withdraw_treatment_at(1, 2)
     expect pests_at(1)[0] == `1: 2 over, 2 untreated, latest "2026-06-05", until "2026-06-04"`
   })
 }

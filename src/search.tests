@@ -1,7 +1,7 @@
 import keys
 import server/scenarios { Reply }
 import ./helpers {
-  new_account, assign_to, manager, new_site, new_species, new_trap, test_keys, with_server,
+  assign_to, ids, manager, new_account, new_site, new_species, new_trap, test_keys, with_server,
 }
 
 with scenarios, Keys, keys.KeyChecks = test_keys()
@@ -16,10 +16,6 @@ fn record_five_checks() {
   _ = c.check("2027-02-09", [(fly, 2)])
   _ = a.check("2027-02-12", [])
   _ = c.check("2027-02-03", [(moth, 1)])
-}
-
-fn ids(page: Reply) -> List<Int> {
-  List.filled_by(Size(page.int_at("items.size")), i => page.int_at("items.{i}.id"))
 }
 
 fn found(query: Str) -> List<Int> { ids(manager().get("/checks?{query}")) }

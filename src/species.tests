@@ -1,7 +1,7 @@
 import keys
 import server/scenarios { Reply }
 import ./helpers {
-  bad_field, manager, moths, new_account, new_species, species_body, test_keys, treat,
+  bad_field, manager, moths, new_account, new_species, refusal, species_body, test_keys, treat,
   with_june_trap, with_server,
 }
 
@@ -40,8 +40,6 @@ test "a technician can look up the species to count" {
 }
 
 // ## The species that a check or a treatment lists
-
-fn refusal(reply: Reply) -> (Int, Text) { (reply.status(), reply.text_at("code")) }
 
 test "a species that's listed twice is refused as that, even if it's unknown" {
   with_june_trap(trap => {

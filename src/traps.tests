@@ -6,7 +6,7 @@ import server/scenarios { Reply, wait }
 import server/test_db
 import ./helpers {
   TestTrap, assign_to, bad_field, june_1, manager, moths, new_account, new_site, new_trap,
-  nights_and_catch, pests_at, post_trap, standing, test_keys, trap_body, treat, untreated,
+  nights_and_catch, pests_at, post_trap, refusal, standing, test_keys, trap_body, treat, untreated,
   with_june_trap, with_server,
 }
 
@@ -102,8 +102,6 @@ fn with_two_rows(scene: fn(TestTrap, TestTrap)) {
 fn listed(trap: TestTrap) -> Text {
   manager().get("/sites/1/traps").json_at("items.{trap.id - 1}")
 }
-
-fn refusal(reply: Reply) -> (Int, Text) { (reply.status(), reply.text_at("code")) }
 
 test "a corrected label keeps the trap's id, check and flag, and frees the old one" {
   with_two_rows((four, _) => {

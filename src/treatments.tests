@@ -1,15 +1,11 @@
 import keys
 import server/scenarios { Reply }
 import ./helpers {
-  assign_to, flies, manager, moths, needs_treatment, new_account, new_site, standing, test_keys,
-  treat, treatment_body, untreated, with_june_catches, withdraw_at,
+  assign_to, flies, ids, manager, moths, needs_treatment, new_account, new_site, refusal, standing,
+  test_keys, treat, treatment_body, untreated, with_june_catches, withdraw_treatment_at,
 }
 
 with scenarios, Keys, keys.KeyChecks = test_keys()
-
-fn ids(page: Reply) -> List<Int> {
-  List.filled_by(Size(page.int_at("items.size")), i => page.int_at("items.{i}.id"))
-}
 
 test "an assigned technician records a treatment in their own name, and can list it" {
   with_june_catches((_, _) => {
@@ -154,10 +150,10 @@ test "the longest protection counts, until its treatment is withdrawn" {
     expect untreated(1) == (0, false)
     expect ids(manager().get("/sites/1/treatments")) == [3, 2, 1]
 
-    withdrawn = withdraw_at(1, 2)
+    withdrawn = withdraw_treatment_at(1, 2)
     expect withdrawn.status() == 200 and withdrawn.body == `{"site_needs_treatment":true}`
     expect untreated(1) == (2, true) and ids(manager().get("/sites/1/treatments")) == [3, 1]
-    expect withdraw_at(1, 2).status() == 404
+    expect withdraw_treatment_at(1, 2).status() == 404
   })
 }
 
@@ -175,7 +171,7 @@ test "no treatment changes a check or a flag, and withdrawing it leaves no trace
 
     id = treat(1, day, species_ids, days).int_at("id")
     expect catches_and_flag() == caught
-    expect withdraw_at(1, id).status() == 200
+    expect withdraw_treatment_at(1, id).status() == 200
     expect catches_and_flag() == caught and paths.map(path => manager().get(path).body) == shown
   })
 }
@@ -191,10 +187,10 @@ test "only a manager withdraws a treatment, and by its own site's path" {
     }
 
     for (site_id, id) in [(1, 2), (south, 1), (9, 1), (1, 9)] {
-      expect withdraw_at(site_id, id).status() == 404
+      expect withdraw_treatment_at(site_id, id).status() == 404
     }
 
-    expect withdraw_at(south, 2).status() == 200
+    expect withdraw_treatment_at(south, 2).status() == 200
     expect untreated(1) == (1, false) and ids(manager().get("/sites/1/treatments")) == [1]
   })
 }
@@ -203,10 +199,10 @@ test "a retry neither brings back a withdrawn treatment nor says that it's recor
   with_june_catches((_, _) => {
     (path, body) = ("/sites/1/treatments", treatment_body("2026-06-06", [moths], 14))
     client = manager().with_header("idempotency-key", "k")
-    expect withdraw_at(1, client.post(path, body).int_at("id")).status() == 200
+    expect withdraw_treatment_at(1, client.post(path, body).int_at("id")).status() == 200
 
     repeat = client.post(path, body)
-    expect repeat.status() == 409 and repeat.text_at("code") == "already_done"
+    expect refusal(repeat) == (409, "already_done")
     expect untreated(1) == (2, true) and ids(manager().get(path)).is_empty()
   })
 }

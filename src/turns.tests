@@ -8,7 +8,7 @@ import ./helpers {
   TestTrap, assign_to, check_body, flies, manager, moths, needs_treatment, new_account, new_site,
   new_species, new_trap, nights_and_catch, post_trap, species_body, standing, stored_trap,
   test_keys, trap_body, treat, untreated, with_june_catches, with_june_trap, with_server,
-  withdraw_at,
+  withdraw_treatment_at,
 }
 
 with scenarios, Keys, keys.KeyChecks = test_keys()
@@ -134,7 +134,7 @@ test "treatments that arrive at once are all counted" {
 test "when two treatments that answer the same alarms are withdrawn at once, those come back" {
   with_june_catches((_, _) => {
     for day in [6, 7] { _ = treat(1, "2026-06-0{day}", [moths, flies], 0) }
-    replies = simulate(only: [], () => tasks.map_index(2, i => withdraw_at(1, i + 1)))
+    replies = simulate(only: [], () => tasks.map_index(2, i => withdraw_treatment_at(1, i + 1)))
     expect replies.count(reply => needs_treatment(reply)) == 1 and untreated(1) == (2, true)
   })
 }
@@ -147,7 +147,11 @@ test "an alarm that's raised while its treatment is recorded or withdrawn ends u
 
     statuses = simulate(only: [], () => tasks.map_index(2, i => {
       reply = if i == 0 {
-        if is_withdrawal { withdraw_at(1, 1) } else { treat(1, "2026-06-06", [moths], 14) }
+        if is_withdrawal {
+          withdraw_treatment_at(1, 1)
+        } else {
+          treat(1, "2026-06-06", [moths], 14)
+        }
       } else if is_by_threshold {
         manager().patch("/species/{moths}", `{"threshold":1}`)
       } else {
@@ -233,7 +237,7 @@ pub fn Change.send(self) -> Reply {
     :withdraw(id, is_later) =>
       (TestTrap { site_id: 1, id }).withdraw(if is_later { id + 2 } else { id })
     :treat(day) => treat(1, "2026-06-0{day}", [moths, flies], 1)
-    :withdraw_treatment(id) => withdraw_at(1, id)
+    :withdraw_treatment(id) => withdraw_treatment_at(1, id)
     :correct(id, day) => (TestTrap { site_id: 1, id }).correct(trap_body("{day}", "2026-05-2{day}"))
     :add_trap(label) => post_trap(1, "{label + 1}")
     :retire => manager().post("/sites/1/traps/2/retire", "")
