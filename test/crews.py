@@ -9,7 +9,7 @@ import threading
 import time
 from concurrent.futures import ThreadPoolExecutor
 
-from service import PORTS, call, kill_all, run_sql, send, start
+from service import PORTS, add_counts, call, check_body, kill_all, run_sql, send, start, without_rules
 
 MOTH = 1
 
@@ -26,10 +26,6 @@ def outcomes(log):
     return collections.Counter((status, code) for status, code, _ in log)
 
 
-def check_body(day, species, count):
-    return {"checked_on": day, "counts": [{"species_id": species, "count": count}], "lure_replaced": False}
-
-
 def record_and_withdraw_at_once(has_others):
     """For five seconds, six clients record and withdraw checks at two traps of one site. With
     `has_others`, they also correct those traps, and record and withdraw treatments."""
@@ -43,7 +39,7 @@ def record_and_withdraw_at_once(has_others):
         rng, port = random.Random(n), PORTS[n % 2]
         while time.monotonic() < end:
             trap, day = f"{site}/traps/{rng.choice(traps)}", rng.choice(days)
-            path, body = f"{trap}/checks", check_body(day, MOTH, rng.randrange(30))
+            path, body = f"{trap}/checks", check_body(day, [MOTH], rng.randrange(30))
             if has_others and rng.random() < 0.3:
                 timed(log, "PATCH", trap, {"set_on": f"2026-05-{rng.randint(20, 31)}"}, port)
             if has_others and rng.random() < 0.3:
@@ -71,9 +67,7 @@ def record_and_withdraw_at_once(has_others):
 def add_flagged_sites(sites, traps):
     """Adds sites whose traps each had 9 moths in 3 nights. Returns each one's id and its first trap's."""
     first = call("POST", "/sites", {"name": "Empty", "trigger_level": 1})["id"] + 1
-    tables = ["site", "trap", "trap_check", "species_count", "latest_count"]
-    run_sql(f"""
-        {"".join(f"alter table {table} disable trigger user;" for table in tables)}
+    run_sql(without_rules(["site", "trap", "trap_check"], f"""
         insert into site (name, trigger_level, traps_over, is_flagged, traps_untreated, needs_treatment)
         select n, 1, {traps}, true, {traps}, true from generate_series(1, {sites}) n;
         insert into trap (site_id, label, set_on, is_over_threshold, has_untreated_alarm, is_retired)
@@ -81,12 +75,8 @@ def add_flagged_sites(sites, traps):
         from site, generate_series(1, {traps}) n where id >= {first} order by id, n;
         analyze site, trap;
         insert into trap_check (site_id, trap_id, checked_on, nights, lure_replaced, recorded_by)
-        select site_id, id, '2026-06-04', 3, false, 1 from trap where site_id >= {first};
-        analyze trap_check;
-        insert into species_count select id, {MOTH}, 9 from trap_check where site_id >= {first};
-        insert into latest_count select trap_id, {MOTH}, checked_on, 9 from trap_check where site_id >= {first};
-        {"".join(f"alter table {table} enable trigger user;" for table in tables)}
-        analyze species_count, latest_count""")
+        select site_id, id, '2026-06-04', 3, false, 1 from trap where site_id >= {first}"""))
+    run_sql(add_counts(f"select id, {MOTH}, 9 from trap_check where site_id >= {first}"))
     first_trap = call("GET", f"/sites/{first}/traps")["items"][0]["id"]
     return [(first + n, first_trap + n * traps) for n in range(sites)]
 
@@ -119,7 +109,7 @@ def change_threshold_among_crews(sites, crews, pause):
         site, trap = sites[n]
         is_done.wait(pause * n / crews)
         for nights in itertools.count(1):
-            body = check_body(str(datetime.date(2026, 6, 4) + datetime.timedelta(nights)), fly, 0)
+            body = check_body(str(datetime.date(2026, 6, 4) + datetime.timedelta(nights)), [fly], 0)
             timed(checks, "POST", f"/sites/{site}/traps/{trap}/checks", body, PORTS[n % 2])
             if is_done.wait(pause):
                 return

@@ -8,19 +8,18 @@ import time
 import unicodedata
 from concurrent.futures import ThreadPoolExecutor
 
-from service import PORTS, call, kill_all, run_sql, send, start
+from service import PORTS, add_counts, call, check_body, kill_all, run_sql, send, start, without_rules
 
 MAX_TRAPS, MAX_SPECIES, MAX_COUNT = 2000, 100, 1_000_000
 MANY_SITES, MANY_CHECKS, MANY_TREATMENTS = 2000, 1000, 3650
 
 
-def check_body(day, species, count):
-    counts = [{"species_id": each, "count": count} for each in species]
-    return {"checked_on": f"2026-06-{day:02}", "counts": counts, "lure_replaced": False}
+def june(day):
+    return f"2026-06-{day:02}"
 
 
 def treatment_body(day, species, days_protected):
-    return {"treated_on": f"2026-06-{day:02}", "product": "é" * 100, "species_ids": species,
+    return {"treated_on": day, "product": "é" * 100, "species_ids": species,
             "days_protected": days_protected}
 
 
@@ -34,22 +33,6 @@ def standing(site):
     return shown["traps_over"], shown["is_flagged"]
 
 
-def add_counts(rows):
-    """Returns SQL that saves these counts, and copies the latest as the server would. Checking the
-    rules about that copy for each row would make this script take twice as long."""
-    return f"""
-        analyze site, trap, trap_check;
-        alter table species_count disable trigger user;
-        alter table latest_count disable trigger user;
-        with added as (insert into species_count {rows} returning *)
-        insert into latest_count
-        select distinct on (trap_id, species_id) trap_id, species_id, checked_on, count
-        from trap_check join added on check_id = id order by trap_id, species_id, checked_on desc;
-        alter table species_count enable trigger user;
-        alter table latest_count enable trigger user;
-        analyze species_count, latest_count"""
-
-
 def race_two_copies(moth):
     """Both copies are sent every check at once, in no order of dates."""
     site = call("POST", "/sites", {"name": "Raced", "trigger_level": 4})["id"]
@@ -60,7 +43,7 @@ def race_two_copies(moth):
 
     # 3 moths are over the threshold only if the nights are as few as they end up.
     requests = [
-        ("POST", f"/sites/{site}/traps/{trap}/checks", check_body(day, [moth], 3), port)
+        ("POST", f"/sites/{site}/traps/{trap}/checks", check_body(june(day), [moth], 3), port)
         for trap in traps for day in (11, 5, 9, 3, 7) for port in PORTS
     ]
     with ThreadPoolExecutor(8) as pool:
@@ -90,8 +73,8 @@ def fill_largest_site(species):
     assert send("POST", traps, {"label": "more", "set_on": "2026-06-01"})[1]["code"] == "too_many_traps"
 
     checks = f"{traps}/{last}/checks"
-    assert send("POST", checks, check_body(2, species + [add_species("Extra")], 1))[0] == 400
-    recorded = call("POST", checks, check_body(2, species, MAX_COUNT))
+    assert send("POST", checks, check_body(june(2), species + [add_species("Extra")], 1))[0] == 400
+    recorded = call("POST", checks, check_body(june(2), species, MAX_COUNT))
     assert [catch["per_trap_night"] for catch in recorded["catches"]] == [MAX_COUNT] * MAX_SPECIES
     assert standing(site) == (1, False)
 
@@ -104,25 +87,22 @@ def fill_largest_site(species):
     assert call("DELETE", f"{checks}/{recorded['id']}") == {
         "is_site_flagged": False, "site_needs_treatment": False}
     assert standing(site) == (MAX_TRAPS - 1, False)
-    assert call("POST", checks, check_body(2, species, 1))["is_site_flagged"]
+    assert call("POST", checks, check_body(june(2), species, 1))["is_site_flagged"]
     return site
 
 
 def treat_largest_site(site, species):
     """Every trap has an alarm for every species, and one treatment answers them all."""
     # This moves no flag, since each trap with a catch is over threshold already.
-    run_sql("""
-        alter table species disable trigger user;
-        update species set threshold = 0.999;
-        alter table species enable trigger user""")
+    run_sql(without_rules(["species"], "update species set threshold = 0.999"))
 
     def pests():
         page = call("GET", f"/sites/{site}/pests")["items"]
         return [(pest["traps_over"], pest["traps_untreated"]) for pest in page]
 
     treatments = f"/sites/{site}/treatments"
-    assert send("POST", treatments, treatment_body(2, species + [species[-1] + 1], 0))[0] == 400
-    recorded = call("POST", treatments, treatment_body(2, species[::-1], 365))
+    assert send("POST", treatments, treatment_body(june(2), species + [species[-1] + 1], 0))[0] == 400
+    recorded = call("POST", treatments, treatment_body(june(2), species[::-1], 365))
     assert recorded["species_ids"] == species and untreated(site) == (0, False)
     assert pests() == [(MAX_TRAPS, 0)] * MAX_SPECIES
 
@@ -185,12 +165,10 @@ def compare_names_with_time_to_spare():
             from generate_series(1, {4 * MAX_TRAPS}) n""")
         call("PATCH", f"{traps}/{first}", {"label": stem + "new"})
 
-        run_sql(f"""
-            alter table species disable trigger user;
+        run_sql(without_rules(["species"], f"""
             update species set has_old_key = false;
             insert into species (name, name_key, threshold)
-            select label, id, 1 from trap where site_id = {site} and id <> {first};
-            alter table species enable trigger user""")
+            select label, id, 1 from trap where site_id = {site} and id <> {first}"""))
         add_species(stem + "new")
 
 
@@ -199,7 +177,7 @@ def check_after_long_history(species):
     site = call("POST", "/sites", {"name": "Oldest", "trigger_level": 1})["id"]
     trap = call("POST", f"/sites/{site}/traps", {"label": "A", "set_on": "2020-01-01"})["id"]
     checks = f"/sites/{site}/traps/{trap}/checks"
-    call("POST", checks, {**check_body(1, species[:1], MAX_COUNT), "checked_on": "2020-01-02"})
+    call("POST", checks, check_body("2020-01-02", species[:1], MAX_COUNT))
     others = f"""
         select trap_check.id, species.id, 0 from trap_check, species
         where trap_id = {trap} and checked_on > '2020-01-02'
@@ -210,8 +188,8 @@ def check_after_long_history(species):
         {add_counts(others)}
         """)
 
-    assert call("POST", checks, check_body(1, species[1:], 0))["is_site_flagged"]
-    cleared = call("POST", checks, check_body(2, species, 0))
+    assert call("POST", checks, check_body(june(1), species[1:], 0))["is_site_flagged"]
+    cleared = call("POST", checks, check_body(june(2), species, 0))
     assert not cleared["is_site_flagged"]
     assert call("DELETE", f"{checks}/{cleared['id']}")["is_site_flagged"]
 
@@ -240,7 +218,7 @@ def check_after_years_of_treatments(species):
     seconds = [[], []]
     for n in range(1, 31):
         day = str(datetime.date(2020, 1, 1) + datetime.timedelta(n))
-        body = {**check_body(1, species, 5), "checked_on": day}
+        body = check_body(day, species, 5)
         for site, trap, taken in zip(sites, traps, seconds):
             began = time.monotonic()
             assert call("POST", f"/sites/{site}/traps/{trap}/checks", body)["site_needs_treatment"]
@@ -248,7 +226,7 @@ def check_after_years_of_treatments(species):
 
     treated, never = map(statistics.median, seconds)
     assert treated < 2 * never, (treated, never)
-    assert not call("POST", f"/sites/{sites[0]}/treatments", treatment_body(1, species, 0))["site_needs_treatment"]
+    assert not call("POST", f"/sites/{sites[0]}/treatments", treatment_body(june(1), species, 0))["site_needs_treatment"]
     assert len(call("GET", f"/sites/{sites[0]}/treatments")["items"]) == 100
 
 
@@ -272,7 +250,7 @@ def change_threshold_while_busy():
 
     def crew(trap):
         for site in range(last, first, -1):
-            call("POST", f"/sites/{site}/traps/{10 * site + trap}/checks", check_body(3, [beetle], 1))
+            call("POST", f"/sites/{site}/traps/{10 * site + trap}/checks", check_body(june(3), [beetle], 1))
             if is_done.wait(0.1):
                 return
 

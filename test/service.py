@@ -1,5 +1,5 @@
-# Starts the built server and calls it, for the scripts. They're given the program's path in PROGRAM,
-# free ports from PORT on, and an empty database in DATABASE_URL.
+# Starts the built server, calls it and loads its database, for the scripts. They're given the
+# program's path in PROGRAM, free ports from PORT on, and an empty database in DATABASE_URL.
 import http.client
 import json
 import os
@@ -50,5 +50,31 @@ def call(method, path, body=None):
     return reply
 
 
+def check_body(day, species, count):
+    """A check that has the same count of each of these species."""
+    counts = [{"species_id": each, "count": count} for each in species]
+    return {"checked_on": day, "counts": counts, "lure_replaced": False}
+
+
 def run_sql(statements):
     subprocess.run(["psql", os.environ["DATABASE_URL"], "-qc", statements], check=True)
+
+
+def without_rules(tables, statements):
+    """Returns SQL that runs the statements with these tables' triggers off, since checking the rules
+    for each of many rows is slow. The statements have to leave every rule true."""
+    def switch(how):
+        return "".join(f"alter table {table} {how} trigger user;" for table in tables)
+
+    return f"{switch('disable')} {statements}; {switch('enable')}"
+
+
+def add_counts(rows):
+    """Returns SQL that saves these counts, and copies the latest as the server would."""
+    return without_rules(["species_count", "latest_count"], f"""
+        analyze site, trap, trap_check;
+        with added as (insert into species_count {rows} returning *)
+        insert into latest_count
+        select distinct on (trap_id, species_id) trap_id, species_id, checked_on, count
+        from trap_check join added on check_id = id order by trap_id, species_id, checked_on desc;
+        analyze species_count, latest_count""")
