@@ -7,11 +7,15 @@ limits src/main.stet
 
   // One file says which rows a statement can reach. Plain SQL can reach any (stet doc POSTGRES).
   only src/access may use server/tables
+
+  // These reach the latest counts at every site.
   only src/alarms, src/thresholds may use src/access.latest_counts, src/alarms.read_latest
   only src/alarms may use src/access.update_latest_counts
 
   // Changing a site or its traps takes a manager, except to reassess their alarms.
   only src/alarms may use src/flags.save_change
+
+  // These write any site's flags. A claim in src/main.stet narrows them to one function.
   only src/thresholds may use src/access.site_flags, src/access.trap_flags
 
   // The library's callers are only known to have had a token when their request began.
