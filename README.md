@@ -1,41 +1,81 @@
 # Pest trap monitoring
 
-An HTTP service on Postgres. Technicians record checks of pest traps, and it works out each catch per trap-night, and flags a site for treatment when enough of its traps are over threshold. They record treatments too, and it shows which sites still need one, and for which pest. NOTES.md has the rules that SPEC.md leaves open.
+This HTTP service tells pest-control crews and orchard managers which of their sites need to be treated, and for which pest. Managers set up the species, sites and traps. Technicians record what they find in each trap, and what they spray, at the sites that they're assigned to. The data is kept in Postgres.
+
+## How it decides
+
+- A **check** is one visit to a trap, with a count of each species. Its **catch per trap-night** is a count divided by the nights since the trap's previous check, or since the trap was set.
+- Each species has a **threshold**, which is the same at every site. A trap in use has an **alarm** for a species when its latest catch of that species is more than the threshold.
+- Each site has a **trigger level**. It's **flagged** when at least that many of its traps have an alarm.
+- A **treatment** lists some species, and protects its site for some days after its date. An alarm is **treated** if a treatment of that site lists its species, and the protection ends on or after the date of the alarm's check.
+- A site **needs treatment** when the number of its traps with an untreated alarm reaches its trigger level. So a treatment can end that need, but the site stays flagged.
 
 ## Running it
 
-Build it with `stet build`, which writes tmp/main. It needs Postgres 14 or later, and creates its own tables.
+You need Stet, and an empty database on Postgres 14 or later. The server creates its own tables. Put your database's address in the first line:
 
     export DATABASE_URL=postgres://user:password@localhost/traps
     export ADMIN_TOKEN=$(openssl rand -hex 16)
+    stet build
     tmp/main &
 
-It listens on 127.0.0.1:8080, unless you set HOST or PORT. HOSTS lists the names that it answers to. ADMIN_TOKEN signs in the first manager, whose account is number 1. To replace that token, change the setting and restart.
+It listens on 127.0.0.1:8080. ADMIN_TOKEN signs in the first manager, whose account is number 1.
 
-Each copy uses up to 16 connections, or SQL_POOL. With fewer than 13, lists may have to wait while a threshold is changed.
+## An example
 
-Restoring a backup brings back any token that has been replaced since it was taken. So replace those again before you let anyone in.
+Run these in the same bash shell, with curl 7.82 or later. The replies that matter are shown as comments. First wait for the server, and define a command that calls it as the manager:
 
-Stop every older copy before you upgrade. The new one brings the stored flags up to date before it serves, and an older one can't record checks properly after that, or start again.
+    curl -s -o /dev/null --retry 5 --retry-connrefused 127.0.0.1:8080/healthz
+    call() { curl -s -H "Authorization: Bearer $1" "127.0.0.1:8080$2" "${@:3}"; echo; }
+    manager() { call "$ADMIN_TOKEN" "$@"; }
 
-    call() { curl -s "127.0.0.1:8080$1" -H "Authorization: Bearer $ADMIN_TOKEN" "${@:2}"; echo; }
-    call /species --json '{"name": "Codling moth", "threshold": 2}'
-    call /sites --json '{"name": "North orchard", "trigger_level": 1}'
-    call /sites/1/traps --json '{"label": "Row 4", "set_on": "2026-06-01"}'
-    call /sites/1/traps/1/checks --json '{"checked_on": "2026-06-05", "lure_replaced": false,
+The manager adds a species, a site and a trap. Each gets the id 1.
+
+    manager /species --json '{"name": "Codling moth", "threshold": 2}'
+    manager /sites --json '{"name": "North orchard", "trigger_level": 1}'
+    manager /sites/1/traps --json '{"label": "Row 4", "set_on": "2026-06-01"}'
+
+The manager then adds Ann as a technician, gets her a token, and assigns her to the site. A token is only shown once.
+
+    manager /accounts --json '{"name": "Ann", "role": "technician"}'
+    # {"id":2}
+    ANN_TOKEN=$(manager /accounts/2/token -X POST | cut -d '"' -f 4)  # from {"token":"..."}
+    manager /sites/1/technicians/2 -X PUT
+    ann() { call "$ANN_TOKEN" "$@"; }
+
+Ann finds 10 moths after 4 nights. That's 2.5 a night, which is over the threshold, so the site is flagged and needs treatment.
+
+    ann /sites/1/traps/1/checks --json '{"checked_on": "2026-06-05", "lure_replaced": false,
       "counts": [{"species_id": 1, "count": 10}]}'
-    call '/sites?is_flagged=true'
-    call '/checks?site_id=1&species_id=1&from=2026-06-01&to=2026-06-30'
-    call '/sites?needs_treatment=true'
-    call /sites/1/pests
-    call /sites/1/treatments --json '{"treated_on": "2026-06-06", "product": "Spinosad",
-      "species_ids": [1], "days_protected": 14}'
+    # {"id":1,"site_id":1,"trap_id":1,"checked_on":"2026-06-05","nights":4,
+    #  "lure_replaced":false,"recorded_by":2,
+    #  "catches":[{"species_id":1,"count":10,"per_trap_night":2.500,"is_over_threshold":true}],
+    #  "is_site_flagged":true,"site_needs_treatment":true}
 
-That check is of 10 moths in 4 nights, so its reply has a `per_trap_night` of 2.500, and `is_site_flagged` is true. The treatment answers that catch, and any other of moths up to June 20. So the site is still flagged, but `site_needs_treatment` is false.
+The manager can search for that check, and ask which sites need treatment, and for which pest.
+
+    manager '/checks?site_id=1&species_id=1&from=2026-06-01&to=2026-06-30'
+    manager '/sites?needs_treatment=true'
+    # {"items":[{"id":1,"name":"North orchard","trigger_level":1,"traps_over":1,
+    #  "is_flagged":true,"traps_untreated":1,"needs_treatment":true}]}
+    manager /sites/1/pests
+    # {"items":[{"species_id":1,"traps_over":1,"traps_untreated":1,
+    #  "latest_alarm_on":"2026-06-05","protected_until":null}]}
+
+Ann sprays the next day. That treats the alarm, and any other for moths up to June 20. The site is still flagged, but no longer needs treatment.
+
+    ann /sites/1/treatments --json '{"treated_on": "2026-06-06", "product": "Spinosad",
+      "species_ids": [1], "days_protected": 14}'
+    # {"id":1,"site_id":1,"treated_on":"2026-06-06","product":"Spinosad","species_ids":[1],
+    #  "days_protected":14,"protected_until":"2026-06-20","recorded_by":2,
+    #  "site_needs_treatment":false}
+    ann /sites/1
+    # {"id":1,"name":"North orchard","trigger_level":1,"traps_over":1,
+    #  "is_flagged":true,"traps_untreated":0,"needs_treatment":false}
 
 ## Routes
 
-A manager may use every route. A technician may use those marked *, and only for the sites they're assigned to.
+A manager may use every route. A technician may use those marked *, and only for the sites they're assigned to. NOTES.md has the finer rules, such as which refusal comes first.
 
 | Route | What it takes or does |
 |-|-|
@@ -59,6 +99,16 @@ A manager may use every route. A technician may use those marked *, and only for
 
 A list has up to 100 `items`, or `?limit=`. Pass its `next` as `?after=` for the following page. A query key that a list doesn't take, or a filter with no value, gets 400, with that key as the error's `field`. To retry a write safely, send it with an `idempotency-key` header. `GET /healthz` needs no token. It doesn't test the database, so it answers 200 even while that's away.
 
+## Keeping it running
+
+Set HOST or PORT to listen elsewhere. HOSTS lists the names that the server answers to. To replace ADMIN_TOKEN, change the setting and restart every copy of the server, since the old token works at any that hasn't restarted.
+
+Several copies can share a database. Each uses up to 16 connections, or as many as SQL_POOL says. With fewer than 13, lists may have to wait while a threshold is changed.
+
+Stop every older copy before you upgrade. The new one brings the stored flags up to date before it serves, and an older one can't record checks properly after that, or start again.
+
+Restoring a backup brings back any token that has been replaced since it was taken. So replace those again before you let anyone in.
+
 ## Limits
 
 - A site has one flag for all species, and it doesn't expire. To clear a species' alarm, record a check that lists it, even with a count of 0.
@@ -76,56 +126,36 @@ A list has up to 100 `items`, or `?limit=`. Pass its `next` as `?after=` for the
 - Managers are trusted. Each sees every site, and can get a token for any account but the admin's. To end someone's access, replace their token and throw the new one away. When a manager leaves, replace every token that they may have handed out.
 - Ids are in order across all sites, so their gaps tell a technician how many sites, traps, checks and treatments there are elsewhere.
 
-## What's proved, and what isn't
+## What's proved, and what's only tested
 
-A proof can't see what a SQL statement does. So each one starts from the rows that the database returned, and stops at the values that are saved, or written as JSON. For the most part, it isn't proved that a route finds the right rows, passes on what was sent, calls each step that it should, or saves the answer. Nor is anything proved about requests that arrive at once. Those are tested, and the database checks the rules that are listed for it below.
+A proof can't see what a SQL statement does. So each starts from the rows that the database returned, and stops at the values that are saved or sent. None is about requests that arrive at once. `stet prove` checks the proofs, and `stet test --scripts` runs the tests.
 
 **Proved**
-
-Nights and catches:
-- A check's nights run from its trap's previous check, or from the date that the trap was set if there's none. It's refused as too early exactly when that leaves it no nights.
-- A late entry neither loses a night nor counts one twice. When a check is withdrawn, the next one takes over its nights.
-- When the date that a trap was set is corrected, its first check gets exactly the nights since the new date. If that leaves none, the correction is refused.
-- Each catch in a reply is its count divided by that check's nights, to the nearest thousandth. A check shows all of its own counts and no other's, and marks exactly those that are over threshold.
-
-Alarms and flags:
-- A trap has an alarm for a species when its latest count of it, divided by that check's nights, is more than the threshold. It's over threshold exactly when it has an alarm. A count of zero never raises one.
-- An alarm is untreated exactly when the site has never been treated for that species, or the protection ended before the date of the alarm's check.
-- A site is flagged exactly when the number of its traps in use that are over threshold reaches its trigger level. It needs treatment exactly when the number with an untreated alarm does.
-- Working out a trap's alarms changes no other trap. Working out a site's flags changes none of its traps, nor its name or trigger level.
-
-Traps:
-- No change loses a trap or brings back a retired one. Only a correction moves the date that a trap was set.
-- No change gives two of a site's traps in use the same label, though two that an older build stored may stay so. Which labels count as the same is only tested.
-- A correction sets the label or date that it's given, and keeps whichever is left out. It changes no other trap. A label is refused as taken exactly when another of the site's traps in use has it. Refusing bad values and retired traps is only tested.
-
-Access:
-- A technician with a current token is let into a site exactly when it's found among their assignments, and is let in as their own account. They have to be let in to see the site, its traps, treatments or pests, or to record a check or a treatment there. Signing in, and keeping to that site's rows afterward, are only tested.
-- Nobody is let in until a check that their token hasn't been replaced has passed. The check itself, and that it's in the request's own transaction, are only tested. ADMIN_TOKEN always passes it, so an old one works until every copy of the server has been restarted with the new one.
+- A check has exactly the nights since its trap's previous check, or since the trap was set, and is refused if there are none. A late entry, a withdrawal or a corrected date neither loses a night nor counts one twice.
+- A check shows its own counts and no other's. Each catch is its count divided by those nights, to the nearest thousandth, and is marked exactly when it's over threshold.
+- Whether a trap has an alarm or an untreated one, and whether a site is flagged or needs treatment, are worked out as "How it decides" says. Finding the latest counts and the end of a protection is only tested.
+- No change loses a trap, brings back a retired one, or gives two of a site's traps in use the same label. Two that an older build stored may stay so. Which labels count as the same is only tested.
+- Only a correction moves the date that a trap was set. It sets just the label or date that it's given, and changes no other trap.
+- A technician with a current token is let into a site exactly when it's found among their assignments, and as their own account. Nobody is let in until a test that their token hasn't been replaced has passed. That test itself, signing in, and keeping to the site's rows afterward are only tested.
 
 **Checked on each call**
 - A list of sites or a search fails if its page has a site that the technician isn't assigned to. It's proved that neither returns a page which hasn't passed that check.
 
 **Checked by the compiler**
 - Only those two routes use the SQL for all of a technician's sites.
-- Changing a site's traps or flags takes a manager, except to reassess traps at the site that the caller was let into. Only src/flags.stet can update either.
+- Changing a site's traps or flags takes a manager, except in the code that reassesses alarms at the site that the caller was let into. Only the saving of a new threshold uses the functions that give direct write access to flags.
 - No route for treatments uses the functions that give write access to checks and counts.
 
 **Checked by the database at each commit,** whoever sends it
-- No trap has two checks on one date.
-- Each check has the nights since its trap's previous check, or since the trap was set, and at least one. That includes when a check is deleted, or that date is moved.
-- Each site's flag agrees with the thresholds and its traps' latest count of each species. So a check can't be saved without the flag that it changes, or clear the alarm of a species that it doesn't list.
-- Whether each site needs treatment agrees with those counts, the thresholds and its treatments. So nothing that changes it can be saved without it.
+- No trap has two checks on one date, and each check has the right nights, and at least one.
+- Whether each site is flagged, and whether it needs treatment, agree with its traps' latest counts, the thresholds and its treatments. So nothing can be saved without the flag that it changes.
 - A treatment's `protected_until` is its date plus its days.
 
 **Only tested**
-- What a manager and two technicians can record, withdraw, correct, list and search at two sites agrees with a plain model, as assignments and settings change. That includes treatments, and the list of pests, which is worked out in SQL.
-- No list, cursor or refusal tells a technician anything about another site. Gaps in ids do tell how many rows there are elsewhere, and timing isn't tested.
-- Every list refuses a query key that it doesn't take, and a filter with no value.
-- Only managers set things up, bad input is refused, and only an account's newest token works.
-- A trap whose checks were withdrawn shows what it would if they had never been entered. So does a site whose treatment was.
-- Which dates and names are refused, and which names count as the same, for every route and every Unicode character. What an older build stored can still be read and used.
-- Changes that arrive at once take turns, and none has to be run again. Those that wait for a new threshold are saved, and reading goes on.
-- A new threshold finds the traps that cross it, and saves the flags that have changed. The database checks the result, as above.
-- Two traps can't get one label from requests that arrive at once. The database doesn't check labels, so a row that's written by hand can repeat one.
-- Checks, treatments, withdrawals and corrections that arrive at once, crashes and retries, an upgrade's repair of stored flags, the largest allowed site, a trap with 1,000 checks, a site with ten years of daily treatments, the costliest labels at a full site, and a new threshold for 2,000 sites, or 20,000 traps, while checks keep coming. slow/thresholds.py, which is run by hand, does that for 100,000 traps.
+- Each route finds the right rows, takes each step that it should, and saves the answer. What's recorded, withdrawn, corrected, listed and searched is compared with a plain model, and so is the list of pests.
+- A new threshold finds the traps that cross it, and saves their flags. The database checks the result, as above.
+- Only managers set things up, and only an account's newest token works. No list, cursor or refusal tells a technician about another site, apart from the gaps in ids. What timing gives away isn't tested.
+- Bad dates, names, query keys and other input are refused.
+- Changes that arrive at once take turns, and a crash or a retry saves none in part or twice. Two traps can't get one label that way, though the database would let a row that's written by hand repeat one.
+- An upgrade repairs the stored flags, and what an older build stored can still be used.
+- The server copes with the largest allowed site, years of checks and treatments, and a new threshold for 20,000 traps while checks keep coming. slow/thresholds.py, which is run by hand, tries 100,000.
